@@ -1,0 +1,38 @@
+// What the page's words mean. The spec functions here are never run. They're the definitions that
+// the rest of this folder is proved against.
+import ./snapshot { ObjectId, ReferenceId, Snapshot }
+
+// A snapshot in which some references have been cut.
+pub data Heap { snapshot: Frozen<Snapshot>, cuts: Set<ReferenceId> = Set() }
+
+// Whether a reference keeps its target alive for as long as its holder is.
+pub fn Heap.holds(self, id: ReferenceId) -> Bool {
+  id < @snapshot.references.size and not @snapshot.references[id].is_weak and not @cuts.has(id)
+}
+
+// Whether `links` lead from a root to `object`, each holding the next, and never touch `avoided`.
+pub spec fn Heap.is_chain(self, links: [ReferenceId], object: Int, avoided: Int) -> Bool {
+  decreases links.size
+
+  if object == avoided or not 0 <= object < @snapshot.objects.size { return false }
+  last = links.last() else return @snapshot.objects[object].is_root
+  @holds(last)
+    and @snapshot.references[last].to == object
+    and @is_chain(links[..links.size - 1], @snapshot.references[last].from, avoided)
+}
+
+// No object has this id, so a chain that avoids it may go anywhere.
+pub const nothing = -1
+
+pub spec data Chain { links: [ReferenceId] }
+
+pub spec fn Heap.is_alive_without(self, object: Int, avoided: Int) -> Bool {
+  any chain: Chain { @is_chain(chain.links, object, avoided) }
+}
+
+pub spec fn Heap.is_alive(self, object: Int) -> Bool { @is_alive_without(object, nothing) }
+
+// Whether `object` is `holder` itself, or is reachable only through it.
+pub spec fn Heap.retains(self, holder: Int, object: Int) -> Bool {
+  object == holder or (@is_alive(object) and not @is_alive_without(object, holder))
+}

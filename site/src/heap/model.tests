@@ -1,0 +1,51 @@
+// Small generated heaps, and slow, obvious answers about them that share no code with the rules.
+import ./heap { Heap }
+import ./snapshot { Object, Reference, Snapshot }
+
+pub const object_count = 7
+
+pub type Few = Int where 0 <= it < object_count
+pub type Strength = strong | also_strong | weak | cut
+pub data Arrow { from: Few, to: Few, strength: Strength = :strong }
+
+// Object 0 is always a root. Each size is a different power of two, so a total says exactly which
+// objects are in it.
+pub fn heap_of(arrows: [Arrow], other_root: Few = 0) -> Heap {
+  var made = Snapshot(), cuts = Set<Size>()
+  for id in 0..object_count {
+    made.add_object(Object { name: "o{id}", bytes: 1 << id, is_root: id == 0 or id == other_root })
+  }
+
+  for id, arrow in arrows {
+    made.add_reference(Reference {
+      from: arrow.from,
+      to: arrow.to,
+      is_weak: arrow.strength is :weak,
+    })
+
+    if arrow.strength is :cut { cuts.add(id) }
+  }
+
+  Heap { snapshot: Frozen.of(made), cuts }
+}
+
+pub fn strong(pairs: [(Few, Few)]) -> List<Arrow> { pairs.map(((from, to)) => Arrow { from, to }) }
+
+// How many references each object is from a root, once `removed` is taken out of the heap.
+pub fn distances(heap: Heap, removed: Int? = none) -> List<Int?> {
+  var found: List<Int?> = List.filled(heap.snapshot.objects.size, none)
+  for id, object in heap.snapshot.objects {
+    if object.is_root and id != removed { found[id] = 0 }
+  }
+
+  for round in 0..found.size {
+    for id, reference in heap.snapshot.references {
+      if reference.is_weak or heap.cuts.has(id) or reference.to == removed { continue }
+      if found[reference.from] == round and found[reference.to] is none {
+        found[reference.to] = round + 1
+      }
+    }
+  }
+
+  found
+}
