@@ -2,6 +2,8 @@
 // the rest of this folder is proved against.
 import ./snapshot { ObjectId, ReferenceId, Snapshot }
 
+part proofs/heap
+
 // A snapshot in which some references have been cut.
 pub data Heap { snapshot: Frozen<Snapshot>, cuts: Set<ReferenceId> = Set() }
 

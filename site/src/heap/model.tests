@@ -49,3 +49,8 @@ pub fn distances(heap: Heap, removed: Int? = none) -> List<Int?> {
 
   found
 }
+
+pub fn retains(heap: Heap, holder: Int, object: Int) -> Bool {
+  object == holder
+    or (distances(heap)[object] is not none and distances(heap, removed: holder)[object] is none)
+}

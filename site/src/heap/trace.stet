@@ -89,3 +89,34 @@ pub fn Trace.shortest_chain(self, object: ObjectId) -> List<ReferenceId>? {
   proof found_chain_is_shortest(self, object)
   backward.reversed()
 }
+
+pub fn Trace.rank(self, object: ObjectId) -> Size {
+  claim result == @rank_of(object)
+
+  @visits[object]?.rank else panic("a dead object has no rank")
+}
+
+// Whether a reference is strong, uncut and held by something that's alive.
+pub fn Trace.is_live_reference(self, id: ReferenceId) -> Bool {
+  @heap.holds(id) and @visits[@heap.snapshot.references[id].from] is not none
+}
+
+pub spec fn are_live_references(trace: Trace, links: [ReferenceId]) -> Bool {
+  (every id in links { trace.is_live_reference(id) })
+    and every id in 0..trace.heap.snapshot.references.size {
+      if trace.is_live_reference(id) { links.has(id) }
+    }
+}
+
+// Those that are nearest to the roots come first.
+pub fn Trace.live_references(self) -> List<ReferenceId> {
+  claim are_live_references(self, result)
+
+  var links = List<ReferenceId>()
+  for id, _ in @heap.snapshot.references {
+    if @is_live_reference(id) { links.push(id) }
+  }
+
+  links.sort_by(id => @rank(@heap.snapshot.references[id].from))
+  links
+}

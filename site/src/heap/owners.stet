@@ -1,0 +1,128 @@
+// An object's owner is the nearest other object that every chain to it passes through. The
+// textbooks call that its immediate dominator. A root has no owner, and nor has a dead object, or
+// one whose chains have nothing in common.
+//
+// This is Cooper, Harvey and Kennedy's algorithm. The library's `dominators` has a better worst
+// case, but nothing is proved about its answers, and every retained size rests on these.
+import ./heap { Chain, Heap, held_is_alive, root_is_alive }
+import ./snapshot { ObjectId, ReferenceId }
+import ./trace { Trace, are_live_references, is_alive_without_later, visited_is_alive }
+
+part proofs/owners
+
+// Each owner is alive, and was visited before what it owns.
+pub spec fn is_forest(trace: Trace, owners: [ObjectId?]) -> Bool {
+  owners.size == trace.visits.size and every object in 0..owners.size {
+    if owners[object] is some(owner) { 0 <= trace.rank_of(owner) < trace.rank_of(object) }
+  }
+}
+
+// Whether `holder` is `object`, or its owner, or that one's owner, and so on.
+pub spec fn is_under(trace: Trace, owners: [ObjectId?], object: Int, holder: Int) -> Bool {
+  decreases trace.rank_of(object) + 1
+
+  if object == holder { return true }
+  0 <= object < owners.size
+    and owners[object] is some(owner)
+    and 0 <= trace.rank_of(owner) < trace.rank_of(object)
+    and is_under(trace, owners, owner, holder)
+}
+
+// An object is under exactly those that retain it.
+pub spec fn are_owners(trace: Trace, owners: [ObjectId?]) -> Bool {
+  is_forest(trace, owners) and every object in 0..owners.size {
+    every holder in 0..owners.size {
+      is_under(trace, owners, object, holder) == trace.heap.retains(holder, object)
+    }
+  }
+}
+
+pub fn find_owners(trace: Trace) -> List<ObjectId?> {
+  claim are_owners(trace, result)
+
+  var owners = first_guess(trace)
+  var links = trace.live_references()
+  loop {
+    invariant is_fair_guess(trace, owners) and are_live_references(trace, links)
+
+    if not raise_owners(trace, edit owners, links) {
+      proof settled_guess_is_right(trace, owners, links)
+      return owners
+    }
+
+    // Going only one way would take a pass for each node of a doubly linked list.
+    links.reverse()
+  }
+}
+
+// Guesses that each object is owned by the one before it on its shortest chain.
+fn first_guess(trace: Trace) -> List<ObjectId?> {
+  claim is_fair_guess(trace, result)
+
+  var owners = List<ObjectId?>()
+  for object, visit in trace.visits {
+    invariant owners.size == object
+    invariant every done in 0..object { is_fair_owner(trace, done, owners[done]) }
+
+    proof first_guess_is_fair(trace, object)
+    owners.push(if visit?.via is some(id) { trace.heap.snapshot.references[id].from } else { none })
+  }
+
+  owners
+}
+
+// Moves each guess up until it's above the object's other holders too. Returns whether any moved.
+fn raise_owners(trace: Trace, edit owners: List<ObjectId?>, links: [ReferenceId]) -> Bool {
+  proved require is_fair_guess(trace, owners) and are_live_references(trace, links)
+  claim is_fair_guess(trace, owners)
+  claim result or every id in links { is_settled(trace, owners, id) }
+
+  var has_moved = false
+  for at, id in links {
+    invariant is_fair_guess(trace, owners)
+    invariant has_moved or every i in 0..at { is_settled(trace, owners, links[i]) }
+
+    reference = trace.heap.snapshot.references[id]
+    owner = owners[reference.to] else continue
+    shared = shared_owner(trace, owners, owner, reference.from)
+    if shared != owner {
+      proof retainers_retain_holder(trace, id)
+      prove is_fair_owner(trace, reference.to, shared)
+      owners[reference.to] = shared
+      has_moved = true
+    }
+  }
+
+  has_moved
+}
+
+// The nearest object that both are under.
+fn shared_owner(trace: Trace, owners: [ObjectId?], first: ObjectId, second: ObjectId) -> ObjectId? {
+  proved require is_fair_guess(trace, owners)
+  proved require trace.rank_of(first) >= 0 and trace.rank_of(second) >= 0
+  claim if result is some(shared) {
+    0 <= trace.rank_of(shared) <= trace.rank_of(first) and is_under(trace, owners, second, shared)
+  }
+
+  claim has_shared_retainers(trace.heap, first, second, result)
+
+  var left = first, right = second
+  while left != right {
+    invariant 0 <= trace.rank_of(left) <= trace.rank_of(first) and trace.rank_of(right) >= 0
+    invariant is_under(trace, owners, second, right)
+    invariant has_shared_retainers(trace.heap, first, second, left)
+    invariant has_shared_retainers(trace.heap, first, second, right)
+
+    if trace.rank(left) > trace.rank(right) {
+      proof is_alive_without_later(trace, right, left)
+      left = try owners[left]
+    } else {
+      proof is_alive_without_later(trace, left, right)
+      above = try owners[right]
+      proof under_is_transitive(trace, owners, second, right, above)
+      right = above
+    }
+  }
+
+  left
+}
