@@ -38,3 +38,14 @@ pub spec fn Heap.is_alive(self, object: Int) -> Bool { @is_alive_without(object,
 pub spec fn Heap.retains(self, holder: Int, object: Int) -> Bool {
   object == holder or (@is_alive(object) and not @is_alive_without(object, holder))
 }
+
+pub spec fn Heap.ids(self) -> [Int] { range_list(0, @snapshot.objects.size) }
+
+pub spec fn Heap.bytes_if(self, object: Int, is_counted: Bool) -> Int {
+  if is_counted and 0 <= object < @snapshot.objects.size { @snapshot.objects[object].bytes } else { 0 }
+}
+
+// An object's own bytes, plus those of everything that's reachable only through it.
+pub spec fn Heap.retained_size(self, holder: Int) -> Int {
+  @ids().sum(object => @bytes_if(object, @retains(holder, object)))
+}

@@ -54,3 +54,12 @@ pub fn retains(heap: Heap, holder: Int, object: Int) -> Bool {
   object == holder
     or (distances(heap)[object] is not none and distances(heap, removed: holder)[object] is none)
 }
+
+pub fn bytes_where(heap: Heap, is_counted: fn(Int) -> Bool) -> Int {
+  var total = 0
+  for id, object in heap.snapshot.objects {
+    if is_counted(id) { total += object.bytes }
+  }
+
+  total
+}
