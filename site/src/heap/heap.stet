@@ -42,10 +42,25 @@ pub spec fn Heap.retains(self, holder: Int, object: Int) -> Bool {
 pub spec fn Heap.ids(self) -> [Int] { range_list(0, @snapshot.objects.size) }
 
 pub spec fn Heap.bytes_if(self, object: Int, is_counted: Bool) -> Int {
-  if is_counted and 0 <= object < @snapshot.objects.size { @snapshot.objects[object].bytes } else { 0 }
+  if is_counted and 0 <= object < @snapshot.objects.size {
+    @snapshot.objects[object].bytes
+  } else {
+    0
+  }
 }
 
 // An object's own bytes, plus those of everything that's reachable only through it.
 pub spec fn Heap.retained_size(self, holder: Int) -> Int {
   @ids().sum(object => @bytes_if(object, @retains(holder, object)))
+}
+
+// The bytes that are alive here, and not in `after`.
+pub spec fn Heap.freed_size(self, after: Heap) -> Int {
+  @ids().sum(object => @bytes_if(object, @is_alive(object) and not after.is_alive(object)))
+}
+
+// Whether `after` is this heap with one more reference cut.
+pub spec fn Heap.becomes(self, after: Heap, cut: ReferenceId) -> Bool {
+  identical(after.snapshot, @snapshot)
+    and every id: ReferenceId { after.cuts.has(id) == (@cuts.has(id) or id == cut) }
 }

@@ -10,6 +10,7 @@ pub proof fn root_is_alive(heap: Heap, object: ObjectId, avoided: Int) {
 // Whatever a living object holds is alive too.
 pub proof fn held_is_alive(heap: Heap, id: ReferenceId, avoided: Int) {
   require heap.holds(id)
+
   spec reference = heap.snapshot.references[id]
   claim if heap.is_alive_without(reference.from, avoided) and reference.to != avoided {
     heap.is_alive_without(reference.to, avoided)
@@ -19,5 +20,7 @@ pub proof fn held_is_alive(heap: Heap, id: ReferenceId, avoided: Int) {
     if heap.is_chain(chain.links, reference.from, avoided) and reference.to != avoided {
       heap.is_alive_without(reference.to, avoided)
     }
-  } by { prove heap.is_chain(Chain { links: chain.links + [id] }.links, reference.to, avoided) }
+  } by {
+    prove heap.is_chain(Chain { links: chain.links + [id] }.links, reference.to, avoided)
+  }
 }

@@ -128,13 +128,19 @@ pub proof fn is_alive_without_later(trace: Trace, object: ObjectId, avoided: Int
   prove trace.heap.is_chain(Chain { links: found_chain(trace, object) }.links, object, avoided)
 }
 
+pub proof fn avoiding_is_visited(trace: Trace, object: ObjectId, avoided: Int) {
+  claim if trace.heap.is_alive_without(object, avoided) { trace.rank_of(object) >= 0 }
+
+  prove every chain: Chain {
+    if trace.heap.is_chain(chain.links, object, avoided) { trace.rank_of(object) >= 0 }
+  } by {
+    no_chain_is_shorter(trace, chain.links, object, avoided)
+  }
+}
+
 pub proof fn visited_is_alive(trace: Trace, object: ObjectId) {
   claim trace.heap.is_alive(object) == (trace.rank_of(object) >= 0)
 
   if trace.rank_of(object) >= 0 { is_alive_without_later(trace, object, nothing) }
-  prove every chain: Chain {
-    if trace.heap.is_chain(chain.links, object, nothing) { trace.rank_of(object) >= 0 }
-  } by {
-    no_chain_is_shorter(trace, chain.links, object, nothing)
-  }
+  avoiding_is_visited(trace, object, nothing)
 }

@@ -1,0 +1,91 @@
+// All that the page knows about one heap: what's alive, what retains it, and what each cut would
+// free.
+import ./heap { Chain, Heap, held_is_alive, nothing, root_is_alive }
+import ./owners { are_owners, find_owners, is_under }
+import ./retained { retained_sizes }
+import ./snapshot { ObjectId, ReferenceId }
+import ./trace { Trace, avoiding_is_visited, is_alive_without_later, visited_is_alive }
+
+part proofs/analysis
+
+pub type Analysis {
+  pub readonly trace: Trace,
+  pub readonly owners: List<ObjectId?>,
+  pub readonly retained: List<Int>,
+}
+  claim are_owners(@trace, @owners) and @retained.size == @owners.size
+  claim every object, size in @retained { size == @trace.heap.retained_size(object) }
+
+pub fn Analysis.new(heap: Heap) -> Analysis {
+  claim identical(result.trace.heap, heap)
+
+  trace = Trace(heap)
+  owners = find_owners(trace)
+  retained = retained_sizes(trace, owners)
+  Analysis { trace, owners, retained }
+}
+
+pub fn Analysis.retains(self, holder: ObjectId, object: ObjectId) -> Bool {
+  require holder < @owners.size and object < @owners.size
+  claim result == @trace.heap.retains(holder, object)
+
+  var at = object
+  while at != holder {
+    invariant at < @owners.size
+    invariant is_under(@trace, @owners, at, holder) == is_under(@trace, @owners, object, holder)
+
+    owner = @owners[at] else return false
+
+    // Owners only get earlier in the search's order, so there's no need to climb past the holder.
+    if not @trace.is_alive(holder) or @trace.rank(at) < @trace.rank(holder) {
+      proof visited_is_alive(@trace, holder)
+      proof is_alive_without_later(@trace, at, holder)
+      return false
+    }
+
+    at = owner
+  }
+
+  true
+}
+
+// Whether cutting just this reference would free its target, and so all that its target retains.
+// Any other cut frees nothing.
+pub fn Analysis.is_last_hold(self, id: ReferenceId) -> Bool {
+  require id < @trace.heap.snapshot.references.size
+  claim every after: Heap {
+    if @trace.heap.becomes(after, id) { frees_target_or_nothing(@trace.heap, after, id, result) }
+  } by {
+    cut_frees_target_or_nothing(@trace, after, id, result)
+  }
+
+  references = @trace.heap.snapshot.references
+  target = references[id].to
+  @trace.visits[target]?.via == id and @trace.heap.snapshot.incoming[target].all(other => {
+    other == id or not @trace.is_live_reference(other) or @retains(target, references[other].from)
+  })
+}
+
+pub spec fn frees_target_or_nothing(
+  heap: Heap,
+  after: Heap,
+  id: ReferenceId,
+  is_last: Bool,
+) -> Bool {
+  require id < heap.snapshot.references.size
+
+  every object in 0..heap.snapshot.objects.size {
+    (heap.is_alive(object) and not after.is_alive(object))
+      == (is_last and heap.retains(heap.snapshot.references[id].to, object))
+  }
+}
+
+// How many bytes cutting just this reference would free.
+pub fn Analysis.saving(self, id: ReferenceId) -> Int {
+  require id < @trace.heap.snapshot.references.size
+  claim every after: Heap {
+    if @trace.heap.becomes(after, id) { result == @trace.heap.freed_size(after) }
+  }
+
+  if @is_last_hold(id) { @retained[@trace.heap.snapshot.references[id].to] } else { 0 }
+}
