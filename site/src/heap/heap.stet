@@ -55,8 +55,10 @@ pub spec fn Heap.retained_size(self, holder: Int) -> Int {
 }
 
 // The bytes that are alive here, and not in `after`.
-pub spec fn Heap.freed_size(self, after: Heap) -> Int {
-  @ids().sum(object => @bytes_if(object, @is_alive(object) and not after.is_alive(object)))
+pub spec fn Heap.freed_size(self, after: Heap) -> Int { @freed_among(after, @ids()) }
+
+pub spec fn Heap.freed_among(self, after: Heap, ids: [Int]) -> Int {
+  ids.sum(object => @bytes_if(object, @is_alive(object) and not after.is_alive(object)))
 }
 
 // Whether `after` is this heap with one more reference cut.
