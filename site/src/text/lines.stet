@@ -1,0 +1,103 @@
+// Reads one line of a snapshot, which is blank, or is one of these:
+//
+//     NAME SIZE [TYPE] [root]
+//     HOLDER -> HELD [LABEL] [weak]
+import ./sizes { is_unit, read_size }
+import ../heap/snapshot { Object }
+
+pub data Link { from: Text, to: Text, label: Text = "", is_weak: Bool = false }
+pub type Line = blank | object(Object) | link(Link)
+pub data Mistake { message: Text }
+
+// A word in quotes is never an arrow, a unit or a keyword.
+type Word { text: Str, is_quoted: Bool = false }
+
+const arrow = "->"
+const spaces = ascii_set(" \t")
+const brackets = ascii_set("()[]")
+
+pub fn read_line(text: Str) -> Line {
+  words = split_words(text)
+  if words.is_empty() { return :blank }
+  if words.any(word => word.is_arrow()) {
+    :link(read_link(words))
+  } else {
+    :object(read_object(words))
+  }
+}
+
+fn Word.is_arrow(self) -> Bool { not @is_quoted and @text == arrow }
+
+// "(Weak)" counts too, since to take it for a label would silently make the reference strong.
+fn Word.is_keyword(self, keyword: Str) -> Bool {
+  not @is_quoted and @text.trim_chars(brackets).lower_ascii() == keyword
+}
+
+fn split_words(line: Str) -> List<Word> {
+  var words = List<Word>(), rest = line.trim()
+  while not rest.is_empty() {
+    if rest.strip_prefix("\"") is some(quoted) {
+      (text, some(after)) = quoted.cut('"') else fail Mistake { message: "A quote isn’t closed." }
+      if text.is_blank() {
+        fail Mistake { message: "There’s nothing between the quotes." }
+      }
+
+      words.push(Word { text, is_quoted: true })
+      rest = after.trim_start()
+    } else {
+      text = if rest.starts_with(arrow) {
+        rest[..arrow.size]
+      } else {
+        rest.cut_in(spaces).0.cut_text(arrow).0
+      }
+
+      // Only a # by itself starts a comment, since #app and #private are likely names.
+      if text == "#" { break }
+      words.push(Word { text })
+      rest = rest[text.size..].trim_start()
+    }
+  }
+
+  words
+}
+
+fn read_link(words: [Word]) -> Link {
+  if words.size < 3 or not words[1].is_arrow() or words.count(word => word.is_arrow()) > 1 {
+    fail Mistake {
+      message: "A reference is one name, an arrow and another name, as in cache -> photo.",
+    }
+  }
+
+  (label, is_weak) = read_ending(words[3..], "weak", "label")
+  Link { from: words[0].text, to: words[2].text, label, is_weak }
+}
+
+fn read_object(words: [Word]) -> Object {
+  name = words[0].text
+  number = words.get(1)
+    else fail Mistake { message: "“{name}” needs a size after it, such as 64 or 1.5MB." }
+  has_unit = words.get(2) is some(word)
+    and not word.is_quoted
+    and is_unit(word.text)
+    and number.text.bytes.last() is some('0'..='9')
+  end = if has_unit { 3 } else { 2 }
+  size = words[1..end].map(word => word.text).join("")
+  bytes = read_size(size) else fail Mistake {
+    message: "“{size}” isn’t a size. Write a name and then its size, as in photo 1.5MB.",
+  }
+
+  (kind, is_root) = read_ending(words[end..], "root", "type")
+  Object { name, bytes, kind, is_root }
+}
+
+// Returns the one word that isn't `keyword`, if there is one, and whether the keyword is there.
+fn read_ending(words: [Word], keyword: Str, noun: Str) -> (Text, Bool) {
+  others = words.filter(word => not word.is_keyword(keyword))
+  if others.get(1) is some(extra) {
+    fail Mistake {
+      message: "“{extra.text}” is one word too many. Put a {noun} that has spaces in quotes.",
+    }
+  }
+
+  (others.first()?.text else "", others.size < words.size)
+}

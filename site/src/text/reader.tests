@@ -1,0 +1,30 @@
+import ../heap/model { Arrow, Few, heap_of }
+
+fn problem_lines(text: Str) -> List<Size?> {
+  :refused(problems) = read_snapshot(text) else return []
+  problems.map(problem => problem.line)
+}
+
+expect problem_lines("\u{feff}a\u{a0}8 root\r\n\r\na -> a\r\n") == []
+expect problem_lines("") == [none]
+expect problem_lines("a 8\nb 8\na -> b") == [none]
+expect problem_lines("a 8 root\n\na 9\nb big\na -> b") == [3, 4]
+expect problem_lines("a 8 root\na -> A\nc -> a") == [2, 3]
+expect problem_lines("a 5000TB root\nb 5000TB") == [2]
+
+test "a snapshot reads back, even with its references first" (
+  arrows: List<Arrow>,
+  other_root: Few,
+) {
+  made = heap_of(arrows, other_root: other_root).snapshot
+  var text = ""
+  for reference in made.references {
+    text.add("o{reference.from} -> o{reference.to} {if reference.is_weak { "weak" } else { "" }}\n")
+  }
+
+  for object in made.objects {
+    text.add("{object.name} {object.bytes} {if object.is_root { "root" } else { "" }}\n")
+  }
+
+  expect read_snapshot(text) == :accepted(made)
+}
