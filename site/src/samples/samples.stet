@@ -1,4 +1,6 @@
 // Made-up leaky apps. Each opens at its suspect, the object that should have gone.
+import ../heap/snapshot { ObjectId, Snapshot }
+import ../text/reader { read_snapshot }
 
 pub table Sample | title: Str      | suspect: Str {
   gallery        | "Photo gallery" | "lightbox"
@@ -25,4 +27,13 @@ pub fn Sample.story(self) -> Text {
     :server =>
       "Every request here was answered long ago, but the rows that they read are still around."
   }
+}
+
+pub fn Sample.snapshot(self) -> Frozen<Snapshot> {
+  :accepted(snapshot) = read_snapshot(@listing()) else panic("a sample has a mistake")
+  snapshot
+}
+
+pub fn Sample.suspect_id(self) -> ObjectId {
+  @snapshot().objects.find_where(it => it.name == @suspect) else panic("a sample has no suspect")
 }

@@ -1,0 +1,49 @@
+// The centered object's shortest chain from a root.
+import ../facts { ReferenceFacts, chain_to }
+import ../session
+import ./object_card { ObjectCard }
+
+// A long chain starts out with just its ends showing.
+const links_at_each_end = 3
+const links_per_press = 50
+
+pub view Chain() {
+  var head = links_at_each_end
+  live links = chain_to(session.experiment, session.centered)
+  live hidden = @links.size - @head - links_at_each_end
+
+  first = @links.first() else return
+
+  <section class="chain">
+    <h3 class="caption">
+      if session.centered_object.fate is :alive {
+        "Shortest chain from a root"
+      } else {
+        "Shortest chain before your cuts"
+      }
+    </h3>
+    <ol>
+      <li><ObjectCard object={first.from}/></li>
+      if @hidden > 1 {
+        for link in @links[..@head] { <Link link={link}/> }
+        <li>
+          <button class="small ghost" on.click={@head += links_per_press}>
+            "{@hidden.with_commas()} more…"
+          </button>
+        </li>
+        for link in @links[@head + @hidden..] { <Link link={link}/> }
+      } else {
+        for link in @links { <Link link={link}/> }
+      }
+    </ol>
+  </section>
+}
+
+view Link(link: ReferenceFacts) {
+  <li class="is-{link.grip.name}">
+    <span class="wire"></span>
+    <small class="name">{link.label}</small>
+    <span class="wire arrow"></span>
+    <ObjectCard object={link.to}/>
+  </li>
+}

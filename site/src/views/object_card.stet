@@ -1,0 +1,25 @@
+import icons { Icon }
+import ../facts { ObjectFacts }
+import ../session
+import ../text/sizes { size_text }
+
+// A button that centers an object.
+pub view ObjectCard(object: ObjectFacts) {
+  <button
+    class="plain object is-{object.fate.name}"
+    class.is-root={object.is_root}
+    class.is-centered={object.id == session.centered}
+    aria-label="Center {object.name}"
+    on.click={session.center(object.id)}
+  >
+    <span class="title">
+      if object.is_root { <Icon name={icons.anchor}/> }
+      <span class="name clipped">{object.name}</span>
+    </span>
+    <small class="clipped">{standing(object)}</small>
+  </button>
+}
+
+pub fn standing(object: ObjectFacts) -> Text {
+  if object.retained is some(bytes) { "retains {size_text(bytes)}" } else { object.fate.name }
+}
