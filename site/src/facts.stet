@@ -1,6 +1,7 @@
 // What the page says about one object or one reference, as plain values for the views to draw.
 import ./heap/experiment { Experiment, Fate }
 import ./heap/snapshot { ObjectId, ReferenceId }
+import ./text/sizes { size_text }
 
 // Only a living object has a `retained` size.
 pub data ObjectFacts {
@@ -65,4 +66,19 @@ pub fn chain_to(experiment: Experiment, object: ObjectId) -> List<ReferenceFacts
   analysis = if experiment.fate(object) is :alive { experiment.now } else { experiment.before }
   links = analysis.trace.shortest_chain(object) else return []
   links.map(id => reference_facts(experiment, id))
+}
+
+pub fn ReferenceFacts.title(self) -> Text {
+  ends = "{@from.name} → {@to.name}"
+  if @label.is_empty() { ends } else { "{ends} ({@label})" }
+}
+
+// What cutting the reference would do, or why there's no point.
+pub fn ReferenceFacts.effect(self) -> Text {
+  match @grip {
+    :strong => if @saving is some(bytes) { "frees {size_text(bytes)}" } else { "frees nothing" }
+    :weak => "weak"
+    :cut => "cut"
+    :idle => "dead holder"
+  }
 }

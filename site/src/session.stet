@@ -1,12 +1,29 @@
-// The page's state: which snapshot is open, and which of its objects is centered.
+// The page's state: which snapshot is open, which of its objects is centered, and what's been cut.
+import extra/undo
 import ./facts { object_facts }
 import ./heap/experiment { Experiment }
-import ./heap/snapshot { ObjectId }
+import ./heap/snapshot { ObjectId, ReferenceId }
 import ./samples/samples { Sample }
 
-pub var experiment = Experiment(Sample.gallery.snapshot())
+var uncut = Experiment(Sample.gallery.snapshot())
 pub var centered: ObjectId = Sample.gallery.suspect_id()
+pub var cuts = Set<ReferenceId>()
+var cut_history = undo.History<Set<ReferenceId>>.new()
 
+pub live experiment = @uncut.with_cuts(@cuts.keys())
 pub live centered_object = object_facts(@experiment, @centered)
+pub live can_undo = @cut_history.can_undo()
+pub live can_redo = @cut_history.can_redo()
 
 pub fn center(object: ObjectId) { @centered = object }
+
+pub fn toggle_cut(id: ReferenceId) {
+  if @cuts.has(id) { set_cuts(@cuts.filter(cut => cut != id)) } else { cut_all([id]) }
+}
+
+pub fn cut_all(ids: [ReferenceId]) { set_cuts(@cuts.union(Set.of(ids))) }
+pub fn restore_all() { set_cuts(Set()) }
+pub fn undo_cuts() { @cut_history.undo(edit @cuts) }
+pub fn redo_cuts() { @cut_history.redo(edit @cuts) }
+
+fn set_cuts(wanted: Set<ReferenceId>) { @cut_history.change(edit @cuts, it => it = wanted) }

@@ -2,6 +2,8 @@
 ol { display: flex; flex-wrap: wrap; row-gap: 0.5rem; margin: 0; padding: 0; list-style: none; }
 li { --wire: var(--input); display: flex; align-items: center; max-width: 100%; margin: 0; }
 li.is-strong { --wire: var(--primary-text); }
+li.is-cut { --wire: var(--cut); }
+li.is-cut .wire { border-top-style: dotted; }
 
 .wire { position: relative; flex: none; width: 10px; border-top: 2px solid var(--wire); }
 .arrow { margin-right: 6px; }

@@ -1,6 +1,7 @@
 // The centered object's shortest chain from a root.
 import ../facts { ReferenceFacts, chain_to }
 import ../session
+import ./cut_button { CutButton }
 import ./object_card { ObjectCard }
 
 // A long chain starts out with just its ends showing.
@@ -42,7 +43,7 @@ pub view Chain() {
 view Link(link: ReferenceFacts) {
   <li class="is-{link.grip.name}">
     <span class="wire"></span>
-    <small class="name">{link.label}</small>
+    <CutButton link={link}/>
     <span class="wire arrow"></span>
     <ObjectCard object={link.to}/>
   </li>

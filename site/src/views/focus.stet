@@ -1,4 +1,5 @@
 // The panel that answers the page's question for the centered object.
+import icons { Icon }
 import ../facts { ObjectFacts }
 import ../heap/plan { fewest_cuts }
 import ../session
@@ -12,6 +13,16 @@ pub view Focus() {
       <hgroup aria-live="polite">
         <Verdict object={session.centered_object} routes={@needed_cuts.size}/>
       </hgroup>
+      if not @needed_cuts.is_empty() {
+        <button
+          class="primary"
+          data-tip="Makes the fewest cuts that free it."
+          on.click={session.cut_all(@needed_cuts)}
+        >
+          <Icon name={icons.scissors}/>
+          "Free it with {@needed_cuts.size.with_noun("cut", "cuts")}"
+        </button>
+      }
     </header>
     <Chain key={session.centered}/>
   </section>

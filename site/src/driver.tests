@@ -1,0 +1,9 @@
+// Steps that the page tests share. An object or a reference may be drawn in several panels at once,
+// so each step says which panel it means.
+import test_tabs { BrowserTab, css }
+
+pub fn control(panel: Str, label: Str) -> Text { css("{panel} [aria-label=\"{label}\"]") }
+
+pub fn heading(tab: BrowserTab) -> Text { tab.texts(css(".focus h2")).join("") }
+pub fn freed(tab: BrowserTab) -> Text { tab.texts(css(".freed strong")).join("") }
+pub fn chain_names(tab: BrowserTab) -> List<Text> { tab.texts(css(".chain .object .name")) }

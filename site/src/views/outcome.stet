@@ -1,0 +1,86 @@
+// What the cuts would free, and the list of them.
+import icons { Icon }
+import ../facts { ReferenceFacts, reference_facts }
+import ../session
+import ../text/sizes { percent_text, size_text }
+import ./cut_button { CutButton }
+
+pub view Outcome() {
+  <aside class="panel outcome" tabindex="-1" aria-label="Your experiment">
+    <Freed/>
+    if not session.cuts.is_empty() { <Cuts/> }
+  </aside>
+}
+
+view Freed() {
+  live freed = session.experiment.total(:freed)
+  live was_alive = @freed.bytes + session.experiment.total(:alive).bytes
+
+  <section>
+    <header>
+      <h2 class="caption">"Would be freed"</h2>
+      <button
+        class="ghost icon small"
+        aria-label="Undo"
+        data-tip="Undo"
+        disabled={not session.can_undo}
+        on.click={session.undo_cuts()}
+      >
+        <Icon name={icons.undo_2}/>
+      </button>
+      <button
+        class="ghost icon small"
+        aria-label="Redo"
+        data-tip="Redo"
+        disabled={not session.can_redo}
+        on.click={session.redo_cuts()}
+      >
+        <Icon name={icons.redo_2}/>
+      </button>
+    </header>
+    <div class="freed" class.has-some={@freed.objects > 0} role="status">
+      <strong>{size_text(@freed.bytes)}</strong>
+      <div class="gauge">
+        <div style.width="{100.0 * F64(@freed.bytes) / F64(max(@was_alive, 1))}%"></div>
+      </div>
+      <p>
+        if @freed.objects > 0 {
+          "{@freed.objects.with_noun("object", "objects")}, "
+          "{percent_text(@freed.bytes, @was_alive)} of the {size_text(@was_alive)} that was alive."
+        } else if session.cuts.is_empty() {
+          "Press the scissors on any reference to see what would go with it."
+        } else {
+          "Everything that was alive still has a strong route from a root."
+        }
+      </p>
+    </div>
+  </section>
+}
+
+view Cuts() {
+  <section class="cuts">
+    <header>
+      <h2 class="caption">"Your cuts ({session.cuts.size.with_commas()})"</h2>
+      <button class="ghost small" on.click={session.restore_all()}>"Restore all"</button>
+    </header>
+    <ul>
+      for id in session.cuts.keys() row_height 46 {
+        <Row link={reference_facts(session.experiment, id)}/>
+      }
+    </ul>
+  </section>
+}
+
+view Row(link: ReferenceFacts) {
+  <li>
+    <button
+      class="plain ends name"
+      aria-label="Center {link.to.name}"
+      on.click={session.center(link.to.id)}
+    >
+      <small class="clipped">"{link.from.name} →"</small>
+      <span class="clipped">{link.to.name}</span>
+    </button>
+    <CutButton link={link}/>
+  </li>
+}

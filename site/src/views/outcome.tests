@@ -1,0 +1,44 @@
+import test_tabs { css, open_tab }
+import ../driver { chain_names, control, freed, heading }
+
+with test_tabs
+
+test "the first cut shows the second route, and the second frees the lightbox" {
+  tab = open_tab("/")
+  expect tab.texts(css(".chain .effect")) == ["frees 4.4 kB", "frees 200 B", "frees nothing"]
+  tab.click(control(".chain", "Cut onResize → lightbox (this)"))
+  expect freed(tab) == "0 B"
+  expect tab.is_visible("Everything that was alive still has a strong route from a root.")
+  expect chain_names(tab) == ["timers", "slideshow", "nextSlide", "lightbox"]
+
+  // That's the lightbox, its two elements, its slides, and three photos with their pixels.
+  tab.click(control(".chain", "Cut nextSlide → lightbox (self)"))
+  expect freed(tab) == "23.6 MB"
+  expect tab.is_visible("10 objects, 76% of the 31.0 MB that was alive.")
+  expect heading(tab) == "lightbox would be freed"
+  expect tab.is_visible("Shortest chain before your cuts")
+  expect tab.texts(css(".chain .effect")) == ["frees 4.4 kB", "frees 200 B", "cut"]
+}
+
+test "restoring either cut brings everything back" {
+  tab = open_tab("/")
+  tab.click("Free it with 2 cuts")
+  expect tab.texts(css(".cuts .ends small")) == ["onResize →", "nextSlide →"]
+  title = each("onResize → lightbox (this)", "nextSlide → lightbox (self)")
+  tab.click(control(".cuts", "Restore {title}"))
+  expect freed(tab) == "0 B" and tab.is_visible("Free it with 1 cut")
+}
+
+test "cuts that were made together are undone together" {
+  tab = open_tab("/")
+  expect tab.is_disabled("Undo")
+  tab.click("Free it with 2 cuts")
+  tab.click("Restore all")
+  expect freed(tab) == "0 B"
+  tab.click("Undo")
+  expect freed(tab) == "23.6 MB"
+  tab.click("Undo")
+  expect tab.count(css(".cuts")) == 0 and tab.is_disabled("Undo")
+  tab.click("Redo")
+  expect tab.is_visible("Your cuts (2)")
+}
