@@ -15,7 +15,7 @@
   --cut-soft: var(--destructive-soft);
 }
 
-body { background: light-dark(#f3f3f8, #0e0e13); }
+html, body { background: light-dark(#f3f3f8, #0e0e13); }
 
 .panel {
   min-width: 0;

@@ -14,8 +14,9 @@ pub data ObjectFacts {
   retained: Int?,
 }
 
-// An idle reference is strong, but holds nothing, since its holder is dead.
-pub type Grip = strong | weak | cut | idle
+// Two kinds of strong reference are never the reason that their target is alive. An idle one has a
+// dead holder, and a looped one has a holder that's only alive because the target is.
+pub type Grip = strong | weak | cut | idle | looped
 
 // `saving` is what cutting the reference would free, on top of the cuts that have been made.
 pub data ReferenceFacts {
@@ -43,22 +44,22 @@ pub fn object_facts(experiment: Experiment, id: ObjectId) -> ObjectFacts {
 
 pub fn reference_facts(experiment: Experiment, id: ReferenceId) -> ReferenceFacts {
   reference = experiment.snapshot.references[id]
-  from = object_facts(experiment, reference.from)
   ReferenceFacts {
     id,
-    from,
+    from: object_facts(experiment, reference.from),
     to: object_facts(experiment, reference.to),
     label: reference.label,
-    grip: grip_of(experiment.is_cut(id), reference.is_weak, from.fate),
+    grip: grip_of(experiment, id),
     saving: if experiment.now.is_last_hold(id) { experiment.now.saving(id) } else { none },
   }
 }
 
-table grip_of(is_cut: Bool, is_weak: Bool, holder: Fate) -> Grip {
-  true | _    | _      => :cut
-  _    | true | _      => :weak
-  _    | _    | :alive => :strong
-  _    | _    | _      => :idle
+fn grip_of(experiment: Experiment, id: ReferenceId) -> Grip {
+  reference = experiment.snapshot.references[id]
+  if experiment.is_cut(id) { return :cut }
+  if reference.is_weak { return :weak }
+  if experiment.fate(reference.from) is not :alive { return :idle }
+  if experiment.now.retains(reference.to, reference.from) { :looped } else { :strong }
 }
 
 // An object's shortest chain from a root. For one that's been freed, it's the chain that it had.
@@ -80,5 +81,24 @@ pub fn ReferenceFacts.effect(self) -> Text {
     :weak => "weak"
     :cut => "cut"
     :idle => "dead holder"
+    :looped => "loops back"
   }
+}
+
+// The references to an object, nearest to a root first. This order and the next ignore the cuts, so
+// that a reference doesn't move from under the pointer when it's cut.
+pub fn holders_of(experiment: Experiment, object: ObjectId) -> List<ReferenceId> {
+  experiment.snapshot.incoming[object].sorted_by(id => {
+    reference = experiment.snapshot.references[id]
+    depth = experiment.before.trace.visits[reference.from]?.depth
+    (reference.is_weak, depth is none, depth else 0)
+  })
+}
+
+// The references from an object, starting with those that hold the most.
+pub fn holdings_of(experiment: Experiment, object: ObjectId) -> List<ReferenceId> {
+  experiment.snapshot.outgoing[object].sorted_by(id => {
+    reference = experiment.snapshot.references[id]
+    (reference.is_weak, -experiment.before.saving(id), -experiment.before.retained[reference.to])
+  })
 }

@@ -40,7 +40,7 @@ timers -> slideshow     [0]
 slideshow -> nextSlide  callback
 nextSlide -> lightbox   self
 analytics -> lightbox   lastView weak
-lightbox -> app         app
+lightbox -> grid        opener weak
 
 # It has its own elements, which are no longer in the document.
 overlay     180kB  "Detached div"

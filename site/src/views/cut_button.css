@@ -1,6 +1,7 @@
 .cutter {
   display: inline-flex;
   align-items: center;
+  justify-content: start;
   gap: 0.375rem;
   box-sizing: border-box;
   max-width: 10rem;

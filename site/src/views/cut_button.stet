@@ -26,6 +26,7 @@ fn advice(link: ReferenceFacts) -> Text {
     :strong if link.saving is not none => "Cut this to free {link.to.name} and all that it retains."
     :strong if link.to.is_root => "{link.to.name} is a root, so it stays alive without this."
     :strong => "{link.to.name} has another strong route, so it stays alive without this."
+    :looped => "{link.to.name} retains {link.from.name}, and a cycle can’t keep itself alive."
     :weak => "A weak reference keeps nothing alive."
     :cut => "Restore this reference."
     :idle => "{link.from.name} isn’t alive, so this keeps nothing alive."

@@ -4,6 +4,7 @@ import ../facts { ObjectFacts }
 import ../heap/plan { fewest_cuts }
 import ../session
 import ./chain { Chain }
+import ./neighbors { Neighbors }
 
 pub view Focus() {
   live needed_cuts = fewest_cuts(session.experiment.now.trace, session.centered)
@@ -25,6 +26,7 @@ pub view Focus() {
       }
     </header>
     <Chain key={session.centered}/>
+    <Neighbors key={session.centered}/>
   </section>
 }
 

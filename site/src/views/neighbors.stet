@@ -1,0 +1,95 @@
+// The centered object, wired to what holds it on one side and to what it holds on the other.
+import extra/data_table/pagination
+import ../facts { ObjectFacts, ReferenceFacts, holders_of, holdings_of, reference_facts }
+import ../heap/snapshot { ReferenceId }
+import ../session
+import ../text/sizes { size_text }
+import ./cut_button { CutButton }
+import ./object_card { ObjectCard }
+
+const rows_per_page = 6
+
+table Side | title: Str | when_empty: Str {
+  holders  | "Held by"  | "Nothing refers to it."
+  holdings | "Holds"    | "It refers to nothing."
+}
+
+pub view Neighbors() {
+  <div class="frame">
+    <div class="neighbors">
+      <Wing side={:holders} ids={holders_of(session.experiment, session.centered)}/>
+      <Hub object={session.centered_object}/>
+      <Wing side={:holdings} ids={holdings_of(session.experiment, session.centered)}/>
+    </div>
+  </div>
+}
+
+view Hub(object: ObjectFacts) {
+  <div class="hub is-{object.fate.name}" class.is-root={object.is_root}>
+    <strong class="name">{object.name}</strong>
+    if not object.kind.is_empty() { <small>{object.kind}</small> }
+    <dl>
+      <Figure label="Own size" bytes={object.bytes}/>
+      if object.retained is some(bytes) { <Figure label="Retains" bytes={bytes}/> }
+    </dl>
+  </div>
+}
+
+view Figure(label: Str, bytes: Int) {
+  <dt>{label}</dt>
+  <dd data-tip={bytes.with_noun("byte", "bytes")}>{size_text(bytes)}</dd>
+}
+
+view Wing(side: Side, ids: List<ReferenceId>) {
+  var page: Size = 1
+  live start = (@page - 1) * rows_per_page
+  live links = ids[@start..min(@start + rows_per_page, ids.size)].map(
+    id => reference_facts(session.experiment, id)
+  )
+  live chain_end = session.experiment.now.trace.visits[session.centered]?.via
+
+  <h3 class="caption {side.name}">"{side.title} ({ids.size.with_commas()})"</h3>
+  <div class="wing {side.name}">
+    if ids.is_empty() {
+      <p>{side.when_empty}</p>
+    } else {
+      <ul>
+        for link in @links {
+          <li class="is-{link.grip.name}" class.in-chain={link.id == @chain_end}>
+            <div class="end-object">
+              <ObjectCard object={if side is :holders { link.from } else { link.to }}/>
+            </div>
+            <span class="wire"></span>
+            <div class="label"><CutButton link={link}/></div>
+          </li>
+        }
+      </ul>
+      <Wires links={@links} chain_end={@chain_end}/>
+    }
+  </div>
+  if ids.size > rows_per_page {
+    <div class="pager {side.name}">
+      <pagination.Pagination
+        label={side.title}
+        page={@page}
+        page_count={ids.size.ceil_div(rows_per_page)}
+        on.change={@page = Size(value)}
+      />
+    </div>
+  }
+}
+
+// A curve from the middle of each row to the hub. A row is two units high, and CSS stretches the
+// drawing to fit.
+view Wires(links: List<ReferenceFacts>, chain_end: ReferenceId?) {
+  <svg viewBox="0 0 10 {links.size * 2}" preserveAspectRatio="none" aria-hidden="true">
+    for row, link in links {
+      y = row * 2 + 1
+      <path
+        class="is-{link.grip.name}"
+        class.in-chain={link.id == chain_end}
+        d="M 0 {y} C 5 {y} 3 {links.size} 9 {links.size} H 10"
+      />
+    }
+  </svg>
+}

@@ -1,0 +1,48 @@
+import test_tabs { css, open_tab }
+import ../driver { control, freed, heading }
+
+with test_tabs
+
+test "both sides list their references, with what each cut would free" {
+  tab = open_tab("/")
+  expect tab.texts(css(".holders .object .name"))
+    == ["onResize", "nextSlide", "overlay", "analytics"]
+  expect tab.texts(css(".holders .effect"))
+    == ["frees nothing", "frees nothing", "loops back", "weak"]
+  expect tab.texts(css(".hub dd")) == ["36.0 kB", "23.6 MB"]
+  expect tab.texts(css(".holdings .object .name")) == ["slides", "overlay", "market.jpg", "grid"]
+  expect tab.texts(css(".holdings .effect"))
+    == ["frees 14.5 MB", "frees 3.9 MB", "frees nothing", "weak"]
+}
+
+test "the wires show which reference is in the chain, which is weak and which is cut" {
+  tab = open_tab("/")
+  tab.click(control(".holders", "Cut onResize → lightbox (this)"))
+  expect tab.attribute(css("path.is-cut"), "d") == "M 0 1 C 5 1 3 4 9 4 H 10"
+  expect tab.attribute(css("path.in-chain"), "d") == "M 0 3 C 5 3 3 4 9 4 H 10"
+  expect tab.attribute(css(".holders path.is-weak"), "d") == "M 0 7 C 5 7 3 4 9 4 H 10"
+}
+
+test "cutting a weak reference frees nothing" {
+  tab = open_tab("/")
+  tab.click(control(".holders", "Cut analytics → lightbox (lastView)"))
+  expect freed(tab) == "0 B" and tab.is_visible("Free it with 2 cuts")
+}
+
+test "retained sizes follow the cuts" {
+  tab = open_tab("/")
+  tab.click(control(".holdings", "Cut lightbox → market.jpg (current)"))
+  expect tab.texts(css(".holdings .object small"))[0] == "retains 19.7 MB"
+  tab.click(control(".holdings", "Cut lightbox → slides (slides)"))
+  expect freed(tab) == "19.7 MB"
+  expect tab.texts(css(".hub dd")) == ["36.0 kB", "3.9 MB"]
+}
+
+test "a cycle that's only weakly held is garbage" {
+  tab = open_tab("/")
+  tab.click(control(".holders", "Center analytics"))
+  tab.click(control(".holdings", "Center upload"))
+  expect heading(tab) == "upload is already garbage"
+  expect tab.texts(css(".holders .effect")) == ["dead holder", "weak"]
+  expect tab.count(css(".chain")) == 0
+}
