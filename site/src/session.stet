@@ -10,12 +10,29 @@ pub var centered: ObjectId = Sample.gallery.suspect_id()
 pub var cuts = Set<ReferenceId>()
 var cut_history = undo.History<Set<ReferenceId>>.new()
 
+// The reference whose button has the pointer or the focus.
+var aimed_at: ReferenceId? = none
+
 pub live experiment = @uncut.with_cuts(@cuts.keys())
 pub live centered_object = object_facts(@experiment, @centered)
 pub live can_undo = @cut_history.can_undo()
 pub live can_redo = @cut_history.can_redo()
 
-pub fn center(object: ObjectId) { @centered = object }
+// The object that would be freed, with all that it retains, by the cut that's being aimed at.
+pub live at_stake: ObjectId? = if @aimed_at is some(id) and @experiment.now.is_last_hold(id) {
+  @experiment.snapshot.references[id].to
+} else {
+  none
+}
+
+pub fn aim_at(id: ReferenceId?) { @aimed_at = id }
+
+// This ends the aim, as a change of cuts does. Either may remove the button, which then never hears
+// the pointer leave.
+pub fn center(object: ObjectId) {
+  @aimed_at = none
+  @centered = object
+}
 
 pub fn toggle_cut(id: ReferenceId) {
   if @cuts.has(id) { set_cuts(@cuts.filter(cut => cut != id)) } else { cut_all([id]) }
@@ -26,4 +43,7 @@ pub fn restore_all() { set_cuts(Set()) }
 pub fn undo_cuts() { @cut_history.undo(edit @cuts) }
 pub fn redo_cuts() { @cut_history.redo(edit @cuts) }
 
-fn set_cuts(wanted: Set<ReferenceId>) { @cut_history.change(edit @cuts, it => it = wanted) }
+fn set_cuts(wanted: Set<ReferenceId>) {
+  @aimed_at = none
+  @cut_history.change(edit @cuts, it => it = wanted)
+}

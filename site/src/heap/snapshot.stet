@@ -48,3 +48,7 @@ pub fn Snapshot.add_reference(edit self, take reference: Reference) {
 }
 
 pub fn Snapshot.total_bytes(self) -> Int { @objects.sum(object => object.bytes) }
+
+pub fn Snapshot.object_ids(self) -> List<ObjectId> {
+  List.filled_by(@objects.size, id => ObjectId(id))
+}

@@ -12,6 +12,10 @@ pub view CutButton(link: ReferenceFacts) {
     aria-label="{if is_cut { "Restore" } else { "Cut" }} {link.title()}"
     data-tip={advice(link)}
     on.click={session.toggle_cut(link.id)}
+    on.pointerenter={session.aim_at(link.id)}
+    on.pointerleave={session.aim_at(none)}
+    on.focus={session.aim_at(link.id)}
+    on.blur={session.aim_at(none)}
   >
     <Icon name={if is_cut { icons.undo_2 } else { icons.scissors }}/>
     <span class="words">

@@ -1,0 +1,93 @@
+// Lays out the memory map. Each object is a block as wide as what it retains, and lies under its
+// owner. Places and widths are in bytes.
+import ./heap/experiment { Experiment, Fate }
+import ./heap/snapshot { ObjectId }
+
+pub const max_rows = 7
+
+// A block that's thinner than one part in this many is left out.
+const thinnest_share = 300
+
+pub data Block { key object: ObjectId, row: Int, start: Int, bytes: Int }
+pub data Zone { key fate: Fate, start: Int, bytes: Int }
+pub data MapLayout { bytes: Int = 0, zones: List<Zone> = [], blocks: List<Block> = [] }
+
+// The living come first, then the freed, and then the garbage.
+pub fn whole_map(experiment: Experiment) -> MapLayout {
+  wide = wide_objects(experiment, experiment.snapshot.total_bytes())
+  var map = MapLayout {}
+  for fate in Fate.all {
+    tops = wide.filter(id => experiment.fate(id) == fate and owner_of(experiment, id) is none)
+    map.add_zone(fate, experiment.total(fate).bytes, side_by_side(experiment, tops, 0, map.bytes))
+  }
+
+  map.add_lower_rows(experiment, wide)
+  map
+}
+
+pub fn map_inside(experiment: Experiment, top: ObjectId) -> MapLayout {
+  var map = MapLayout {}
+  map.add_zone(
+    experiment.fate(top),
+    width_of(experiment, top),
+    side_by_side(experiment, [top], 0, 0),
+  )
+  map.add_lower_rows(experiment, wide_objects(experiment, map.bytes))
+  map
+}
+
+// Freed objects keep the shape that they had before the cuts, since all that one retained is freed
+// with it.
+fn owner_of(experiment: Experiment, object: ObjectId) -> ObjectId? {
+  if experiment.fate(object) is :alive { return experiment.now.owners[object] }
+  owner = try experiment.before.owners[object]
+  if experiment.fate(owner) is :freed { owner } else { none }
+}
+
+fn width_of(experiment: Experiment, object: ObjectId) -> Int {
+  analysis = if experiment.fate(object) is :alive { experiment.now } else { experiment.before }
+  analysis.retained[object]
+}
+
+// The objects that are wide enough to see in a map of `bytes`, widest first.
+fn wide_objects(experiment: Experiment, bytes: Int) -> List<ObjectId> {
+  least = max(bytes.ceil_div(thinnest_share), 1)
+  experiment.snapshot.object_ids()
+    .filter(id => width_of(experiment, id) >= least)
+    .sorted_by(id => -width_of(experiment, id))
+}
+
+fn side_by_side(experiment: Experiment, objects: [ObjectId], row: Int, left: Int) -> List<Block> {
+  var blocks = List<Block>(), start = left
+  for object in objects {
+    bytes = width_of(experiment, object)
+    blocks.push(Block { object, row, start, bytes })
+    start += bytes
+  }
+
+  blocks
+}
+
+fn MapLayout.add_zone(edit self, fate: Fate, bytes: Int, top_row: [Block]) {
+  if bytes == 0 { return }
+  @zones.push(Zone { fate, start: @bytes, bytes })
+  @blocks.extend(top_row)
+  @bytes += bytes
+}
+
+fn MapLayout.add_lower_rows(edit self, experiment: Experiment, wide: [ObjectId]) {
+  var owned = Map<ObjectId, List<ObjectId>>()
+  for object in wide {
+    if owner_of(experiment, object) is some(owner) { owned.get_or_insert(owner, []).push(object) }
+  }
+
+  for row in 1..max_rows {
+    for above in @blocks.filter(block => block.row == row - 1) {
+      objects = owned.get(above.object) else continue
+      @blocks.append(side_by_side(experiment, objects, row, above.start))
+    }
+  }
+
+  // With a fixed order, a block's element is never moved, so it can slide to its new place.
+  @blocks.sort_by(block => block.object)
+}

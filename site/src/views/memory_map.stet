@@ -1,0 +1,84 @@
+// Every byte of the snapshot in one picture, which rearranges itself at each cut.
+import ../facts { object_facts }
+import ../map_layout { Block, map_inside, whole_map }
+import ../session
+import ../text/sizes { size_text }
+import ./object_card { standing }
+
+const row_pixels = 28
+
+// Below this percentage of the map, a block has no room for words.
+const least_labeled_share = 3.5
+
+pub view MemoryMap() {
+  var is_zoomed = false
+  live map = if @is_zoomed {
+    map_inside(session.experiment, session.centered)
+  } else {
+    whole_map(session.experiment)
+  }
+
+  live rows = (@map.blocks.map(block => block.row).max() else 0) + 2
+
+  <section class="panel map" tabindex="-1">
+    <header>
+      <hgroup>
+        <h2 class="caption">"Where the memory is"</h2>
+        <p>
+          "A block is as wide as what it retains. The thinnest and deepest show once you zoom in."
+        </p>
+      </hgroup>
+      <div class="segmented" role="group" aria-label="Zoom">
+        <button class="small" aria-pressed={not @is_zoomed} on.click={@is_zoomed = false}>
+          "Everything"
+        </button>
+        <button class="small" aria-pressed={@is_zoomed} on.click={@is_zoomed = true}>
+          "Zoom to centered"
+        </button>
+      </div>
+    </header>
+    <div class="blocks" style.height="{@rows * row_pixels}px">
+      if @map.bytes == 0 { <p>"There are no bytes here to draw."</p> }
+      for zone in @map.zones {
+        words = "{size_text(zone.bytes)} {zone.fate.name}"
+        <div
+          class="zone clipped is-{zone.fate.name}"
+          data-tip={words}
+          style.left="{share(zone.start, @map.bytes)}%"
+          style.width="{share(zone.bytes, @map.bytes)}%"
+        >
+          {words}
+        </div>
+      }
+      for block in @map.blocks { <BlockButton block={block} whole={@map.bytes}/> }
+    </div>
+  </section>
+}
+
+// The blocks are left out of the tab order, since there may be hundreds of them.
+view BlockButton(block: Block, whole: Int) {
+  object = object_facts(session.experiment, block.object)
+  now = session.experiment.now
+
+  <button
+    class="plain block is-{object.fate.name}"
+    class.is-root={object.is_root}
+    class.is-centered={object.id == session.centered}
+    class.is-retained={now.retains(session.centered, object.id)}
+    class.at-stake={session.at_stake is some(top) and now.retains(top, object.id)}
+    style.left="{share(block.start, whole)}%"
+    style.width="{share(block.bytes, whole)}%"
+    style.top="{(block.row + 1) * row_pixels}px"
+    tabindex="-1"
+    aria-label="Center {object.name}"
+    data-tip="{object.name}: {standing(object)}, own size {size_text(object.bytes)}"
+    on.click={session.center(object.id)}
+  >
+    if share(block.bytes, whole) >= least_labeled_share {
+      <span class="name clipped">{object.name}</span>
+      <span class="size">{size_text(block.bytes)}</span>
+    }
+  </button>
+}
+
+fn share(part: Int, whole: Int) -> F64 { F64(part) * 100.0 / F64(whole) }

@@ -1,0 +1,38 @@
+import test_tabs { css, open_tab }
+import ../driver { control, freed, heading }
+
+with test_tabs
+
+test "the zones add up to the snapshot, before and after a cut" {
+  tab = open_tab("/")
+  expect tab.texts(css(".zone")) == ["31.0 MB alive", "2.1 MB garbage"]
+  tab.click("Free it with 2 cuts")
+  expect tab.texts(css(".zone")) == ["7.4 MB alive", "23.6 MB freed", "2.1 MB garbage"]
+  expect tab.count(css(".block.is-freed")) == 10
+}
+
+test "pointing at a reference marks what it would free, and cuts nothing" {
+  tab = open_tab("/")
+  tab.hover(control(".holdings", "Cut lightbox → overlay (element)"))
+  expect tab.texts(css(".at-stake .name")) == ["overlay", "zoomCanvas"] and freed(tab) == "0 B"
+  tab.hover(control(".holdings", "Cut lightbox → market.jpg (current)"))
+  expect tab.count(css(".at-stake")) == 0
+}
+
+test "a block centers its object, and the zoom follows" {
+  tab = open_tab("/")
+  tab.click("Zoom to centered")
+  tab.click(control(".map", "Center overlay"))
+  expect heading(tab) == "Why is overlay still alive?"
+  expect tab.texts(css(".block span")) == ["overlay", "3.9 MB", "zoomCanvas", "3.7 MB"]
+}
+
+test "a block is drawn to scale, under its owner" {
+  tab = open_tab("/")
+  whole = tab.bounding_box(css(".blocks"))
+  slides = tab.bounding_box(control(".map", "Center slides"))
+  harbor = tab.bounding_box(control(".map", "Center harbor.jpg"))
+  expect (harbor.width / whole.width - 6.224 / 33.13).abs() < 0.002
+  expect ((harbor.x - slides.x) / whole.width - 8.324 / 33.13).abs() < 0.002
+  expect harbor.y - slides.y == 28.0
+}
