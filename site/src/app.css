@@ -1,4 +1,4 @@
 .page { max-width: 100rem; margin: 0 auto; padding: 0 1rem 2rem; }
 main { display: grid; grid-template-columns: minmax(0, 1fr) 19rem; gap: 0.75rem; align-items: start; }
-.main-column { display: grid; grid-template-columns: minmax(0, 1fr); gap: 0.75rem; }
+.main-column, .side-column { display: grid; grid-template-columns: minmax(0, 1fr); gap: 0.75rem; }
 .side-column { position: sticky; top: 0.75rem; max-height: calc(100dvh - 1.5rem); overflow-y: auto; }

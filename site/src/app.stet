@@ -1,14 +1,24 @@
 import widgets/tooltips
+import ./session
+import ./views/about { About }
+import ./views/editor { Editor }
 import ./views/focus { Focus }
 import ./views/memory_map { MemoryMap }
 import ./views/outcome { Outcome }
+import ./views/top_bar { TopBar }
 
 view Page() {
   <div class="page">
-    <main>
-      <div class="main-column"><Focus/><MemoryMap/></div>
-      <div class="side-column"><Outcome/></div>
-    </main>
+    <TopBar/>
+    <Workspace key={session.times_opened}/>
+    <Editor/>
     <tooltips.Tooltips/>
   </div>
+}
+
+view Workspace() {
+  <main>
+    <div class="main-column"><Focus/><MemoryMap/></div>
+    <div class="side-column"><About/><Outcome/></div>
+  </main>
 }

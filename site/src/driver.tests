@@ -1,9 +1,22 @@
 // Steps that the page tests share. An object or a reference may be drawn in several panels at once,
 // so each step says which panel it means.
-import test_tabs { BrowserTab, css }
+import test_tabs { BrowserTab, css, open_tab, role }
 
 pub fn control(panel: Str, label: Str) -> Text { css("{panel} [aria-label=\"{label}\"]") }
 
 pub fn heading(tab: BrowserTab) -> Text { tab.texts(css(".focus h2")).join("") }
 pub fn freed(tab: BrowserTab) -> Text { tab.texts(css(".freed strong")).join("") }
 pub fn chain_names(tab: BrowserTab) -> List<Text> { tab.texts(css(".chain .object .name")) }
+
+pub fn open_pasted(text: Str) -> BrowserTab {
+  tab = open_tab("/")
+  tab.click("Paste your own")
+  tab.type("Objects and references", text)
+  tab.click("Explore")
+  tab
+}
+
+pub fn choose(tab: BrowserTab, title: Str) {
+  tab.click("Choose a snapshot")
+  tab.click(role(:menuitemradio, title))
+}

@@ -2,8 +2,18 @@
 import extra/undo
 import ./facts { object_facts }
 import ./heap/experiment { Experiment }
-import ./heap/snapshot { ObjectId, ReferenceId }
+import ./heap/snapshot { ObjectId, ReferenceId, Snapshot }
 import ./samples/samples { Sample }
+import ./source { Source }
+import ./text/reader { read_snapshot }
+
+pub var origin = Source.sample(:gallery)
+
+// The last text that was pasted and accepted. It's kept while a sample is open.
+pub var pasted = ""
+
+// Views that hold ids are keyed by this, since an id means nothing in another snapshot.
+pub var times_opened = 0
 
 var uncut = Experiment(Sample.gallery.snapshot())
 pub var centered: ObjectId = Sample.gallery.suspect_id()
@@ -23,6 +33,31 @@ pub live at_stake: ObjectId? = if @aimed_at is some(id) and @experiment.now.is_l
   @experiment.snapshot.references[id].to
 } else {
   none
+}
+
+pub fn switch_to(choice: Source) {
+  match choice {
+    :sample(sample) => open(choice, sample.snapshot())
+    :pasted => _ = open_text(@pasted)
+  }
+}
+
+// Returns false, and changes nothing, if the text has a mistake.
+pub fn open_text(text: Text) -> Bool {
+  :accepted(snapshot) = read_snapshot(text) else return false
+  @pasted = text
+  open(:pasted, snapshot)
+  true
+}
+
+fn open(from: Source, snapshot: Frozen<Snapshot>) {
+  @origin = from
+  @times_opened += 1
+  @uncut = Experiment(snapshot)
+  @centered = from.suspect(@uncut.before)
+  @cuts.clear()
+  @cut_history.clear()
+  @aimed_at = none
 }
 
 pub fn aim_at(id: ReferenceId?) { @aimed_at = id }

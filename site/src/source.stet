@@ -1,0 +1,19 @@
+// Where the open snapshot came from.
+import ./heap/analysis { Analysis }
+import ./heap/snapshot { ObjectId }
+import ./samples/samples { Sample }
+
+pub type Source = sample(Sample) | pasted
+
+pub fn Source.title(self) -> Text {
+  if self is :sample(sample) { sample.title } else { "Your snapshot" }
+}
+
+// The object to center first. In a pasted snapshot, that's the one that retains the most without
+// being a root, since there's no question why a root is alive.
+pub fn Source.suspect(self, analysis: Analysis) -> ObjectId {
+  if self is :sample(sample) { return sample.suspect_id() }
+  objects = analysis.trace.heap.snapshot.objects
+  analysis.trace.order.max_by(id => (not objects[id].is_root, analysis.retained[id]))
+    else panic("the reader refuses a snapshot that has no root")
+}

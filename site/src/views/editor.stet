@@ -1,0 +1,116 @@
+// The dialog in which a snapshot is pasted, typed or loaded from a file.
+import uploads
+import extra/code_view { CodeField, Mark }
+import widgets/dialog
+import ../session
+import ../text/reader { Problem, read_snapshot }
+
+const example: Str = embed "../samples/example.txt"
+const max_problems_listed = 4
+
+var is_open = false
+
+// The draft outlasts the dialog, so a stray Escape loses nothing.
+var draft = ""
+var was_refused = false
+var has_unreadable_file = false
+
+// Nobody is told about a line that they're still typing, until they've tried to open it.
+live problems: List<Problem> = if @was_refused and read_snapshot(@draft) is :refused(found) {
+  found
+} else {
+  []
+}
+
+pub fn show_editor() {
+  @has_unreadable_file = false
+  @is_open = true
+}
+
+fn explore() {
+  @was_refused = not session.open_text(@draft)
+  @is_open = @was_refused
+}
+
+action load_file(files: List<File>) {
+  restart if running
+
+  text = await Files.read_text(files.first() else return)
+  @has_unreadable_file = text is none
+  @draft = text else return
+}
+
+pub view Editor() {
+  if not @is_open { return }
+  <dialog.Dialog class="editor" aria-label="Paste a snapshot" on.close={@is_open = false}>
+    <h2>"Paste a snapshot"</h2>
+    <div class="body">
+      <uploads.DropZone class="drop" on.files={load_file(value)}>
+        <CodeField
+          aria-label="Objects and references"
+          autofocus
+          placeholder={example}
+          marks={marks(@draft, @problems)}
+          value={edit @draft}
+        />
+      </uploads.DropZone>
+      <Format/>
+    </div>
+    <Problems/>
+    <footer>
+      <uploads.FileButton multiple={false} on.files={load_file(value)}>
+        "Load a file"
+      </uploads.FileButton>
+      if @draft.is_blank() {
+        <button class="ghost" on.click={@draft = example}>"Use this example"</button>
+        if session.origin is :sample(sample) {
+          <button class="ghost" on.click={@draft = sample.listing()}>
+            "Start from the open app"
+          </button>
+        }
+      }
+      <button class="end" on.click={@is_open = false}>"Close"</button>
+      <button class="primary" disabled={@draft.is_blank()} on.click={explore()}>"Explore"</button>
+    </footer>
+  </dialog.Dialog>
+}
+
+view Format() {
+  <div class="format">
+    <h3 class="caption">"A line for each object"</h3>
+    <code>"name size [type] [root]"</code>
+    <p>"Sizes look like 64, 1.5MB or 2KiB. End with "<b>"root"</b>" if it always stays alive."</p>
+    <h3 class="caption">"A line for each reference"</h3>
+    <code>"holder -> held [label] [weak]"</code>
+    <p>"End with "<b>"weak"</b>" if it keeps nothing alive."</p>
+    <p>
+      "Lines may come in any order. Put quotes round words that have spaces. A # by itself starts a comment."
+    </p>
+    <p>"Nothing that you paste leaves your browser."</p>
+  </div>
+}
+
+view Problems() {
+  if @has_unreadable_file {
+    <p class="problems" role="alert">"That file isn’t UTF-8 text."</p>
+  }
+  if @problems.is_empty() { return }
+  <ul class="problems" role="alert">
+    for index, problem in @problems[..min(@problems.size, max_problems_listed)] key index {
+      <li>
+        if problem.line is some(line) { <b>"Line {line}: "</b> }
+        {problem.message}
+      </li>
+    }
+    if @problems.size > max_problems_listed {
+      <li>"And {(@problems.size - max_problems_listed).with_commas()} more."</li>
+    }
+  </ul>
+}
+
+fn marks(text: Str, found: [Problem]) -> List<Mark> {
+  lines = text.lines()
+  found
+    .filter_map(problem => problem.line)
+    .map(line => Mark { line, start: 0, end: lines[line - 1].size })
+}

@@ -1,0 +1,69 @@
+import test_tabs { css, open_tab }
+import ../driver { chain_names, choose, control, freed, heading, open_pasted }
+
+with test_tabs
+
+const field = "Objects and references"
+
+test "a pasted snapshot opens at the object that retains the most" {
+  tab = open_tab("/")
+  tab.click("Free it with 2 cuts")
+  tab.click("Paste your own")
+  expect tab.is_disabled("Explore")
+  tab.click("Use this example")
+  tab.click("Explore")
+  expect heading(tab) == "Why is cache still alive?" and chain_names(tab) == ["window", "cache"]
+  expect tab.is_visible("4 objects (1 root), 4 references (1 weak)")
+  expect freed(tab) == "0 B" and tab.is_disabled("Undo")
+}
+
+test "mistakes are listed by line, and go as they're mended" {
+  tab = open_pasted("app 1kB root\n\ncache big\napp -> cahce")
+  expect tab.texts(css(".problems li"))
+    == ["Line 3: “big” isn’t a size. Write a name and then its size, as in photo 1.5MB."]
+  tab.type(field, "app 1kB root\n\ncache 5\napp -> cahce")
+  expect tab.texts(css(".problems li"))
+    == ["Line 4: No object is called “cahce”. Add a line with its name and size."]
+  tab.type(field, "a\nb\nc\nd\ne\nf")
+  expect tab.texts(css(".problems li")).last() == "And 2 more."
+}
+
+test "closing the dialog keeps both the draft and the experiment" {
+  tab = open_tab("/")
+  tab.click("Free it with 2 cuts")
+  tab.click("Paste your own")
+  tab.type(field, "half typed")
+  tab.click("Explore")
+  tab.press("escape")
+  expect freed(tab) == "23.6 MB"
+  tab.click("Paste your own")
+  expect tab.value(field) == "half typed"
+}
+
+test "a dropped file fills the field, unless it isn't text" {
+  tab = open_tab("/")
+  tab.add_file("heap.txt", "text/plain", "app 8 root".bytes)
+  tab.add_file("heap.bin", "application/octet-stream", [0xff, 0xc0])
+  tab.click("Paste your own")
+  tab.drop_files(field, ["heap.txt"])
+  tab.drop_files(field, ["heap.bin"])
+  expect tab.value(field) == "app 8 root" and tab.is_visible("That file isn’t UTF-8 text.")
+}
+
+test "a pasted snapshot is still there after a look at a sample" {
+  tab = open_pasted("only 0 root")
+  expect tab.is_visible("There are no bytes here to draw.")
+  choose(tab, "API server")
+  expect chain_names(tab) == ["global", "modules", "metrics", "/export"]
+  tab.hover(control(".holdings", "Cut /export → export.rows (rows)"))
+  choose(tab, "Your snapshot")
+  expect heading(tab) == "only is a root"
+  expect tab.is_visible("Nothing refers to it.") and tab.is_visible("It refers to nothing.")
+}
+
+test "choosing the open snapshot again keeps its cuts" {
+  tab = open_tab("/")
+  tab.click("Free it with 2 cuts")
+  choose(tab, "Photo gallery")
+  expect freed(tab) == "23.6 MB"
+}
