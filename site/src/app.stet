@@ -5,6 +5,7 @@ import ./views/editor { Editor }
 import ./views/focus { Focus }
 import ./views/memory_map { MemoryMap }
 import ./views/outcome { Outcome }
+import ./views/tables { Tables }
 import ./views/top_bar { TopBar }
 
 view Page() {
@@ -18,7 +19,7 @@ view Page() {
 
 view Workspace() {
   <main>
-    <div class="main-column"><Focus/><MemoryMap/></div>
+    <div class="main-column"><Focus/><MemoryMap/><Tables/></div>
     <div class="side-column"><About/><Outcome/></div>
   </main>
 }

@@ -1,4 +1,5 @@
 // What the page says about one object or one reference, as plain values for the views to draw.
+import fields
 import ./heap/experiment { Experiment, Fate }
 import ./heap/snapshot { ObjectId, ReferenceId }
 import ./text/sizes { size_text }
@@ -27,6 +28,9 @@ pub data ReferenceFacts {
   grip: Grip,
   saving: Int?,
 }
+
+pub ObjectFacts is fields.Fields
+pub ReferenceFacts is fields.Fields
 
 pub fn object_facts(experiment: Experiment, id: ObjectId) -> ObjectFacts {
   object = experiment.snapshot.objects[id]

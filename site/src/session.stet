@@ -67,6 +67,7 @@ pub fn aim_at(id: ReferenceId?) { @aimed_at = id }
 pub fn center(object: ObjectId) {
   @aimed_at = none
   @centered = object
+  Window.scroll_into_view("verdict")
 }
 
 pub fn toggle_cut(id: ReferenceId) {

@@ -40,16 +40,13 @@ fn is_grouped(digits: Str) -> Bool {
 
 pub fn size_text(bytes: Int) -> Text { printf.format_size(bytes, :decimal) }
 
+pub fn percent(part: Int, whole: Int) -> F64 {
+  if whole == 0 { 0.0 } else { F64(part) * 100.0 / F64(whole) }
+}
+
 // A share is never rounded to all or nothing unless it's exactly that.
 pub fn percent_text(part: Int, whole: Int) -> Text {
-  if part == 0 { return "0%" }
-  if part == whole { return "100%" }
-  percent = F64(part) * 100.0 / F64(whole)
-  if percent < 1.0 {
-    "under 1%"
-  } else if percent > 99.0 {
-    "over 99%"
-  } else {
-    "{percent.to_fixed(0)}%"
-  }
+  share = percent(part, whole)
+  if part > 0 and share < 1.0 { return "under 1%" }
+  if part < whole and share > 99.0 { "over 99%" } else { "{share.to_fixed(0)}%" }
 }

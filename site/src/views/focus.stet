@@ -9,8 +9,8 @@ import ./neighbors { Neighbors }
 pub view Focus() {
   live needed_cuts = fewest_cuts(session.experiment.now.trace, session.centered)
 
-  <section class="panel focus" id="focus" tabindex="-1" aria-label="Centered object">
-    <header>
+  <section class="panel focus" tabindex="-1" aria-label="Centered object">
+    <header id="verdict">
       <hgroup aria-live="polite">
         <Verdict object={session.centered_object} routes={@needed_cuts.size}/>
       </hgroup>

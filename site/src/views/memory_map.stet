@@ -2,7 +2,7 @@
 import ../facts { object_facts }
 import ../map_layout { Block, map_inside, whole_map }
 import ../session
-import ../text/sizes { size_text }
+import ../text/sizes { percent, size_text }
 import ./object_card { standing }
 
 const row_pixels = 28
@@ -44,8 +44,8 @@ pub view MemoryMap() {
         <div
           class="zone clipped is-{zone.fate.name}"
           data-tip={words}
-          style.left="{share(zone.start, @map.bytes)}%"
-          style.width="{share(zone.bytes, @map.bytes)}%"
+          style.left="{percent(zone.start, @map.bytes)}%"
+          style.width="{percent(zone.bytes, @map.bytes)}%"
         >
           {words}
         </div>
@@ -66,19 +66,17 @@ view BlockButton(block: Block, whole: Int) {
     class.is-centered={object.id == session.centered}
     class.is-retained={now.retains(session.centered, object.id)}
     class.at-stake={session.at_stake is some(top) and now.retains(top, object.id)}
-    style.left="{share(block.start, whole)}%"
-    style.width="{share(block.bytes, whole)}%"
+    style.left="{percent(block.start, whole)}%"
+    style.width="{percent(block.bytes, whole)}%"
     style.top="{(block.row + 1) * row_pixels}px"
     tabindex="-1"
     aria-label="Center {object.name}"
     data-tip="{object.name}: {standing(object)}, own size {size_text(object.bytes)}"
     on.click={session.center(object.id)}
   >
-    if share(block.bytes, whole) >= least_labeled_share {
+    if percent(block.bytes, whole) >= least_labeled_share {
       <span class="name clipped">{object.name}</span>
       <span class="size">{size_text(block.bytes)}</span>
     }
   </button>
 }
-
-fn share(part: Int, whole: Int) -> F64 { F64(part) * 100.0 / F64(whole) }

@@ -2,7 +2,7 @@
 import icons { Icon }
 import ../facts { ReferenceFacts, reference_facts }
 import ../session
-import ../text/sizes { percent_text, size_text }
+import ../text/sizes { percent, percent_text, size_text }
 import ./cut_button { CutButton }
 
 pub view Outcome() {
@@ -41,7 +41,7 @@ view Freed() {
     <div class="freed" class.has-some={@freed.objects > 0} role="status">
       <strong>{size_text(@freed.bytes)}</strong>
       <div class="gauge">
-        <div style.width="{100.0 * F64(@freed.bytes) / F64(max(@was_alive, 1))}%"></div>
+        <div style.width="{percent(@freed.bytes, @was_alive)}%"></div>
       </div>
       <p>
         if @freed.objects > 0 {

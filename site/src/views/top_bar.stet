@@ -9,7 +9,9 @@ pub view TopBar() {
   <header>
     <h1><span class="logo"><Icon name={icons.anchor}/></span>"Why Is This Still Alive"</h1>
     <menus.Menu aria-label="Choose a snapshot">
-      view label() { {session.origin.title()} <Icon name={icons.chevron_down}/> }
+      view label() {
+        {session.origin.title()} <Icon name={icons.chevron_down}/>
+      }
       for sample in Sample.all { <Choice choice={:sample(sample)}/> }
       if not session.pasted.is_empty() { <Choice choice={:pasted}/> }
     </menus.Menu>
@@ -23,6 +25,7 @@ pub view TopBar() {
 // Choosing the snapshot that's already open leaves its cuts alone.
 view Choice(choice: Source) {
   is_open = choice == session.origin
+
   <menus.RadioItem checked={is_open} on.click={if not is_open { session.switch_to(choice) }}>
     {choice.title()}
   </menus.RadioItem>

@@ -1,0 +1,17 @@
+.tables { padding-top: 0.5rem; }
+.name { max-width: 16rem; font-size: 13px; font-weight: 600; }
+.name:hover { color: var(--primary-text); }
+.reference { display: grid; grid-template-columns: 9rem; }
+
+.bar {
+  display: inline-flex;
+  width: 4rem;
+  height: 6px;
+  margin-left: 0.625rem;
+  overflow: hidden;
+  border-radius: 3px;
+  background: var(--accent);
+  vertical-align: middle;
+}
+
+.bar span { background: var(--primary); }
