@@ -1,18 +1,24 @@
+import widgets/shortcuts
 import widgets/tooltips
+import ./commands
 import ./session
 import ./views/about { About }
 import ./views/editor { Editor }
 import ./views/focus { Focus }
+import ./views/help { Help }
 import ./views/memory_map { MemoryMap }
 import ./views/outcome { Outcome }
 import ./views/tables { Tables }
 import ./views/top_bar { TopBar }
 
 view Page() {
-  <div class="page">
+  var keys = shortcuts.Listener()
+
+  <div class="page" on.keydown={commands.run(@keys.press(event, commands.all) else return)}>
     <TopBar/>
     <Workspace key={session.times_opened}/>
     <Editor/>
+    <Help/>
     <tooltips.Tooltips/>
   </div>
 }

@@ -1,5 +1,5 @@
 import test_tabs { css, open_tab }
-import ./driver { control }
+import ./driver { control, freed, heading, open_pasted }
 
 with test_tabs
 
@@ -11,4 +11,40 @@ test "the page opens at the gallery's leak, with its shortest chain" {
   tab.click(control(".chain", "Center window"))
   expect tab.texts(css(".focus h2")) == ["window is a root"]
   expect tab.count(css(".chain")) == 0
+}
+
+test "an object is found by its type, and Back returns from it" {
+  tab = open_tab("/")
+  tab.press("/")
+  expect tab.is_focused("Find an object")
+  tab.type("Find an object", "detached")
+  expect tab.texts(css("[role=option] .name")) == ["overlay", "zoomCanvas"]
+  tab.press("enter")
+  expect heading(tab) == "Why is overlay still alive?"
+  tab.click(control(".chain", "Center overlay"))
+  tab.click("Back")
+  expect heading(tab) == "Why is lightbox still alive?" and not tab.is_visible("Back")
+}
+
+test "an exact name is found before a larger object" {
+  tab = open_pasted("app 100 root\na 1\napp -> a")
+  tab.type("Find an object", "a")
+  expect tab.texts(css("[role=option] .name")) == ["a", "app"]
+}
+
+test "the shortcuts do what the help says" {
+  tab = open_tab("/")
+  tab.click("Free it with 2 cuts")
+  tab.click(control(".chain", "Center window"))
+  tab.press("b")
+  expect heading(tab) == "lightbox would be freed"
+  tab.press("ctrl+z")
+  expect freed(tab) == "0 B"
+  tab.press("ctrl+shift+z")
+  expect freed(tab) == "23.6 MB"
+  tab.press("?")
+  expect tab.is_visible("Show this help")
+  tab.press("escape")
+  tab.press("e")
+  expect tab.value("Objects and references") == ""
 }

@@ -17,6 +17,7 @@ pub var times_opened = 0
 
 var uncut = Experiment(Sample.gallery.snapshot())
 pub var centered: ObjectId = Sample.gallery.suspect_id()
+var trail = undo.History<ObjectId>.new()
 pub var cuts = Set<ReferenceId>()
 var cut_history = undo.History<Set<ReferenceId>>.new()
 
@@ -25,6 +26,7 @@ var aimed_at: ReferenceId? = none
 
 pub live experiment = @uncut.with_cuts(@cuts.keys())
 pub live centered_object = object_facts(@experiment, @centered)
+pub live can_go_back = @trail.can_undo()
 pub live can_undo = @cut_history.can_undo()
 pub live can_redo = @cut_history.can_redo()
 
@@ -55,6 +57,7 @@ fn open(from: Source, snapshot: Frozen<Snapshot>) {
   @times_opened += 1
   @uncut = Experiment(snapshot)
   @centered = from.suspect(@uncut.before)
+  @trail.clear()
   @cuts.clear()
   @cut_history.clear()
   @aimed_at = none
@@ -66,8 +69,13 @@ pub fn aim_at(id: ReferenceId?) { @aimed_at = id }
 // the pointer leave.
 pub fn center(object: ObjectId) {
   @aimed_at = none
-  @centered = object
+  @trail.change(edit @centered, it => it = object)
   Window.scroll_into_view("verdict")
+}
+
+pub fn go_back() {
+  @aimed_at = none
+  @trail.undo(edit @centered)
 }
 
 pub fn toggle_cut(id: ReferenceId) {

@@ -11,6 +11,16 @@ pub view Focus() {
 
   <section class="panel focus" tabindex="-1" aria-label="Centered object">
     <header id="verdict">
+      if session.can_go_back {
+        <button
+          class="icon"
+          aria-label="Back"
+          data-tip="Back to the last object"
+          on.click={session.go_back()}
+        >
+          <Icon name={icons.arrow_left}/>
+        </button>
+      }
       <hgroup aria-live="polite">
         <Verdict object={session.centered_object} routes={@needed_cuts.size}/>
       </hgroup>

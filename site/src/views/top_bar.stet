@@ -4,10 +4,13 @@ import ../samples/samples { Sample }
 import ../session
 import ../source { Source }
 import ./editor { show_editor }
+import ./finder { Finder }
+import ./help { show_help }
 
 pub view TopBar() {
   <header>
     <h1><span class="logo"><Icon name={icons.anchor}/></span>"Why Is This Still Alive"</h1>
+    <Finder key={session.times_opened}/>
     <menus.Menu aria-label="Choose a snapshot">
       view label() {
         {session.origin.title()} <Icon name={icons.chevron_down}/>
@@ -18,6 +21,9 @@ pub view TopBar() {
     <button on.click={show_editor()}>
       <Icon name={icons.clipboard_paste}/>
       if session.pasted.is_empty() { "Paste your own" } else { "Edit your own" }
+    </button>
+    <button class="icon" aria-label="Help" data-tip="Help" on.click={show_help()}>
+      <Icon name={icons.circle_help}/>
     </button>
   </header>
 }

@@ -1,0 +1,35 @@
+import widgets/dialog
+import widgets/shortcuts
+import ../commands
+
+var is_open = false
+
+pub fn show_help() { @is_open = true }
+
+pub view Help() {
+  if not @is_open { return }
+  <dialog.Dialog class="help" aria-label="How to read this page" on.close={@is_open = false}>
+    <h2>"How to read this page"</h2>
+    <p>"Press any object to center it. Press any reference to cut it, and again to restore it."</p>
+    <dl class="terms">
+      <dt>"Root"</dt>
+      <dd>"An object that always stays alive, such as a global or a running timer."</dd>
+      <dt>"Alive"</dt>
+      <dd>"A chain of strong references leads to it from a root."</dd>
+      <dt>"Weak"</dt>
+      <dd>"A reference that never keeps anything alive. It’s drawn dashed."</dd>
+      <dt>"Retains"</dt>
+      <dd>"An object’s own bytes, plus those of everything that’s reachable only through it."</dd>
+      <dt>"Freed"</dt>
+      <dd>"It was alive in the snapshot, and wouldn’t be after your cuts."</dd>
+      <dt>"Garbage"</dt>
+      <dd>"It was unreachable already, so it never counts as freed."</dd>
+      <dt>"The map"</dt>
+      <dd>
+        "Each block lies under the nearest object that retains it. What several roots share is in the top row."
+      </dd>
+    </dl>
+    <shortcuts.Sheet commands={commands.all}/>
+    <footer><button on.click={@is_open = false}>"Close"</button></footer>
+  </dialog.Dialog>
+}
