@@ -1,4 +1,5 @@
 import widgets/shortcuts
+import widgets/toasts
 import widgets/tooltips
 import ./commands
 import ./session
@@ -19,6 +20,7 @@ view Page() {
     <Workspace key={session.times_opened}/>
     <Editor/>
     <Help/>
+    <toasts.ToastList/>
     <tooltips.Tooltips/>
   </div>
 }

@@ -1,6 +1,8 @@
-// What the cuts would free, and the list of them.
+// What the cuts would free, the list of them, and which to try next.
 import icons { Icon }
+import widgets/toasts
 import ../facts { ReferenceFacts, reference_facts }
+import ../findings { biggest_cuts, report }
 import ../session
 import ../text/sizes { percent, percent_text, size_text }
 import ./cut_button { CutButton }
@@ -9,6 +11,7 @@ pub view Outcome() {
   <aside class="panel outcome" tabindex="-1" aria-label="Your experiment">
     <Freed/>
     if not session.cuts.is_empty() { <Cuts/> }
+    <Suggestions/>
   </aside>
 }
 
@@ -62,11 +65,41 @@ view Cuts() {
     <header>
       <h2 class="caption">"Your cuts ({session.cuts.size.with_commas()})"</h2>
       <button class="ghost small" on.click={session.restore_all()}>"Restore all"</button>
+      <button
+        class="ghost icon small"
+        aria-label="Copy as text"
+        data-tip="Copy as text"
+        on.click={copy_report()}
+      >
+        <Icon name={icons.clipboard_copy}/>
+      </button>
     </header>
     <ul>
       for id in session.cuts.keys() row_height 46 {
         <Row link={reference_facts(session.experiment, id)}/>
       }
+    </ul>
+  </section>
+}
+
+action copy_report() {
+  skip if running
+
+  if await Clipboard.write(report(session.experiment)) {
+    toasts.show("Your cuts were copied.", kind: :success)
+  } else {
+    toasts.show("This browser wouldn’t copy them.", kind: :error)
+  }
+}
+
+view Suggestions() {
+  live links = biggest_cuts(session.experiment)
+
+  if @links.is_empty() { return }
+  <section class="suggestions">
+    <header><h2 class="caption">"Biggest single cuts"</h2></header>
+    <ul>
+      for link in @links { <Row link={link}/> }
     </ul>
   </section>
 }

@@ -42,3 +42,25 @@ test "cuts that were made together are undone together" {
   tab.click("Redo")
   expect tab.is_visible("Your cuts (2)")
 }
+
+test "the biggest cuts are worked out again once one route is gone" {
+  tab = open_tab("/")
+  effects = css(".suggestions .effect")
+  expect tab.texts(effects) == ["frees 14.5 MB", "frees 8.3 MB", "frees 8.3 MB", "frees 6.2 MB"]
+  tab.click(control(".holders", "Cut nextSlide → lightbox (self)"))
+  expect tab.texts(effects) == ["frees 23.6 MB", "frees 23.6 MB", "frees 23.6 MB", "frees 14.5 MB"]
+  expect tab.texts(css(".suggestions .ends span"))
+    == ["listeners", "onResize", "lightbox", "slides"]
+}
+
+test "the cuts can be copied for a bug report" {
+  tab = open_tab("/")
+  tab.click("Free it with 2 cuts")
+  tab.click("Copy as text")
+  expect tab.copied() == """
+    Cutting these would free 23.6 MB in 10 objects:
+    - onResize → lightbox (this)
+    - nextSlide → lightbox (self)
+
+    """
+}
