@@ -2,6 +2,7 @@ import widgets/shortcuts
 import widgets/toasts
 import widgets/tooltips
 import ./commands
+import ./saving
 import ./session
 import ./views/about { About }
 import ./views/editor { Editor }

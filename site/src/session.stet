@@ -52,6 +52,15 @@ pub fn open_text(text: Text) -> Bool {
   true
 }
 
+// What was saved may be from another version of the page, so ids that don't fit are dropped.
+pub fn resume(from: Source, text: Text, saved_cuts: [ReferenceId], object: ObjectId) {
+  @pasted = text
+  switch_to(from)
+  if @origin != from { return }
+  @cuts = Set.of(saved_cuts.filter(id => id < @uncut.snapshot.references.size))
+  if object < @uncut.snapshot.objects.size { @centered = object }
+}
+
 fn open(from: Source, snapshot: Frozen<Snapshot>) {
   @origin = from
   @times_opened += 1

@@ -1,9 +1,11 @@
 // Where the open snapshot came from.
+import json { Json }
 import ./heap/analysis { Analysis }
 import ./heap/snapshot { ObjectId }
 import ./samples/samples { Sample }
 
 pub type Source = sample(Sample) | pasted
+pub Source is Json
 
 pub fn Source.title(self) -> Text {
   if self is :sample(sample) { sample.title } else { "Your snapshot" }

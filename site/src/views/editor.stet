@@ -23,6 +23,7 @@ live problems: List<Problem> = if @was_refused and read_snapshot(@draft) is :ref
 }
 
 pub fn show_editor() {
+  if @draft.is_blank() { @draft = session.pasted }
   @has_unreadable_file = false
   @is_open = true
 }

@@ -1,0 +1,36 @@
+// Keeps the session through a reload. Each tab has its own, so two tabs never overwrite each other.
+import json { Json }
+import storage
+import ./session
+import ./source { Source }
+
+// The cuts are saved in one value with their snapshot, so they can't be applied to another.
+data Saved {
+  origin: Source = :sample(:gallery),
+  pasted: Text = "",
+  cuts: List<Size> = [],
+  centered: Size = 0,
+}
+
+Saved is Json
+
+live slot = storage.slot("session", Saved {}, area: :session)
+
+var has_resumed = false
+
+task keep_saved {
+  restart on session.times_opened, session.cuts, session.centered
+
+  if not @has_resumed {
+    @has_resumed = true
+    saved = @slot.found else return
+    session.resume(saved.origin, saved.pasted, saved.cuts, saved.centered)
+  } else {
+    @slot.set(Saved {
+      origin: session.origin,
+      pasted: session.pasted,
+      cuts: session.cuts.keys(),
+      centered: session.centered,
+    })
+  }
+}

@@ -1,0 +1,38 @@
+import test_tabs { open_tab }
+import ./driver { control, freed, heading, open_pasted }
+
+with test_tabs
+
+const listing = "app 1 root\ncache 20\nphoto 300\napp -> cache\ncache -> photo"
+
+test "a reload keeps the snapshot, its cuts and the centered object" {
+  tab = open_pasted(listing)
+  tab.click(control(".holdings", "Center photo"))
+  tab.click("Free it with 1 cut")
+  tab.reload()
+  tab.reload()
+  expect heading(tab) == "photo would be freed" and freed(tab) == "300 B"
+  tab.click("Edit your own")
+  expect tab.value("Objects and references") == listing
+}
+
+test "two tabs keep separate experiments" {
+  first = open_pasted(listing)
+  second = open_tab("/")
+  second.click("Free it with 2 cuts")
+  first.click("Free it with 1 cut")
+  first.reload()
+  second.reload()
+  expect freed(first) == "320 B" and freed(second) == "23.6 MB"
+}
+
+test "saved ids that don't fit their snapshot are dropped" {
+  saved = each(
+    Saved { cuts: [900], centered: 900 },
+    Saved { origin: :pasted, pasted: "no snapshot", cuts: [2], centered: 1 },
+  )
+  tab = open_tab("/")
+  tab.store(:session, "session", json.encode(saved))
+  tab.reload()
+  expect heading(tab) == "Why is lightbox still alive?" and not tab.is_visible("Restore all")
+}
