@@ -2,14 +2,14 @@ import widgets/shortcuts
 import widgets/toasts
 import widgets/tooltips
 import ./commands
-import ./saving
+import ./saving  // Its task starts with the page.
 import ./session
 import ./views/about { About }
 import ./views/editor { Editor }
 import ./views/focus { Focus }
 import ./views/help { Help }
 import ./views/memory_map { MemoryMap }
-import ./views/outcome { Outcome }
+import ./views/outcome { Outcome, Tally }
 import ./views/tables { Tables }
 import ./views/top_bar { TopBar }
 
@@ -19,6 +19,7 @@ view Page() {
   <div class="page" on.keydown={commands.run(@keys.press(event, commands.all) else return)}>
     <TopBar/>
     <Workspace key={session.times_opened}/>
+    <Tally/>
     <Editor/>
     <Help/>
     <toasts.ToastList/>

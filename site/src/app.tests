@@ -48,3 +48,13 @@ test "the shortcuts do what the help says" {
   tab.press("e")
   expect tab.value("Objects and references") == ""
 }
+
+test "the page fits a narrow screen, even with long names" {
+  name = "x".repeat(200)
+  tab = open_pasted("app 8 root\n{name} 9 {name}\napp -> {name} {name}\n{name} -> app {name}")
+  tab.resize(each(360, 800), 800)
+  tab.click("Free it with 1 cut")
+  expect not tab.overflows_horizontally(css("html"))
+    and not tab.overflows_horizontally(css(".focus"))
+  expect tab.is_visible("9 B would be freed")
+}

@@ -11,7 +11,7 @@ pub fn chain_names(tab: BrowserTab) -> List<Text> { tab.texts(css(".chain .objec
 pub fn open_pasted(text: Str) -> BrowserTab {
   tab = open_tab("/")
   tab.click("Paste your own")
-  tab.type("Objects and references", text)
+  tab.paste("Objects and references", text)
   tab.click("Explore")
   tab
 }

@@ -35,8 +35,9 @@ pub view Focus() {
         </button>
       }
     </header>
-    <Chain key={session.centered}/>
     <Neighbors key={session.centered}/>
+    // A cut can make the chain longer, so it goes last, where it pushes no other reference aside.
+    <Chain key={session.centered}/>
   </section>
 }
 

@@ -1,5 +1,6 @@
 // Every byte of the snapshot in one picture, which rearranges itself at each cut.
 import ../facts { object_facts }
+import ../heap/experiment { Fate }
 import ../map_layout { Block, map_inside, whole_map }
 import ../session
 import ../text/sizes { percent, size_text }
@@ -9,6 +10,12 @@ const row_pixels = 28
 
 // Below this percentage of the map, a block has no room for words.
 const least_labeled_share = 3.5
+
+table zone_title(fate: Fate) -> Str {
+  :alive   => "Alive"
+  :freed   => "Freed"
+  :garbage => "Garbage"
+}
 
 pub view MemoryMap() {
   var is_zoomed = false
@@ -40,7 +47,7 @@ pub view MemoryMap() {
     <div class="blocks" style.height="{@rows * row_pixels}px">
       if @map.bytes == 0 { <p>"There are no bytes here to draw."</p> }
       for zone in @map.zones {
-        words = "{size_text(zone.bytes)} {zone.fate.name}"
+        words = "{zone_title(zone.fate)} {size_text(zone.bytes)}"
         <div
           class="zone clipped is-{zone.fate.name}"
           data-tip={words}

@@ -5,9 +5,9 @@ with test_tabs
 
 test "the zones add up to the snapshot, before and after a cut" {
   tab = open_tab("/")
-  expect tab.texts(css(".zone")) == ["31.0 MB alive", "2.1 MB garbage"]
+  expect tab.texts(css(".zone")) == ["Alive 31.0 MB", "Garbage 2.1 MB"]
   tab.click("Free it with 2 cuts")
-  expect tab.texts(css(".zone")) == ["7.4 MB alive", "23.6 MB freed", "2.1 MB garbage"]
+  expect tab.texts(css(".zone")) == ["Alive 7.4 MB", "Freed 23.6 MB", "Garbage 2.1 MB"]
   expect tab.count(css(".block.is-freed")) == 10
 }
 

@@ -2,7 +2,7 @@
 
 .neighbors {
   display: grid;
-  grid-template: auto minmax(208px, auto) auto / minmax(0, 1fr) 11.5rem minmax(0, 1fr);
+  grid-template: auto minmax(208px, auto) auto / minmax(0, 1fr) clamp(9.75rem, 18cqw, 14rem) minmax(0, 1fr);
   align-items: center;
   padding-top: 0.875rem;
   border-top: 1px solid var(--border);
@@ -19,7 +19,7 @@ h3.holdings { text-align: end; }
   --fill: var(--selected);
   display: grid;
   grid-area: 2 / 2;
-  padding: 0.875rem 1rem;
+  padding: 0.75rem;
   border: 2px solid var(--tone);
   border-radius: 14px;
   background: var(--fill);
@@ -39,7 +39,7 @@ dd { margin: 0; font-weight: 600; text-align: end; }
 .wing { position: relative; display: flex; grid-row: 2; }
 .wing.holdings, .holdings li { flex-direction: row-reverse; }
 .wing p { margin: 0; color: var(--muted-foreground); }
-ul { width: 78%; margin: 0; padding: 0; list-style: none; }
+ul { width: 83%; margin: 0; padding: 0; list-style: none; }
 li { display: flex; align-items: center; height: 52px; margin: 0; }
 .end-object, .label { display: grid; grid-template-columns: minmax(0, 1fr); min-width: 0; }
 .end-object { flex: 4 1 7rem; max-width: 14rem; }
@@ -54,8 +54,8 @@ path.is-weak { stroke-dasharray: 5 4; }
 path.is-cut { stroke-dasharray: 2 4; }
 
 .wire { position: relative; flex: 1 0 1rem; border-top: 2px var(--line) var(--wire); }
-svg { position: absolute; top: 0; right: 7px; width: calc(22% - 7px); height: 100%; overflow: visible; }
-.holdings svg { right: auto; left: 0; width: 22%; scale: -1 1; }
+svg { position: absolute; top: 0; right: 7px; width: calc(17% - 7px); height: 100%; overflow: visible; }
+.holdings svg { right: auto; left: 0; width: 17%; scale: -1 1; }
 path { fill: none; stroke: var(--wire); stroke-width: 2; vector-effect: non-scaling-stroke; transition: stroke 0.3s; }
 
 /* Arrowheads point into the hub from one side, and into each held object on the other. */

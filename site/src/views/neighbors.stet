@@ -83,7 +83,8 @@ view Wing(side: Side, ids: List<ReferenceId>) {
 // drawing to fit.
 view Wires(links: List<ReferenceFacts>, chain_end: ReferenceId?) {
   <svg viewBox="0 0 10 {links.size * 2}" preserveAspectRatio="none" aria-hidden="true">
-    for row, link in links {
+    // The first row is usually the one in the chain, so it's drawn on top.
+    for row, link in reverse links {
       y = row * 2 + 1
       <path
         class="is-{link.grip.name}"

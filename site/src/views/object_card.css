@@ -4,6 +4,8 @@
   grid-template-columns: minmax(0, 1fr);
   align-content: center;
   box-sizing: border-box;
+  flex: 0 1 auto;
+  min-width: 0;
   max-width: 14rem;
   height: 42px;
   padding: 0 0.625rem;

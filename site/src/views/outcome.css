@@ -13,6 +13,24 @@ p { margin: 0; color: var(--muted-foreground); }
 
 ul { max-height: 14.5rem; margin: 0 -4px; padding: 0 4px; overflow-y: auto; list-style: none; }
 li { display: grid; grid-template-columns: minmax(0, 1fr) 7.75rem; gap: 0.5rem; align-items: center; height: 46px; margin: 0; }
-.ends { display: grid; gap: 0; font-size: 13px; font-weight: 600; line-height: 1.25; text-align: start; }
+.ends { display: grid; grid-template-columns: minmax(0, 1fr); gap: 0; font-size: 13px; font-weight: 600; line-height: 1.25; text-align: start; }
 .ends small { color: var(--muted-foreground); font-size: 11px; font-weight: 400; }
 .ends:hover { color: var(--primary-text); }
+
+.tally {
+  position: sticky;
+  bottom: 0.75rem;
+  z-index: 2;
+  width: fit-content;
+  margin: 0.75rem auto 0;
+  padding: 0.5rem 1rem;
+  border-radius: 2rem;
+  background: var(--foreground);
+  color: var(--card);
+  font-weight: 600;
+  pointer-events: none;
+}
+
+@media (min-width: 1141px) {
+  .tally { display: none; }
+}

@@ -15,6 +15,14 @@ pub view Outcome() {
   </aside>
 }
 
+// On a narrow screen the outcome may be scrolled away, so this keeps its figure in view.
+pub view Tally() {
+  if session.cuts.is_empty() { return }
+  <p class="tally" aria-hidden="true">
+    "{size_text(session.experiment.total(:freed).bytes)} would be freed"
+  </p>
+}
+
 view Freed() {
   live freed = session.experiment.total(:freed)
   live was_alive = @freed.bytes + session.experiment.total(:alive).bytes
