@@ -1,7 +1,8 @@
 // All that the page knows about one heap: what's alive, what retains it, and what each cut would
 // free.
+import ./forest { are_shortcuts, climbs_to, find_shortcuts }
 import ./heap { Chain, Heap, held_is_alive, nothing, root_is_alive }
-import ./owners { are_owners, find_owners, is_under }
+import ./owners { are_owners, find_owners }
 import ./retained { retained_sizes }
 import ./snapshot { ObjectId, ReferenceId }
 import ./trace { Trace, avoiding_is_visited, is_alive_without_later, visited_is_alive }
@@ -12,7 +13,9 @@ pub type Analysis {
   pub readonly trace: Trace,
   pub readonly owners: List<ObjectId?>,
   pub readonly retained: List<Int>,
+  shortcuts: List<ObjectId>,
 }
+  claim are_shortcuts(@trace, @owners, @shortcuts)
   claim are_owners(@trace, @owners) and @retained.size == @owners.size
   claim every object, size in @retained { size == @trace.heap.retained_size(object) }
 
@@ -22,31 +25,15 @@ pub fn Analysis.new(heap: Heap) -> Analysis {
   trace = Trace(heap)
   owners = find_owners(trace)
   retained = retained_sizes(trace, owners)
-  Analysis { trace, owners, retained }
+  shortcuts = find_shortcuts(trace, owners)
+  Analysis { trace, owners, retained, shortcuts }
 }
 
 pub fn Analysis.retains(self, holder: ObjectId, object: ObjectId) -> Bool {
   require holder < @owners.size and object < @owners.size
   claim result == @trace.heap.retains(holder, object)
 
-  var at = object
-  while at != holder {
-    invariant at < @owners.size
-    invariant is_under(@trace, @owners, at, holder) == is_under(@trace, @owners, object, holder)
-
-    owner = @owners[at] else return false
-
-    // Owners only get earlier in the search's order, so there's no need to climb past the holder.
-    if not @trace.is_alive(holder) or @trace.rank(at) < @trace.rank(holder) {
-      proof visited_is_alive(@trace, holder)
-      proof is_alive_without_later(@trace, at, holder)
-      return false
-    }
-
-    at = owner
-  }
-
-  true
+  climbs_to(@trace, @owners, @shortcuts, object, holder)
 }
 
 // Whether cutting just this reference would free its target, and so all that its target retains.

@@ -1,4 +1,7 @@
+import graph
+import random
 import ./model { Arrow, Few, heap_of, object_count, strong }
+import ./snapshot { Object, Reference, Snapshot }
 
 fn savings(arrows: [Arrow]) -> List<Int> {
   analysis = Analysis(heap_of(arrows))
@@ -34,5 +37,43 @@ test "what's retained is what the model says" (arrows: List<Arrow>, holder: Few)
   heap = heap_of(arrows)
   for object in 0..object_count {
     expect Analysis(heap).retains(holder, object) == model.retains(heap, holder, object)
+  }
+}
+
+// A list of one-byte objects that hangs from a root.
+fn linked_list(length: Size) -> Snapshot {
+  var list = Snapshot()
+  for id in 0..length {
+    list.add_object(Object { name: "", bytes: 1, is_root: id == 0 })
+    if id > 0 { list.add_reference(Reference { from: id - 1, to: id }) }
+  }
+
+  list
+}
+
+// Without the shortcuts, this takes billions of steps.
+test "a very long list whose nodes all point back at its head" {
+  length = 200_000
+  var list = linked_list(length)
+  for id in 2..length { list.add_reference(Reference { from: id, to: 1 }) }
+  analysis = Analysis(Heap { snapshot: Frozen.of(list) })
+  expect analysis.saving(0) == length - 1 and analysis.retained[150_000] == 50_000
+}
+
+test "a deep heap with stray references retains what the library says" (seed: u64) {
+  length = 300
+  var list = linked_list(length), rng = random.new(seed)
+  for _ in 0..12 {
+    (a, b) = (Size(rng.below(length)), Size(rng.below(length)))
+    list.add_reference(Reference { from: max(a, b), to: min(a, b) })
+    list.add_reference(Reference { from: a, to: min(a + b % 20, length - 1) })
+  }
+
+  edges = list.references.map(it => (Int(it.from), Int(it.to)))
+  library = (graph.Graph.from_edges(length, edges) else panic("no edge dangles")).dominators(0)
+  analysis = Analysis(Heap { snapshot: Frozen.of(list) })
+  for id in 0..length {
+    expect analysis.owners[id] == library.immediate_dominator(id)
+    expect analysis.retains(id, length - 1) == library.dominates(id, length - 1)
   }
 }

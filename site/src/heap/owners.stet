@@ -4,29 +4,15 @@
 //
 // This is Cooper, Harvey and Kennedy's algorithm. The library's `dominators` has a better worst
 // case, but nothing is proved about its answers, and every retained size rests on these.
+import ./forest { climbs_to, find_shortcuts, is_forest, is_under, under_is_transitive }
 import ./heap { Chain, Heap, held_is_alive, root_is_alive }
 import ./snapshot { ObjectId, ReferenceId }
 import ./trace { Trace, are_live_references, is_alive_without_later, visited_is_alive }
 
 part proofs/owners
 
-// Each owner is alive, and was visited before what it owns.
-pub spec fn is_forest(trace: Trace, owners: [ObjectId?]) -> Bool {
-  owners.size == trace.visits.size and every object in 0..owners.size {
-    if owners[object] is some(owner) { 0 <= trace.rank_of(owner) < trace.rank_of(object) }
-  }
-}
-
-// Whether `holder` is `object`, or its owner, or that one's owner, and so on.
-pub spec fn is_under(trace: Trace, owners: [ObjectId?], object: Int, holder: Int) -> Bool {
-  decreases trace.rank_of(object) + 1
-
-  if object == holder { return true }
-  0 <= object < owners.size
-    and owners[object] is some(owner)
-    and 0 <= trace.rank_of(owner) < trace.rank_of(object)
-    and is_under(trace, owners, owner, holder)
-}
+// A reference that leads back up by more levels than this is checked by way of shortcuts.
+const far = 64
 
 // An object is under exactly those that retain it.
 pub spec fn are_owners(trace: Trace, owners: [ObjectId?]) -> Bool {
@@ -77,13 +63,22 @@ fn raise_owners(trace: Trace, edit owners: List<ObjectId?>, links: [ReferenceId]
   claim is_fair_guess(trace, owners)
   claim result or every id in links { is_settled(trace, owners, id) }
 
+  at_start = copy owners
+  shortcuts = find_shortcuts(trace, at_start)
   var has_moved = false
   for at, id in links {
     invariant is_fair_guess(trace, owners)
+    invariant has_moved or owners == at_start
     invariant has_moved or every i in 0..at { is_settled(trace, owners, links[i]) }
 
     reference = trace.heap.snapshot.references[id]
     owner = owners[reference.to] else continue
+
+    // The shortcuts don't see this pass's moves, but the next pass will. Near references have to
+    // see them at once, so that a run of moves can travel along a list.
+    is_far = trace.depth(reference.from) > trace.depth(reference.to) + far
+    if is_far and climbs_to(trace, at_start, shortcuts, reference.from, owner) { continue }
+
     shared = shared_owner(trace, owners, owner, reference.from)
     if shared != owner {
       proof retainers_retain_holder(trace, id)

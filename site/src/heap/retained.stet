@@ -1,5 +1,6 @@
 // Adds up every object's retained size in one pass, from the leaves of the owners' tree to its top.
-import ./owners { are_owners, is_forest, is_under }
+import ./forest { is_forest, is_under }
+import ./owners { are_owners }
 import ./snapshot { ObjectId }
 import ./trace { Trace }
 

@@ -96,6 +96,10 @@ pub fn Trace.rank(self, object: ObjectId) -> Size {
   @visits[object]?.rank else panic("a dead object has no rank")
 }
 
+pub fn Trace.depth(self, object: ObjectId) -> Size {
+  @visits[object]?.depth else panic("a dead object has no depth")
+}
+
 // Whether a reference is strong, uncut and held by something that's alive.
 pub fn Trace.is_live_reference(self, id: ReferenceId) -> Bool {
   @heap.holds(id) and @visits[@heap.snapshot.references[id].from] is not none

@@ -73,16 +73,6 @@ proof fn first_guess_is_fair(trace: Trace, object: ObjectId) {
   }
 }
 
-proof fn under_is_transitive(trace: Trace, owners: [ObjectId?], low: Int, middle: Int, high: Int) {
-  require is_under(trace, owners, low, middle) and is_under(trace, owners, middle, high)
-  decreases trace.rank_of(low) + 1
-  claim is_under(trace, owners, low, high)
-
-  if low != middle and owners[low] is some(owner) {
-    under_is_transitive(trace, owners, owner, middle, high)
-  }
-}
-
 proof fn retained_is_under(trace: Trace, owners: [ObjectId?], object: ObjectId, holder: ObjectId) {
   require is_fair_guess(trace, owners) and object < owners.size and holder < owners.size
   require trace.heap.retains(holder, object)
