@@ -39,6 +39,7 @@ action load_file(files: List<File>) {
   text = await Files.read_text(files.first() else return)
   @has_unreadable_file = text is none
   @draft = text else return
+  if @is_open { explore() }
 }
 
 pub view Editor() {

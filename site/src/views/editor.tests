@@ -40,14 +40,18 @@ test "closing the dialog keeps both the draft and the experiment" {
   expect tab.value(field) == "half typed"
 }
 
-test "a dropped file fills the field, unless it isn't text" {
+test "a dropped file opens at once, unless it has a mistake or isn't text" {
   tab = open_tab("/")
-  tab.add_file("heap.txt", "text/plain", "app 8 root".bytes)
+  tab.add_file("rootless.txt", "text/plain", "app 8".bytes)
   tab.add_file("heap.bin", "application/octet-stream", [0xff, 0xc0])
+  tab.add_file("heap.txt", "text/plain", "app 8 root".bytes)
   tab.click("Paste your own")
-  tab.drop_files(field, ["heap.txt"])
+  tab.drop_files(field, ["rootless.txt"])
+  expect tab.has_text(css(".problems"), "There’s no root")
   tab.drop_files(field, ["heap.bin"])
-  expect tab.value(field) == "app 8 root" and tab.is_visible("That file isn’t UTF-8 text.")
+  expect tab.value(field) == "app 8" and tab.is_visible("That file isn’t UTF-8 text.")
+  tab.drop_files(field, ["heap.txt"])
+  expect heading(tab) == "app is a root" and not tab.is_visible(field)
 }
 
 test "a pasted snapshot is still there after a look at a sample" {
