@@ -1,15 +1,15 @@
 import test_tabs { css, open_tab }
-import ./driver { control, freed, heading, open_pasted }
+import ./driver { chain_names, control, freed, heading, open_pasted }
 
 with test_tabs
 
 test "the page opens at the gallery's leak, with its shortest chain" {
   tab = open_tab("/")
-  expect tab.texts(css(".focus h2")) == ["Why is lightbox still alive?"]
+  expect heading(tab) == "Why is lightbox still alive?"
   expect tab.is_visible("2 separate routes lead to it from the roots, so no single cut frees it.")
-  expect tab.texts(css(".chain .object .name")) == ["window", "listeners", "onResize", "lightbox"]
+  expect chain_names(tab) == ["window", "listeners", "onResize", "lightbox"]
   tab.click(control(".chain", "Center window"))
-  expect tab.texts(css(".focus h2")) == ["window is a root"]
+  expect heading(tab) == "window is a root"
   expect tab.count(css(".chain")) == 0
 }
 
@@ -57,4 +57,9 @@ test "the page fits a narrow screen, even with long names" {
   expect not tab.overflows_horizontally(css("html"))
     and not tab.overflows_horizontally(css(".focus"))
   expect tab.is_visible("9 B would be freed")
+}
+
+test "the page survives random use" {
+  set_time_limit(120s)
+  open_tab("/").run_random_steps(80)
 }

@@ -1,5 +1,5 @@
 import test_tabs { css, open_tab }
-import ../driver { control, freed, heading }
+import ../driver { control, freed, heading, open_pasted }
 
 with test_tabs
 
@@ -45,4 +45,17 @@ test "a cycle that's only weakly held is garbage" {
   expect heading(tab) == "upload is already garbage"
   expect tab.texts(css(".holders .effect")) == ["dead holder", "weak"]
   expect tab.count(css(".chain")) == 0
+}
+
+test "many references come in pages, which stay put at a cut and start over at a new object" {
+  var text = "app 1 root\nlist 1\napp -> list\n"
+  for id in 1..=8 { text.add("item{id} {id}\nlist -> item{id}\n") }
+  tab = open_pasted(text)
+  names = css(".holdings .object .name")
+  expect tab.texts(names) == ["item8", "item7", "item6", "item5", "item4", "item3"]
+  tab.click(css(".pager button", text: "2"))
+  tab.click(control(".holdings", "Cut list → item2"))
+  expect tab.texts(names) == ["item2", "item1"] and freed(tab) == "2 B"
+  tab.click(control(".holders", "Center app"))
+  expect tab.texts(names) == ["list"]
 }
