@@ -1,9 +1,10 @@
 @import "stet/look";
 
-@palette { color: #5847d6; gray: cool }
+@palette { color: #5847d6 }
 
 /* Each color has one meaning everywhere on the page. The centered object has the palette's own. */
 :root {
+  --background: var(--card);
   --font-size: 14px;
   --radius: 8px;
   --font-names: ui-monospace, "SF Mono", Menlo, Consolas, "Liberation Mono", monospace;

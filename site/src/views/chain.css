@@ -1,4 +1,11 @@
-.chain { display: grid; gap: 0.5rem; grid-template-columns: minmax(0, 1fr); padding-top: 0.875rem; border-top: 1px solid var(--border); }
+.chain {
+  display: grid;
+  gap: 0.5rem;
+  grid-template-columns: minmax(0, 1fr);
+  padding-top: 0.875rem;
+  border-top: 1px solid var(--border);
+}
+
 ol { display: flex; flex-wrap: wrap; row-gap: 0.5rem; margin: 0; padding: 0; list-style: none; }
 li { --wire: var(--input); display: flex; align-items: center; max-width: 100%; margin: 0; }
 li.is-strong { --wire: var(--primary-text); }

@@ -31,9 +31,7 @@ pub view MemoryMap() {
     <header>
       <hgroup>
         <h2 class="caption">"Where the memory is"</h2>
-        <p>
-          "A block is as wide as what it retains. The thinnest and deepest show once you zoom in."
-        </p>
+        <p>"A block is as wide as what it retains. Very thin or deep ones are left out."</p>
       </hgroup>
       <div class="segmented" role="group" aria-label="Zoom">
         <button class="small" aria-pressed={not @is_zoomed} on.click={@is_zoomed = false}>

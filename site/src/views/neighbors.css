@@ -32,7 +32,15 @@ h3.holdings { text-align: end; }
 .hub.is-freed { --tone: var(--freed); --fill: var(--freed-soft); }
 .hub.is-garbage { --tone: var(--muted-foreground); --fill: var(--muted); border-style: dashed; }
 .hub strong { color: var(--tone); font-size: 1.05rem; line-height: 1.25; }
-dl { display: grid; align-items: baseline; grid-template-columns: auto 1fr; gap: 0.125rem 0.5rem; margin: 0.625rem 0 0; }
+
+dl {
+  display: grid;
+  align-items: baseline;
+  grid-template-columns: auto 1fr;
+  gap: 0.125rem 0.5rem;
+  margin: 0.625rem 0 0;
+}
+
 dt { color: var(--muted-foreground); }
 dd { margin: 0; font-weight: 600; text-align: end; }
 
@@ -54,9 +62,25 @@ path.is-weak { stroke-dasharray: 5 4; }
 path.is-cut { stroke-dasharray: 2 4; }
 
 .wire { position: relative; flex: 1 0 1rem; border-top: 2px var(--line) var(--wire); }
-svg { position: absolute; top: 0; right: 7px; width: calc(17% - 7px); height: 100%; overflow: visible; }
+
+svg {
+  position: absolute;
+  top: 0;
+  right: 7px;
+  width: calc(17% - 7px);
+  height: 100%;
+  overflow: visible;
+}
+
 .holdings svg { right: auto; left: 0; width: 17%; scale: -1 1; }
-path { fill: none; stroke: var(--wire); stroke-width: 2; vector-effect: non-scaling-stroke; transition: stroke 0.3s; }
+
+path {
+  fill: none;
+  stroke: var(--wire);
+  stroke-width: 2;
+  vector-effect: non-scaling-stroke;
+  transition: stroke 0.3s;
+}
 
 /* Arrowheads point into the hub from one side, and into each held object on the other. */
 .wing.holders:has(svg)::after, .holdings .wire::after {

@@ -1,4 +1,11 @@
-.outcome { display: grid; gap: 0.75rem; grid-template-columns: minmax(0, 1fr); align-content: start; outline: none; }
+.outcome {
+  display: grid;
+  gap: 0.75rem;
+  grid-template-columns: minmax(0, 1fr);
+  align-content: start;
+  outline: none;
+}
+
 section + section { padding-top: 0.5rem; border-top: 1px solid var(--border); }
 header { display: flex; align-items: center; min-height: 1.75rem; }
 header h2 { flex: 1; }
@@ -6,14 +13,47 @@ p { margin: 0; color: var(--muted-foreground); }
 
 /* The text has room for two lines, so that a cut doesn't move the buttons under it. */
 .freed p { min-height: 2lh; }
-.freed strong { color: var(--muted-foreground); font-size: 2.75rem; letter-spacing: -0.03em; line-height: 1.1; }
+
+.freed strong {
+  color: var(--muted-foreground);
+  font-size: 2.75rem;
+  letter-spacing: -0.03em;
+  line-height: 1.1;
+}
+
 .has-some strong { color: var(--freed); }
-.gauge { height: 6px; margin: 0.5rem 0; overflow: hidden; border-radius: 3px; background: var(--accent); }
+
+.gauge {
+  height: 6px;
+  margin: 0.5rem 0;
+  overflow: hidden;
+  border-radius: 3px;
+  background: var(--accent);
+}
+
 .gauge div { height: 100%; background: var(--success-mark); transition: width 0.5s; }
 
 ul { max-height: 14.5rem; margin: 0 -4px; padding: 0 4px; overflow-y: auto; list-style: none; }
-li { display: grid; grid-template-columns: minmax(0, 1fr) 7.75rem; gap: 0.5rem; align-items: center; height: 46px; margin: 0; }
-.ends { display: grid; grid-template-columns: minmax(0, 1fr); gap: 0; font-size: 13px; font-weight: 600; line-height: 1.25; text-align: start; }
+
+li {
+  display: grid;
+  grid-template-columns: minmax(0, 1fr) 7.75rem;
+  gap: 0.5rem;
+  align-items: center;
+  height: 46px;
+  margin: 0;
+}
+
+.ends {
+  display: grid;
+  grid-template-columns: minmax(0, 1fr);
+  gap: 0;
+  font-size: 13px;
+  font-weight: 600;
+  line-height: 1.25;
+  text-align: start;
+}
+
 .ends small { color: var(--muted-foreground); font-size: 11px; font-weight: 400; }
 .ends:hover { color: var(--primary-text); }
 

@@ -1,5 +1,18 @@
-.tables { --background: var(--card); display: grid; grid-template-columns: minmax(0, 1fr); gap: 0.875rem; padding-top: 0.5rem; }
-.name { display: inline-grid; grid-template-columns: minmax(0, auto); max-width: 16rem; font-size: 13px; font-weight: 600; }
+.tables {
+  display: grid;
+  grid-template-columns: minmax(0, 1fr);
+  gap: 0.875rem;
+  padding-top: 0.5rem;
+}
+
+.name {
+  display: inline-grid;
+  grid-template-columns: minmax(0, auto);
+  max-width: 16rem;
+  font-size: 13px;
+  font-weight: 600;
+}
+
 .name:hover { color: var(--primary-text); }
 .reference { display: grid; grid-template-columns: 9rem; }
 
