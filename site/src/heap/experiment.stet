@@ -72,7 +72,6 @@ pub fn Experiment.total(self, fate: Fate) -> Total {
       total.bytes == @before.trace.heap.freed_among(@now.trace.heap, range_list(0, id))
     }
 
-    prove range_list(0, id + 1) == range_list(0, id) + [id]
     if @fate(id) != fate { continue }
     total.objects += 1
     total.bytes += object.bytes

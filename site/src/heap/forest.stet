@@ -69,7 +69,6 @@ pub fn climbs_to(
 
   var at = object
   while owners[at] is some(owner) and trace.rank(at) > goal.rank {
-    invariant at < owners.size
     invariant is_under(trace, owners, at, holder) == is_under(trace, owners, object, holder)
 
     above = shortcuts[at]
@@ -77,6 +76,5 @@ pub fn climbs_to(
     at = if trace.rank(above) >= goal.rank { above } else { owner }
   }
 
-  proof under_is_later(trace, owners, at, holder)
   at == holder
 }

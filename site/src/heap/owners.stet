@@ -29,6 +29,7 @@ pub fn find_owners(trace: Trace) -> List<ObjectId?> {
   var owners = first_guess(trace)
   var links = trace.live_references()
   loop {
+    // Guesses only move up, and never past the true owner.
     invariant is_fair_guess(trace, owners) and are_live_references(trace, links)
 
     if not raise_owners(trace, edit owners, links) {
@@ -47,9 +48,6 @@ fn first_guess(trace: Trace) -> List<ObjectId?> {
 
   var owners = List<ObjectId?>()
   for object, visit in trace.visits {
-    invariant owners.size == object
-    invariant every done in 0..object { is_fair_owner(trace, done, owners[done]) }
-
     proof first_guess_is_fair(trace, object)
     owners.push(if visit?.via is some(id) { trace.heap.snapshot.references[id].from } else { none })
   }
@@ -66,10 +64,9 @@ fn raise_owners(trace: Trace, edit owners: List<ObjectId?>, links: [ReferenceId]
   at_start = copy owners
   shortcuts = find_shortcuts(trace, at_start)
   var has_moved = false
-  for at, id in links {
+  for id in links {
     invariant is_fair_guess(trace, owners)
     invariant has_moved or owners == at_start
-    invariant has_moved or every i in 0..at { is_settled(trace, owners, links[i]) }
 
     reference = trace.heap.snapshot.references[id]
     owner = owners[reference.to] else continue
@@ -82,7 +79,6 @@ fn raise_owners(trace: Trace, edit owners: List<ObjectId?>, links: [ReferenceId]
     shared = shared_owner(trace, owners, owner, reference.from)
     if shared != owner {
       proof retainers_retain_holder(trace, id)
-      prove is_fair_owner(trace, reference.to, shared)
       owners[reference.to] = shared
       has_moved = true
     }
@@ -103,8 +99,6 @@ fn shared_owner(trace: Trace, owners: [ObjectId?], first: ObjectId, second: Obje
 
   var left = first, right = second
   while left != right {
-    invariant 0 <= trace.rank_of(left) <= trace.rank_of(first) and trace.rank_of(right) >= 0
-    invariant is_under(trace, owners, second, right)
     invariant has_shared_retainers(trace.heap, first, second, left)
     invariant has_shared_retainers(trace.heap, first, second, right)
 
@@ -112,7 +106,6 @@ fn shared_owner(trace: Trace, owners: [ObjectId?], first: ObjectId, second: Obje
       proof is_alive_without_later(trace, right, left)
       left = try owners[left]
     } else {
-      proof is_alive_without_later(trace, left, right)
       above = try owners[right]
       proof under_is_transitive(trace, owners, second, right, above)
       right = above

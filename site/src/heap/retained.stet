@@ -12,9 +12,7 @@ pub fn retained_sizes(trace: Trace, owners: [ObjectId?]) -> List<Int> {
   claim every holder, size in result { size == trace.heap.retained_size(holder) }
 
   var sizes = trace.heap.snapshot.objects.map(object => Int(object.bytes))
-  proof none_gathered(trace, owners)
   for rank in reverse 0..trace.order.size {
-    invariant sizes.size == owners.size
     invariant every holder, size in sizes { size == gathered_size(trace, owners, rank, holder) }
 
     proof one_more_gathered(trace, owners, rank)

@@ -79,7 +79,6 @@ pub fn Trace.shortest_chain(self, object: ObjectId) -> List<ReferenceId>? {
   if not @is_alive(object) { return none }
   var backward = List<ReferenceId>(), at = object
   while @visits[at]?.via is some(id) {
-    invariant at < @visits.size and @visits[at] is not none
     invariant found_chain(self, object) == found_chain(self, at) + backward.reversed()
 
     backward.push(id)

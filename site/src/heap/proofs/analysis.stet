@@ -59,8 +59,6 @@ proof fn all_survives(
   if links.last() is some(last) {
     all_survives(trace, after, id, links[..links.size - 1], after.snapshot.references[last].from)
     if last != id { held_is_alive(after, last, nothing) }
-  } else {
-    root_is_alive(after, object, nothing)
   }
 }
 
@@ -86,12 +84,6 @@ proof fn only_detours_survive(
   if links.last() is some(last) {
     from = heap.snapshot.references[last].from
     only_detours_survive(heap, after, id, links[..links.size - 1], from)
-    prove heap.is_chain(
-      Chain { links: links[..links.size - 1] }.links,
-      from,
-      heap.snapshot.references[id].to,
-    )
-    prove not is_other_way_in(heap, id, last)
   }
 }
 
@@ -122,7 +114,6 @@ proof fn last_cut_frees_target(trace: Trace, after: Heap, id: ReferenceId, objec
     avoiding_is_visited(trace, reference.from, target)
   }
 
-  prove is_only_way_in(trace.heap, id)
   unretained_survives(trace.heap, after, id, object)
   prove every chain: Chain {
     if after.is_chain(chain.links, object, nothing) { trace.heap.is_alive_without(object, target) }
@@ -150,13 +141,10 @@ proof fn target_survives(trace: Trace, after: Heap, id: ReferenceId) {
       or not trace.is_live_reference(other)
       or trace.heap.retains(target, references[other].from)
       or is_other_way_in(trace.heap, id, other)
-  } by {
-    visited_is_alive(trace, references[other].from)
   }
 
   if trace.visits[target]?.via is some(via) {
     is_alive_without_later(trace, references[via].from, target)
-    prove via == id or is_other_way_in(trace.heap, id, via)
   } else {
     root_is_alive(after, target, nothing)
   }

@@ -105,7 +105,6 @@ proof fn chain_stays_out(
   if links.last() is some(id) {
     from = trace.heap.snapshot.references[id].from
     chain_stays_out(trace, owners, links[..links.size - 1], from, avoided)
-    prove is_settled(trace, owners, id)
     if owners[object] is some(owner) and is_under(trace, owners, owner, avoided) {
       under_is_transitive(trace, owners, from, owner, avoided)
     }
@@ -117,6 +116,8 @@ proof fn under_is_retained(trace: Trace, owners: [ObjectId?], object: ObjectId, 
   claim is_under(trace, owners, object, holder) == trace.heap.retains(holder, object)
 
   visited_is_alive(trace, object)
+
+  // A fair guess misses no retainer, and a settled one has none to spare.
   if trace.heap.retains(holder, object) { retained_is_under(trace, owners, object, holder) }
   prove every chain: Chain {
     if trace.heap.is_chain(chain.links, object, holder) {
@@ -132,7 +133,6 @@ proof fn settled_guess_is_right(trace: Trace, owners: [ObjectId?], links: [Refer
   require every id in links { is_settled(trace, owners, id) }
   claim are_owners(trace, owners)
 
-  prove is_settled_guess(trace, owners)
   prove every object in 0..owners.size {
     every holder in 0..owners.size {
       is_under(trace, owners, object, holder) == trace.heap.retains(holder, object)

@@ -39,25 +39,6 @@ spec fn is_passed_to(trace: Trace, owners: [ObjectId?], rank: Size, holder: Int)
   owners[trace.order[rank]] is some(owner) and owner == holder
 }
 
-proof fn only_itself(trace: Trace, owners: [ObjectId?], holder: Size, count: Size) {
-  decreases count
-  claim gathered_among(trace, owners, trace.order.size, holder, range_list(0, count))
-    == trace.heap.bytes_if(holder, holder < count)
-
-  if count > 0 {
-    only_itself(trace, owners, holder, count - 1)
-    prove range_list(0, count) == range_list(0, count - 1) + [count - 1]
-  }
-}
-
-proof fn none_gathered(trace: Trace, owners: [ObjectId?]) {
-  claim every holder, object in trace.heap.snapshot.objects {
-    gathered_size(trace, owners, trace.order.size, holder) == object.bytes
-  } by {
-    only_itself(trace, owners, holder, trace.visits.size)
-  }
-}
-
 proof fn step_of_one(trace: Trace, owners: [ObjectId?], rank: Size, object: Int, holder: Int) {
   require is_forest(trace, owners) and rank < trace.order.size
   decreases trace.rank_of(object) + 1

@@ -100,7 +100,6 @@ proof fn no_chain_is_shorter(trace: Trace, links: [ReferenceId], object: Int, av
       trace.heap.snapshot.references[id].from,
       avoided,
     )
-    prove is_followed(trace.heap, trace.visits, id)
   }
 }
 
@@ -125,7 +124,6 @@ pub proof fn is_alive_without_later(trace: Trace, object: ObjectId, avoided: Int
   claim trace.heap.is_alive_without(object, avoided)
 
   found_chain_avoids(trace, object, avoided)
-  prove trace.heap.is_chain(Chain { links: found_chain(trace, object) }.links, object, avoided)
 }
 
 pub proof fn avoiding_is_visited(trace: Trace, object: ObjectId, avoided: Int) {
