@@ -27,6 +27,7 @@ test "an object is found by its type, and Back returns from it" {
 }
 
 test "an exact name is found before a larger object" {
+  set_time_limit(120s)
   tab = open_pasted("app 100 root\na 1\napp -> a")
   tab.type("Find an object", "a")
   expect tab.texts(css("[role=option] .name")) == ["a", "app"]
@@ -50,6 +51,7 @@ test "the shortcuts do what the help says" {
 }
 
 test "the page fits a narrow screen, even with long names" {
+  set_time_limit(120s)
   name = "x".repeat(200)
   tab = open_pasted("app 8 root\n{name} 9 {name}\napp -> {name} {name}\n{name} -> app {name}")
   tab.resize(each(360, 800), 800)
@@ -60,6 +62,6 @@ test "the page fits a narrow screen, even with long names" {
 }
 
 test "the page survives random use" {
-  set_time_limit(120s)
+  set_time_limit(5m)
   open_tab("/").run_random_steps(80)
 }

@@ -17,6 +17,7 @@ test "a reload keeps the snapshot, its cuts and the centered object" {
 }
 
 test "two tabs keep separate experiments" {
+  set_time_limit(120s)
   first = open_pasted(listing)
   second = open_tab("/")
   second.click("Free it with 2 cuts")

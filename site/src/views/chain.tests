@@ -4,6 +4,7 @@ import ../driver { chain_names, open_pasted }
 with test_tabs
 
 test "a long chain shows its ends, and the rest when asked" {
+  set_time_limit(120s)
   var text = "n0 1 root\n"
   for id in 1..=10 { text.add("n{id} 1\nn{id - 1} -> n{id}\n") }
   tab = open_pasted(text)

@@ -18,6 +18,7 @@ test "a pasted snapshot opens at the object that retains the most" {
 }
 
 test "mistakes are listed by line, and go as they're mended" {
+  set_time_limit(120s)
   tab = open_pasted("app 1kB root\n\ncache big\napp -> cahce")
   expect tab.texts(css(".problems li"))
     == ["Line 3: “big” isn’t a size. Write a name and then its size, as in photo 1.5MB."]

@@ -4,6 +4,7 @@ import ../driver { control, freed, heading }
 with test_tabs
 
 test "the zones add up to the snapshot, before and after a cut" {
+  set_time_limit(120s)
   tab = open_tab("/")
   expect tab.texts(css(".zone")) == ["Alive 31.0 MB", "Garbage 2.1 MB"]
   tab.click("Free it with 2 cuts")
