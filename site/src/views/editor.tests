@@ -8,13 +8,14 @@ const field = "Objects and references"
 test "a pasted snapshot opens at the object that retains the most" {
   tab = open_tab("/")
   tab.click("Free it with 2 cuts")
+  tab.click(control(".holdings", "Center slides"))
   tab.click("Paste your own")
   expect tab.is_disabled("Explore")
   tab.click("Use this example")
   tab.click("Explore")
   expect heading(tab) == "Why is cache still alive?" and chain_names(tab) == ["window", "cache"]
   expect tab.is_visible("4 objects (1 root), 4 references (1 weak)")
-  expect freed(tab) == "0 B" and tab.is_disabled("Undo")
+  expect freed(tab) == "0 B" and tab.is_disabled("Undo") and not tab.is_visible("Back")
 }
 
 test "mistakes are listed by line, and go as they're mended" {

@@ -20,6 +20,12 @@ test "pointing at a reference marks what it would free, and cuts nothing" {
   expect tab.count(css(".at-stake")) == 0
 }
 
+test "the map tints what the centered object retains" {
+  tab = open_tab("/")
+  tab.click(control(".map", "Center harbor.jpg"))
+  expect tab.texts(css(".is-retained .name")) == ["harbor.jpg", "harbor.pixels"]
+}
+
 test "a block centers its object, and the zoom follows" {
   tab = open_tab("/")
   tab.click("Zoom to centered")

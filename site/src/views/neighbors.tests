@@ -23,6 +23,21 @@ test "the wires show which reference is in the chain, which is weak and which is
   expect tab.attribute(css(".holders path.is-weak"), "d") == "M 0 7 C 5 7 3 4 9 4 H 10"
 }
 
+test "each reference's tooltip says why it frees what it does" {
+  tab = open_tab("/")
+  titles = [
+    "lightbox → slides (slides)",
+    "onResize → lightbox (this)",
+    "overlay → lightbox (controller)",
+  ]
+  expect titles.map(title => tab.attribute(control(".wing", "Cut {title}"), "data-tip") else "")
+    == [
+      "Cut this to free slides and all that it retains.",
+      "lightbox has another strong route, so it stays alive without this.",
+      "lightbox retains overlay, and a cycle can’t keep itself alive.",
+    ]
+}
+
 test "cutting a weak reference frees nothing" {
   tab = open_tab("/")
   tab.click(control(".holders", "Cut analytics → lightbox (lastView)"))

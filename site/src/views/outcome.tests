@@ -15,6 +15,7 @@ test "the first cut shows the second route, and the second frees the lightbox" {
   tab.click(control(".chain", "Cut nextSlide → lightbox (self)"))
   expect freed(tab) == "23.6 MB"
   expect tab.is_visible("10 objects, 76% of the 31.0 MB that was alive.")
+  expect (tab.attribute(css(".gauge div"), "style") else "").contains("width: 76.0")
   expect heading(tab) == "lightbox would be freed"
   expect tab.is_visible("Shortest chain before your cuts")
   expect tab.texts(css(".chain .effect")) == ["frees 4.4 kB", "frees 200 B", "cut"]
