@@ -21,4 +21,6 @@ test "the totals are the model's" (arrows: List<Arrow>, other_root: Few) {
   alive = model.bytes_where(heap, id => after[id] is not none)
   garbage = model.bytes_where(heap, id => before[id] is none)
   expect Fate.all.map(fate => cut.total(fate).bytes) == [alive, 127 - alive - garbage, garbage]
+  (living, lost) = (after.count(it => it is not none), before.count(it => it is none))
+  expect Fate.all.map(fate => cut.total(fate).objects) == [living, 7 - living - lost, lost]
 }

@@ -66,3 +66,8 @@ pub spec fn Heap.becomes(self, after: Heap, cut: ReferenceId) -> Bool {
   identical(after.snapshot, @snapshot)
     and every id: ReferenceId { after.cuts.has(id) == (@cuts.has(id) or id == cut) }
 }
+
+// Whether `after` is this heap with any number of further cuts.
+pub spec fn Heap.can_become(self, after: Heap) -> Bool {
+  identical(after.snapshot, @snapshot) and every id in @cuts { after.cuts.has(id) }
+}

@@ -24,3 +24,24 @@ pub proof fn held_is_alive(heap: Heap, id: ReferenceId, avoided: Int) {
     prove heap.is_chain(Chain { links: chain.links + [id] }.links, reference.to, avoided)
   }
 }
+
+proof fn chain_was_there(heap: Heap, after: Heap, links: [ReferenceId], object: Int) {
+  require heap.can_become(after) and after.is_chain(links, object, nothing)
+  decreases links.size
+  claim heap.is_chain(links, object, nothing)
+
+  if links.last() is some(last) {
+    chain_was_there(heap, after, links[..links.size - 1], after.snapshot.references[last].from)
+  }
+}
+
+pub proof fn cuts_revive_nothing(heap: Heap, after: Heap, object: Int) {
+  require heap.can_become(after)
+  claim if after.is_alive(object) { heap.is_alive(object) }
+
+  prove every chain: Chain {
+    if after.is_chain(chain.links, object, nothing) { heap.is_alive(object) }
+  } by {
+    chain_was_there(heap, after, chain.links, object)
+  }
+}
