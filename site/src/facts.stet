@@ -1,6 +1,8 @@
 // What the page says about one object or one reference, as plain values for the views to draw.
 import fields
+import ./heap/analysis { frees_target_or_nothing }
 import ./heap/experiment { Experiment, Fate }
+import ./heap/heap { Heap }
 import ./heap/snapshot { ObjectId, ReferenceId }
 import ./text/sizes { size_text }
 
@@ -32,7 +34,23 @@ pub data ReferenceFacts {
 pub ObjectFacts is fields.Fields
 pub ReferenceFacts is fields.Fields
 
+// The object is described as in the snapshot, and its fate and retained size follow the cuts.
+pub spec fn ObjectFacts.is_true_of(self, experiment: Experiment) -> Bool {
+  object = experiment.snapshot.objects.get(@id) else return false
+  now = experiment.now.trace.heap
+  @name == object.name
+    and @kind == object.kind
+    and @is_root == object.is_root
+    and @bytes == object.bytes
+    and experiment.has_fate(@id, @fate)
+    and (@retained is not none) == now.is_alive(@id)
+    and if @retained is some(bytes) { bytes == now.retained_size(@id) }
+}
+
 pub fn object_facts(experiment: Experiment, id: ObjectId) -> ObjectFacts {
+  require id < experiment.snapshot.objects.size
+  claim result.id == id and result.is_true_of(experiment)
+
   object = experiment.snapshot.objects[id]
   fate = experiment.fate(id)
   ObjectFacts {
@@ -46,7 +64,48 @@ pub fn object_facts(experiment: Experiment, id: ObjectId) -> ObjectFacts {
   }
 }
 
+// The reference is described as in the snapshot, and its grip and saving follow the cuts.
+pub spec fn ReferenceFacts.is_true_of(self, experiment: Experiment) -> Bool {
+  reference = experiment.snapshot.references.get(@id) else return false
+  @from.id == reference.from
+    and @from.is_true_of(experiment)
+    and @to.id == reference.to
+    and @to.is_true_of(experiment)
+    and @label == reference.label
+    and has_grip(experiment.now.trace.heap, @id, @grip)
+    and has_saving(experiment.now.trace.heap, @id, @saving)
+}
+
+pub spec fn has_grip(heap: Heap, id: ReferenceId, grip: Grip) -> Bool {
+  reference = heap.snapshot.references.get(id) else return false
+  is_live = heap.holds(id) and heap.is_alive(reference.from)
+  match grip {
+    :cut => heap.cuts.has(id)
+    :weak => reference.is_weak and not heap.cuts.has(id)
+    :idle => heap.holds(id) and not heap.is_alive(reference.from)
+    :looped => is_live and heap.retains(reference.to, reference.from)
+    :strong => is_live and not heap.retains(reference.to, reference.from)
+  }
+}
+
+// With a saving, the cut frees the target, all that it retains and nothing else, which may come to
+// no bytes. Without one, it frees no object at all.
+pub spec fn has_saving(heap: Heap, id: ReferenceId, saving: Int?) -> Bool {
+  id < heap.snapshot.references.size and every after: Heap {
+    if heap.becomes(after, id) {
+      frees_target_or_nothing(heap, after, id, saving is not none)
+        and heap.freed_size(after) == (saving else 0)
+    }
+  }
+}
+
 pub fn reference_facts(experiment: Experiment, id: ReferenceId) -> ReferenceFacts {
+  require id < experiment.snapshot.references.size
+  claim result.id == id and result.is_true_of(experiment)
+
+  // Nobody is told to cut a weak reference, or that there's no point in a cut that would help.
+  claim if result.saving is not none { result.grip is :strong }
+
   reference = experiment.snapshot.references[id]
   ReferenceFacts {
     id,
@@ -59,6 +118,9 @@ pub fn reference_facts(experiment: Experiment, id: ReferenceId) -> ReferenceFact
 }
 
 fn grip_of(experiment: Experiment, id: ReferenceId) -> Grip {
+  require id < experiment.snapshot.references.size
+  claim has_grip(experiment.now.trace.heap, id, result)
+
   reference = experiment.snapshot.references[id]
   if experiment.is_cut(id) { return :cut }
   if reference.is_weak { return :weak }
@@ -68,6 +130,20 @@ fn grip_of(experiment: Experiment, id: ReferenceId) -> Grip {
 
 // An object's shortest chain from a root. For one that's been freed, it's the chain that it had.
 pub fn chain_to(experiment: Experiment, object: ObjectId) -> List<ReferenceFacts> {
+  require object < experiment.snapshot.objects.size
+
+  spec ids = result.map(link => link.id)
+  claim if experiment.has_fate(object, :alive) {
+    experiment.now.trace.heap.is_shortest_chain(ids, object)
+  }
+
+  claim if experiment.has_fate(object, :freed) {
+    experiment.before.trace.heap.is_shortest_chain(ids, object)
+  }
+
+  claim if experiment.has_fate(object, :garbage) { result.is_empty() }
+  claim every link in result { link.is_true_of(experiment) }
+
   analysis = if experiment.fate(object) is :alive { experiment.now } else { experiment.before }
   links = analysis.trace.shortest_chain(object) else return []
   links.map(id => reference_facts(experiment, id))
@@ -92,6 +168,9 @@ pub fn ReferenceFacts.effect(self) -> Text {
 // The references to an object, nearest to a root first. This order and the next ignore the cuts, so
 // that a reference doesn't move from under the pointer when it's cut.
 pub fn holders_of(experiment: Experiment, object: ObjectId) -> List<ReferenceId> {
+  require object < experiment.snapshot.objects.size
+  claim is_permutation(result, experiment.snapshot.incoming[object])
+
   experiment.snapshot.incoming[object].sorted_by(id => {
     reference = experiment.snapshot.references[id]
     depth = experiment.before.trace.visits[reference.from]?.depth
@@ -101,6 +180,9 @@ pub fn holders_of(experiment: Experiment, object: ObjectId) -> List<ReferenceId>
 
 // The references from an object, starting with those that hold the most.
 pub fn holdings_of(experiment: Experiment, object: ObjectId) -> List<ReferenceId> {
+  require object < experiment.snapshot.objects.size
+  claim is_permutation(result, experiment.snapshot.outgoing[object])
+
   experiment.snapshot.outgoing[object].sorted_by(id => {
     reference = experiment.snapshot.references[id]
     (reference.is_weak, -experiment.before.saving(id), -experiment.before.retained[reference.to])

@@ -46,6 +46,14 @@ pub fn Analysis.is_last_hold(self, id: ReferenceId) -> Bool {
     cut_frees_target_or_nothing(@trace, after, id, result)
   }
 
+  spec reference = @trace.heap.snapshot.references[id]
+  claim if result {
+    @trace.heap.holds(id) and @trace.heap.is_alive(reference.from) and not @trace.heap.retains(reference.to, reference.from)
+  } by {
+    visited_is_alive(@trace, reference.from)
+    is_alive_without_later(@trace, reference.from, reference.to)
+  }
+
   references = @trace.heap.snapshot.references
   target = references[id].to
   @trace.visits[target]?.via == id and @trace.heap.snapshot.incoming[target].all(other => {

@@ -34,6 +34,12 @@ pub spec fn Heap.is_alive_without(self, object: Int, avoided: Int) -> Bool {
 
 pub spec fn Heap.is_alive(self, object: Int) -> Bool { @is_alive_without(object, nothing) }
 
+pub spec fn Heap.is_shortest_chain(self, links: [ReferenceId], object: Int) -> Bool {
+  @is_chain(links, object, nothing) and every other: Chain {
+    if @is_chain(other.links, object, nothing) { links.size <= other.links.size }
+  }
+}
+
 // Whether `object` is `holder` itself, or is reachable only through it.
 pub spec fn Heap.retains(self, holder: Int, object: Int) -> Bool {
   object == holder or (@is_alive(object) and not @is_alive_without(object, holder))

@@ -63,3 +63,30 @@ pub fn bytes_where(heap: Heap, is_counted: fn(Int) -> Bool) -> Int {
 
   total
 }
+
+pub fn retained_size(heap: Heap, holder: Int) -> Int? {
+  if distances(heap)[holder] is none { return none }
+  bytes_where(heap, object => retains(heap, holder, object))
+}
+
+// Makes the cut, and sees what goes. It's none if nothing does.
+pub fn saving(heap: Heap, id: Size) -> Int? {
+  var cut = copy heap
+  cut.cuts.add(id)
+  (before, after) = (distances(heap), distances(cut))
+  if before.count(it => it is none) == after.count(it => it is none) { return none }
+  bytes_where(heap, object => before[object] is not none and after[object] is none)
+}
+
+pub fn fate(heap: Heap, object: Int) -> Text {
+  if distances(heap)[object] is not none { return "alive" }
+  if distances(Heap { snapshot: heap.snapshot })[object] is none { "garbage" } else { "freed" }
+}
+
+pub fn grip(heap: Heap, id: Size) -> Text {
+  reference = heap.snapshot.references[id]
+  if heap.cuts.has(id) { return "cut" }
+  if reference.is_weak { return "weak" }
+  if distances(heap)[reference.from] is none { return "idle" }
+  if distances(heap, removed: reference.to)[reference.from] is none { "looped" } else { "strong" }
+}

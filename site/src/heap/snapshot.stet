@@ -27,6 +27,14 @@ pub type Snapshot {
   claim every object, ids in @incoming {
     every id in ids { id < @references.size and @references[id].to == object }
   }
+  // It lists each just once.
+  claim every ids in @outgoing { is_rising(ids) }
+  claim every ids in @incoming { is_rising(ids) }
+
+spec fn is_rising(ids: [ReferenceId]) -> Bool {
+  opaque
+  every at in 1..ids.size { ids[at - 1] < ids[at] }
+}
 
 pub fn Snapshot.new() -> Snapshot { Snapshot {} }
 

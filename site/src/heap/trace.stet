@@ -70,11 +70,7 @@ pub fn Trace.is_alive(self, object: ObjectId) -> Bool {
 pub fn Trace.shortest_chain(self, object: ObjectId) -> List<ReferenceId>? {
   require object < @visits.size
   claim (result is not none) == @heap.is_alive(object)
-  claim if result is some(links) {
-    @heap.is_chain(links, object, nothing) and every other: Chain {
-      if @heap.is_chain(other.links, object, nothing) { links.size <= other.links.size }
-    }
-  }
+  claim if result is some(links) { @heap.is_shortest_chain(links, object) }
 
   if not @is_alive(object) { return none }
   var backward = List<ReferenceId>(), at = object
