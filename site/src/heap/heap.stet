@@ -77,3 +77,10 @@ pub spec fn Heap.becomes(self, after: Heap, cut: ReferenceId) -> Bool {
 pub spec fn Heap.can_become(self, after: Heap) -> Bool {
   identical(after.snapshot, @snapshot) and every id in @cuts { after.cuts.has(id) }
 }
+
+// Whether `object` is dead once these references are cut too, whatever else is cut with them.
+pub spec fn Heap.is_freed_by(self, object: Int, cuts: [ReferenceId]) -> Bool {
+  every after: Heap {
+    if @can_become(after) and (every id in cuts { after.cuts.has(id) }) { not after.is_alive(object) }
+  }
+}
