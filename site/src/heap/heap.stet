@@ -84,3 +84,15 @@ pub spec fn Heap.is_freed_by(self, object: Int, cuts: [ReferenceId]) -> Bool {
     if @can_become(after) and (every id in cuts { after.cuts.has(id) }) { not after.is_alive(object) }
   }
 }
+
+// How many of the first `end` references are cut in `after`, and not here.
+pub spec fn Heap.further_cuts(self, after: Heap, end: Int) -> Int {
+  range_list(0, end).count(id => after.cuts.has(id) and not @cuts.has(id))
+}
+
+// Whether every way to free `object` takes at least `count` further cuts.
+pub spec fn Heap.needs_cuts(self, object: Int, count: Int) -> Bool {
+  every after: Heap {
+    if @can_become(after) and not after.is_alive(object) { @further_cuts(after, @snapshot.references.size) >= count }
+  }
+}

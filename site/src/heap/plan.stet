@@ -2,6 +2,7 @@
 // roots.
 import graph
 import ./heap { Chain, Heap, nothing }
+import ./routes { count_routes }
 import ./snapshot { ObjectId, ReferenceId }
 import ./trace { Trace, are_live_references }
 
@@ -16,6 +17,9 @@ pub fn fewest_cuts(trace: Trace, object: ObjectId) -> List<ReferenceId> {
   } else {
     result.is_empty()
   }
+
+  // This one holds because the answer is checked before it's returned.
+  claim trace.heap.needs_cuts(object, result.size)
 
   // Nobody is sent to cut a reference that's weak, is cut already or has a dead holder.
   claim every id in result { trace.is_live_reference(id) }
@@ -42,7 +46,13 @@ pub fn fewest_cuts(trace: Trace, object: ObjectId) -> List<ReferenceId> {
     drain,
     id => id == object or (flow.is_source_side[id] and not snapshot.objects[id].is_root),
   )
-  ways_in(trace, links, is_near, object)
+  cuts = ways_in(trace, links, is_near, object)
+
+  var is_used = List.filled(snapshot.references.size, false)
+  for edge, id in links { is_used[id] = flow.edge_flows[edge] > 0 }
+  routes = count_routes(trace.heap, is_used, object) else panic("a flow starts only at a root")
+  if routes != cuts.size { panic("a maximum flow has a route for each cut") }
+  cuts
 }
 
 // The live references into a group of objects that has no root. Cutting them frees any member.

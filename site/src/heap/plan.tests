@@ -1,5 +1,6 @@
-import ./heap { Heap }
+import random
 import ./model { Arrow, Few, heap_of, object_count, strong }
+import ./snapshot { Object, Reference, Snapshot }
 
 test "one cut further up beats two at the object" {
   expect fewest_cuts(Trace(heap_of(strong([(0, 1), (1, 2), (1, 3), (2, 4), (3, 4)]))), 4) == [0]
@@ -38,4 +39,22 @@ test "the cuts free the object, and no fewer would" (arrows: List<Arrow>, other_
     after.cuts.extend(cuts)
     expect (model.distances(after)[target] is none) != heap.snapshot.objects[target].is_root
   }
+}
+
+// These are too large to try every cut, but `fewest_cuts` panics unless its answer is the smallest.
+test "the check on the answer passes in large, tangled heaps" (seed: u64) {
+  size = 40
+  var tangle = Snapshot(), rng = random.new(seed)
+  for id in 0..size {
+    tangle.add_object(Object { name: "", bytes: 1, is_root: id < 3 })
+  }
+
+  for id in 0..40 + rng.below(300) {
+    (from, to) = (Size(rng.below(size)), Size(rng.below(size)))
+    tangle.add_reference(Reference { from, to, is_weak: id % 7 == 0 })
+  }
+
+  var after = Heap { snapshot: Frozen.of(tangle), cuts: Set.of([1, 2, 3]) }
+  after.cuts.extend(fewest_cuts(Trace(after), size - 1))
+  expect model.distances(after)[size - 1] is none
 }

@@ -1,0 +1,98 @@
+part of routes
+
+// How many routes end at a dead object, among the first `end` objects.
+spec fn dead_endings(after: Heap, endings: [Int], end: Int) -> Int {
+  decreases end
+
+  if not 0 < end <= endings.size { return 0 }
+  dead_endings(after, endings, end - 1) + if after.is_alive(end - 1) { 0 } else { endings[end - 1] }
+}
+
+// Whatever is cut, no more routes end among the dead than there are cuts.
+spec fn are_endings_cut(heap: Heap, endings: [Int], done: Int) -> Bool {
+  endings.size == heap.snapshot.objects.size and every after: Heap {
+    if heap.can_become(after) {
+      dead_endings(after, endings, endings.size) <= heap.further_cuts(after, done)
+    }
+  }
+}
+
+spec fn differs_by(first: [Int], second: [Int], object: Int, change: Int) -> Bool {
+  first.size == second.size and every id in 0..first.size {
+    second[id] == first[id] + if id == object { change } else { 0 }
+  }
+}
+
+proof fn one_ending_changes(
+  after: Heap,
+  first: [Int],
+  second: [Int],
+  object: Int,
+  change: Int,
+  end: Int,
+) {
+  require differs_by(first, second, object, change) and 0 <= end <= first.size
+  decreases end
+  claim dead_endings(after, second, end)
+    == dead_endings(after, first, end)
+      + if 0 <= object < end and not after.is_alive(object) { change } else { 0 }
+
+  if end > 0 {
+    one_ending_changes(after, first, second, object, change, end - 1)
+  }
+}
+
+// A reference only takes a route from the living to the dead if it's been cut.
+proof fn one_more_used(
+  heap: Heap,
+  id: ReferenceId,
+  earlier: [Int],
+  halfway: [Int],
+  endings: [Int],
+) {
+  require heap.holds(id) and are_endings_cut(heap, earlier, id)
+  require differs_by(earlier, halfway, heap.snapshot.references[id].from, -1)
+  require differs_by(halfway, endings, heap.snapshot.references[id].to, 1)
+  claim are_endings_cut(heap, endings, id + 1)
+
+  reference = heap.snapshot.references[id]
+  prove every after: Heap {
+    if heap.can_become(after) {
+      dead_endings(after, endings, endings.size) <= heap.further_cuts(after, id + 1)
+    }
+  } by {
+    one_ending_changes(after, earlier, halfway, reference.from, -1, endings.size)
+    one_ending_changes(after, halfway, endings, reference.to, 1, endings.size)
+    if after.holds(id) { held_is_alive(after, id, nothing) }
+  }
+}
+
+spec fn starts_at_roots(heap: Heap, endings: [Int]) -> Bool {
+  endings.size == heap.snapshot.objects.size
+    and every id, object in heap.snapshot.objects { object.is_root or endings[id] >= 0 }
+}
+
+proof fn dead_endings_include(after: Heap, endings: [Int], object: ObjectId, end: Size) {
+  require starts_at_roots(after, endings) and end <= endings.size and not after.is_alive(object)
+  decreases end
+  claim dead_endings(after, endings, end) >= if object < end { endings[object] } else { 0 }
+
+  if end > 0 {
+    dead_endings_include(after, endings, object, end - 1)
+    if after.snapshot.objects[end - 1].is_root { root_is_alive(after, end - 1, nothing) }
+  }
+}
+
+proof fn each_route_needs_a_cut(heap: Heap, endings: [Int], object: ObjectId) {
+  require are_endings_cut(heap, endings, heap.snapshot.references.size)
+  require starts_at_roots(heap, endings) and object < endings.size
+  claim heap.needs_cuts(object, endings[object])
+
+  prove every after: Heap {
+    if heap.can_become(after) and not after.is_alive(object) {
+      dead_endings(after, endings, endings.size) >= endings[object]
+    }
+  } by {
+    dead_endings_include(after, endings, object, endings.size)
+  }
+}
