@@ -12,11 +12,32 @@ pub data Block { key object: ObjectId, row: Int, start: Int, bytes: Int }
 pub data Zone { key fate: Fate, start: Int, bytes: Int }
 pub data MapLayout { bytes: Int = 0, zones: List<Zone> = [], blocks: List<Block> = [] }
 
+// A living object's block is as wide as what it retains now, and any other's as what it did before
+// the cuts.
+pub spec fn are_to_scale(experiment: Experiment, blocks: [Block]) -> Bool {
+  every block in blocks { block.bytes == true_width(experiment, block.object) }
+}
+
+pub spec fn true_width(experiment: Experiment, object: ObjectId) -> Int {
+  (before, now) = (experiment.before.trace.heap, experiment.now.trace.heap)
+  if now.is_alive(object) { now.retained_size(object) } else { before.retained_size(object) }
+}
+
+pub spec fn are_totals(experiment: Experiment, zones: [Zone]) -> Bool {
+  every zone in zones {
+    zone.bytes == experiment.bytes_with(zone.fate, experiment.snapshot.objects.size)
+  }
+}
+
 // The living come first, then the freed, and then the garbage.
 pub fn whole_map(experiment: Experiment) -> MapLayout {
+  claim are_to_scale(experiment, result.blocks) and are_totals(experiment, result.zones)
+
   wide = wide_objects(experiment, experiment.snapshot.total_bytes())
   var map = MapLayout {}
   for fate in Fate.all {
+    invariant are_to_scale(experiment, map.blocks) and are_totals(experiment, map.zones)
+
     tops = wide.filter(id => experiment.fate(id) == fate and owner_of(experiment, id) is none)
     map.add_zone(fate, experiment.total(fate).bytes, side_by_side(experiment, tops, 0, map.bytes))
   }
@@ -26,6 +47,8 @@ pub fn whole_map(experiment: Experiment) -> MapLayout {
 }
 
 pub fn map_inside(experiment: Experiment, top: ObjectId) -> MapLayout {
+  claim are_to_scale(experiment, result.blocks)
+
   var map = MapLayout {}
   map.add_zone(
     experiment.fate(top),
@@ -45,6 +68,8 @@ fn owner_of(experiment: Experiment, object: ObjectId) -> ObjectId? {
 }
 
 fn width_of(experiment: Experiment, object: ObjectId) -> Int {
+  claim result == true_width(experiment, object)
+
   analysis = if experiment.fate(object) is :alive { experiment.now } else { experiment.before }
   analysis.retained[object]
 }
@@ -58,6 +83,8 @@ fn wide_objects(experiment: Experiment, bytes: Int) -> List<ObjectId> {
 }
 
 fn side_by_side(experiment: Experiment, objects: [ObjectId], row: Int, left: Int) -> List<Block> {
+  claim are_to_scale(experiment, result)
+
   var blocks = List<Block>(), start = left
   for object in objects {
     bytes = width_of(experiment, object)
@@ -76,13 +103,20 @@ fn MapLayout.add_zone(edit self, fate: Fate, bytes: Int, top_row: [Block]) {
 }
 
 fn MapLayout.add_lower_rows(edit self, experiment: Experiment, wide: [ObjectId]) {
+  proved require are_to_scale(experiment, @blocks)
+  claim are_to_scale(experiment, @blocks) and @zones == old @zones
+
   var owned = Map<ObjectId, List<ObjectId>>()
   for object in wide {
     if owner_of(experiment, object) is some(owner) { owned.get_or_insert(owner, []).push(object) }
   }
 
   for row in 1..max_rows {
+    invariant are_to_scale(experiment, @blocks)
+
     for above in @blocks.filter(block => block.row == row - 1) {
+      invariant are_to_scale(experiment, @blocks)
+
       objects = owned.get(above.object) else continue
       @blocks.append(side_by_side(experiment, objects, row, above.start))
     }

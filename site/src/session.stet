@@ -1,6 +1,7 @@
 // The page's state: which snapshot is open, which of its objects is centered, and what's been cut.
 import extra/undo
 import ./facts { object_facts }
+import ./findings { freed_by }
 import ./heap/experiment { Experiment }
 import ./heap/snapshot { ObjectId, ReferenceId, Snapshot }
 import ./samples/samples { Sample }
@@ -31,11 +32,7 @@ pub live can_undo = @cut_history.can_undo()
 pub live can_redo = @cut_history.can_redo()
 
 // The object that would be freed, with all that it retains, by the cut that's being aimed at.
-pub live at_stake: ObjectId? = if @aimed_at is some(id) and @experiment.now.is_last_hold(id) {
-  @experiment.snapshot.references[id].to
-} else {
-  none
-}
+pub live at_stake: ObjectId? = if @aimed_at is some(id) { freed_by(@experiment, id) } else { none }
 
 pub fn switch_to(choice: Source) {
   match choice {

@@ -81,7 +81,9 @@ pub spec fn Heap.can_become(self, after: Heap) -> Bool {
 // Whether `object` is dead once these references are cut too, whatever else is cut with them.
 pub spec fn Heap.is_freed_by(self, object: Int, cuts: [ReferenceId]) -> Bool {
   every after: Heap {
-    if @can_become(after) and (every id in cuts { after.cuts.has(id) }) { not after.is_alive(object) }
+    if @can_become(after) and (every id in cuts { after.cuts.has(id) }) {
+      not after.is_alive(object)
+    }
   }
 }
 
@@ -93,6 +95,8 @@ pub spec fn Heap.further_cuts(self, after: Heap, end: Int) -> Int {
 // Whether every way to free `object` takes at least `count` further cuts.
 pub spec fn Heap.needs_cuts(self, object: Int, count: Int) -> Bool {
   every after: Heap {
-    if @can_become(after) and not after.is_alive(object) { @further_cuts(after, @snapshot.references.size) >= count }
+    if @can_become(after) and not after.is_alive(object) {
+      @further_cuts(after, @snapshot.references.size) >= count
+    }
   }
 }
