@@ -1,3 +1,4 @@
+import ./writer { written_snapshot }
 import ../heap/model { Arrow, Few, heap_of }
 
 fn problem_lines(text: Str) -> List<Size?> {
@@ -27,4 +28,18 @@ test "a snapshot reads back, even with its references first" (
   }
 
   expect read_snapshot(text) == :accepted(made)
+}
+
+test "types, labels, quoted words and units read back, however they're written" (seed: u64) {
+  (text, meant) = written_snapshot(seed)
+  expect read_snapshot(text) == :accepted(Frozen.of(meant))
+}
+
+test "one bad line anywhere refuses the whole snapshot, and is pointed out" (seed: u64, place: u8) {
+  bad = each("extra", "extra 8 two words", "extra ->", "nobody -> nobody", `"extra 8`)
+  (text, _) = written_snapshot(seed)
+  var written = text.lines()
+  at = place % (written.size + 1)
+  written.insert(at, bad)
+  expect problem_lines(written.join("\n")) == [at + 1]
 }
