@@ -1,7 +1,7 @@
 // Sizes as people write them, such as 512, 1,024, 1.5kB or 2MiB.
 import printf
 
-// Sizes are read and drawn as floats, which count single bytes up to here. It's about 9 petabytes.
+// Sizes are drawn as floats, which count single bytes up to here. It's about 9 petabytes.
 pub const max_bytes = (1 << 53) - 1
 
 const number_characters = ascii_set("0123456789,.")
@@ -27,15 +27,23 @@ pub fn read_size(text: Str) -> Size? {
   unit = try bytes_in(text[end..].lower_ascii())
   (whole, fraction) = text[..end].cut('.')
   if not is_grouped(whole) or (unit == 1 and fraction is not none) { return none }
-  number = try "{whole.replace(",", "")}.{fraction else "0"}".to_float()
-  bytes = try (number * F64(unit)).round().to_int()
+  count = try whole.replace(",", "").parse_digits(10)
+  if count > max_bytes / unit { return none }
+  bytes = count * unit + try fraction_of(unit, fraction else "")
   if bytes > max_bytes { none } else { Size.of(bytes) }
 }
 
-// Commas may only separate thousands, so that "1,5kB" is refused and not read as 15 kB.
+// This is long multiplication from the last digit, in half bytes, since a float can be a byte out.
+fn fraction_of(unit: Int, digits: Str) -> Int? {
+  var halves = 0
+  for digit in reverse digits.bytes { halves = (halves + 2 * unit * try digit.to_digit(10)) / 10 }
+  halves.ceil_div(2)
+}
+
+// Commas may only separate thousands, so that "1,5kB" and "0,500kB" aren't read as 15 and 500 kB.
 fn is_grouped(digits: Str) -> Bool {
-  groups = digits.split(',').list()
-  not groups[0].is_empty() and groups[1..].all(group => group.size == 3)
+  (first, some(rest)) = digits.cut(',') else return true
+  1 <= first.size <= 3 and first[0] != '0' and rest.split(',').all(group => group.size == 3)
 }
 
 pub fn size_text(bytes: Int) -> Text { printf.format_size(bytes, :decimal) }
