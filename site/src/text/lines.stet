@@ -17,13 +17,26 @@ const spaces = ascii_set(" \t")
 const brackets = ascii_set("()[]")
 
 pub fn read_line(text: Str) -> Line {
-  words = split_words(text)
+  plain = with_plain_spaces(text)
+  words = split_words(plain)
   if words.is_empty() { return :blank }
   if words.any(word => word.is_arrow()) {
     :link(read_link(words))
   } else {
     :object(read_object(words))
   }
+}
+
+// Pasted text has many kinds of space, and one that stuck to "weak" would turn it into a label.
+fn with_plain_spaces(text: Str) -> Text {
+  if text.bytes.all(byte => byte is '\t' | ' '..='~') { return text }
+  var plain = ""
+  for character in text.chars {
+    if character is '\u{200b}' | '\u{2060}' | '\u{feff}' { continue }  // These have no width.
+    plain.push_char(if character.is_space() and character != '\t' { ' ' } else { character })
+  }
+
+  plain
 }
 
 fn Word.is_arrow(self) -> Bool { not @is_quoted and @text == arrow }
@@ -84,6 +97,13 @@ fn read_object(words: [Word]) -> Object {
   size = words[1..end].map(word => word.text).join("")
   bytes = read_size(size) else fail Mistake {
     message: "“{size}” isn’t a size. Write a name and then its size, as in photo 1.5MB.",
+  }
+
+  // Otherwise "photo 2 4MB" would be two bytes, and "photo 1 024" would be one.
+  if words.get(end) is some(next) and not next.is_quoted and read_size(next.text) is not none {
+    fail Mistake {
+      message: "“{size}” and “{next.text}” both look like sizes. Put the name or the type in quotes, or write one size.",
+    }
   }
 
   (kind, is_root) = read_ending(words[end..], "root", "type")

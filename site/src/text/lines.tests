@@ -6,6 +6,7 @@ expect read_line("photo\t1.5 MB\tBitmap  # big")
   == :object(Object { name: "photo", bytes: 1_500_000, kind: "Bitmap" })
 
 expect read_line("b 2kB B") == :object(Object { name: "b", bytes: 2000, kind: "B" })
+expect read_line(`tv 8 "4K"`) == :object(Object { name: "tv", bytes: 8, kind: "4K" })
 expect read_line("#app 8") == :object(Object { name: "#app", bytes: 8 })
 expect read_line(`"a -> b" 8 "root"`) == :object(Object { name: "a -> b", bytes: 8, kind: "root" })
 expect read_line("root 8") == :object(Object { name: "root", bytes: 8 })
@@ -25,6 +26,8 @@ test "a line that could be misread is refused" {
     "a big",
     "root a 8",
     "a 8 Big Map",
+    "a 1 024",
+    "photo 2 4MB",
     "a ->",
     "-> b c",
     "a -> b -> c",

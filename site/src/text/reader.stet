@@ -18,11 +18,7 @@ type Reader {
 
 pub fn read_snapshot(text: Str) -> Reading {
   var reader = Reader {}, links = List<(Size, Link)>()
-
-  // Text from a file may begin with a byte order mark, and text from a web page has no-break
-  // spaces.
-  plain = text.trim_prefix("\u{feff}").replace("\u{a0}", " ")
-  for index, written in plain.lines() {
+  for index, written in text.lines() {
     line = read_line(written) catch mistake {
       reader.report(index + 1, mistake.message)
       continue

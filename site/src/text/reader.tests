@@ -13,6 +13,13 @@ expect problem_lines("a 8 root\n\na 9\nb big\na -> b") == [3, 4]
 expect problem_lines("a 8 root\na -> A\nc -> a") == [2, 3]
 expect problem_lines("a 5000TB root\nb 5000TB") == [2]
 
+test "a space that looks like any other, or like nothing, doesn't make a weak reference strong" {
+  ending =
+    each("entry\u{3000}weak", "entry\u{202f}weak", "entry\u{c}weak", "weak\u{200b}", "\u{feff}weak")
+  :accepted(found) = read_snapshot("a 8 root\nb 8\na -> b {ending}") else panic("it was refused")
+  expect found.references[0].is_weak
+}
+
 test "a snapshot reads back, even with its references first" (
   arrows: List<Arrow>,
   other_root: Few,

@@ -6,7 +6,7 @@ import ../heap/snapshot { Object, Reference, Snapshot }
 // Many of these are easily taken for a keyword, a size, a unit, an arrow or a comment.
 const words: List<Text> = [
   "cache", "Cache", "café", "写真", "Message[]", "#app", "a#", "a-", ">b", "it's", "rooted",
-  "isWeak", "root", "(Root)", "weak", "[WEAK]", "kB", "b", "#", "->", "a->b", "a # b",
+  "isWeak", "root", "(Root)", "weak", "[WEAK]", "kB", "b", "024", "4K", "#", "->", "a->b", "a # b",
   "Decoded image", "two\tcells", " weak ",
 ]
 
@@ -38,7 +38,7 @@ pub fn written_snapshot(seed: u64) -> (Text, Snapshot) {
 fn Writer.add_object(edit self, name: Str, is_root: Bool) {
   (size, bytes) = @size()
   kind = if @one_in(3) { "" } else { @pick(words) }
-  written_kind = @word(kind, reserved: ["root", "(Root)", "kB", "b"])
+  written_kind = @word(kind, reserved: ["root", "(Root)", "kB", "b", "024", "4K"])
   @object_lines.push("{@word(name)}{@gap()}{size}{@ending(written_kind, "root", is_root)}")
   @snapshot.add_object(Object { name, bytes: Size(bytes), kind, is_root })
 }
@@ -92,7 +92,9 @@ fn Writer.listing(edit self) -> Text {
   if @one_in(2) { text.trim_end() } else { text }
 }
 
-fn Writer.gap(edit self) -> Text { @pick([" ", " ", "   ", "\t", "\u{a0}"]) }
+fn Writer.gap(edit self) -> Text {
+  @pick([" ", " ", "   ", "\t", "\u{a0}", "\u{2003}", "\u{3000}", "\u{200b} "])
+}
 
 fn Writer.in_any_case(edit self, text: Str) -> Text {
   @pick([text, text.lower_ascii(), text.upper_ascii()])
