@@ -6,7 +6,7 @@ import ./sizes { is_unit, read_size }
 import ../heap/snapshot { Object }
 
 pub data Link { from: Text, to: Text, label: Text = "", is_weak: Bool = false }
-pub type Line = blank | object(Object) | link(Link)
+pub type Line = blank | object(Object) | link(Link) | mistake(Text)
 pub data Mistake { message: Text }
 
 // A word in quotes is never an arrow, a unit or a keyword.
@@ -16,7 +16,11 @@ const arrow = "->"
 const spaces = ascii_set(" \t")
 const brackets = ascii_set("()[]")
 
-pub fn read_line(text: Str) -> Line {
+pub fn read_lines(text: Str) -> List<Line> {
+  text.lines().map(line => read_line(line) catch mistake { :mistake(mistake.message) })
+}
+
+fn read_line(text: Str) -> Line {
   plain = with_plain_spaces(text)
   words = split_words(plain)
   if words.is_empty() { return :blank }

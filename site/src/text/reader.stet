@@ -1,5 +1,5 @@
 // Reads a whole snapshot. Its lines may come in any order.
-import ./lines { Link, read_line }
+import ./lines { Line, Link, read_lines }
 import ./sizes { max_bytes }
 import ../heap/snapshot { Object, ObjectId, Reference, Snapshot }
 
@@ -15,28 +15,115 @@ type Reader {
   total_bytes: Int = 0,
   problems: List<Problem> = [],
 }
+  claim every id, object in @snapshot.objects { @ids.get(object.name) == id }
+  claim every name, id in @ids {
+    id < @snapshot.objects.size and @snapshot.objects[id].name == name
+  }
+  claim @total_bytes == @snapshot.objects.sum(object => object.bytes)
+
+spec fn objects_in(lines: [Line]) -> [Object] {
+  lines.flat_map(line => if line is :object(object) { [object] } else { [] })
+}
+
+spec fn links_in(lines: [Line]) -> [Link] {
+  lines.flat_map(line => if line is :link(link) { [link] } else { [] })
+}
+
+spec fn has_name(objects: [Object], name: Str) -> Bool {
+  any object in objects { object.name == name }
+}
+
+// No line has a mistake, no name is repeated, and the bytes can be counted.
+spec fn are_clean(lines: [Line]) -> Bool {
+  objects = objects_in(lines)
+  (every line in lines { line is not :mistake(_) })
+    and (every later in 0..objects.size {
+      every earlier in 0..later { objects[earlier].name != objects[later].name }
+    })
+    and objects.sum(object => object.bytes) <= max_bytes
+}
+
+spec fn are_known(objects: [Object], links: [Link]) -> Bool {
+  every link in links { has_name(objects, link.from) and has_name(objects, link.to) }
+}
+
+spec fn is_reference_for(objects: [Object], reference: Reference, link: Link) -> Bool {
+  objects.get(reference.from)?.name == link.from
+    and objects.get(reference.to)?.name == link.to
+    and reference.label == link.label
+    and reference.is_weak == link.is_weak
+}
+
+spec fn has_links(snapshot: Snapshot, links: [Link]) -> Bool {
+  snapshot.references.size == links.size and every id, link in links {
+    is_reference_for(snapshot.objects, snapshot.references[id], link)
+  }
+}
 
 pub fn read_snapshot(text: Str) -> Reading {
-  var reader = Reader {}, links = List<(Size, Link)>()
-  for index, written in text.lines() {
-    line = read_line(written) catch mistake {
-      reader.report(index + 1, mistake.message)
-      continue
-    }
-
-    match take line {
-      :blank => {}
-      :object(object) => reader.add_object(index + 1, object)
-      :link(link) => links.push((index + 1, link))
-    }
+  // Whatever is pasted, the page has a living object to open at.
+  claim if result is :accepted(snapshot) {
+    any object in snapshot.objects { object.is_root }
   }
+
+  assemble(read_lines(text))
+}
+
+fn assemble(lines: [Line]) -> Reading {
+  spec objects = objects_in(lines)
+  claim (result is :accepted(_))
+    == (are_clean(lines)
+      and are_known(objects, links_in(lines))
+      and any object in objects { object.is_root })
+
+  // Nothing is dropped, made up, turned round or made strong.
+  claim if result is :accepted(snapshot) {
+    snapshot.objects == objects and has_links(snapshot, links_in(lines))
+  }
+
+  var reader = read_objects(lines)
 
   // A mistake in an object's line would otherwise be reported again at each reference to it.
-  if reader.problems.is_empty() {
-    for (line, link) in links { reader.add_link(line, link) }
+  if reader.problems.is_empty() { reader.add_links(lines) }
+  reader.finish()
+}
+
+fn read_objects(lines: [Line]) -> Reader {
+  claim result.problems.is_empty() == are_clean(lines) and result.snapshot.references.is_empty()
+  claim if result.problems.is_empty() { result.snapshot.objects == objects_in(lines) }
+
+  var reader = Reader {}
+  for index, line in lines {
+    invariant reader.problems.is_empty() == are_clean(lines[..index])
+    invariant if reader.problems.is_empty() {
+      reader.snapshot.objects == objects_in(lines[..index])
+    }
+
+    invariant reader.snapshot.references.is_empty()
+
+    match line {
+      :mistake(message) => reader.report(index + 1, message)
+      :object(object) => reader.add_object(index + 1, object)
+      :blank | :link(_) => {}
+    }
   }
 
-  reader.finish()
+  reader
+}
+
+fn Reader.add_links(edit self, lines: [Line]) {
+  proved require @problems.is_empty() and @snapshot.references.is_empty()
+  claim @snapshot.objects == old @snapshot.objects
+  claim @problems.is_empty() == are_known(@snapshot.objects, links_in(lines))
+  claim if @problems.is_empty() { has_links(@snapshot, links_in(lines)) }
+
+  for index, line in lines {
+    invariant @snapshot.objects == old @snapshot.objects
+    invariant @problems.is_empty() == are_known(@snapshot.objects, links_in(lines[..index]))
+    invariant if @problems.is_empty() { has_links(@snapshot, links_in(lines[..index])) }
+
+    if line is :link(link) { @add_link(index + 1, link) }
+  }
 }
 
 fn Reader.report(edit self, line: Size?, message: Str) { @problems.push(Problem { line, message }) }
