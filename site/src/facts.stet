@@ -143,6 +143,7 @@ pub fn chain_to(experiment: Experiment, object: ObjectId) -> List<ReferenceFacts
 
   claim if experiment.has_fate(object, :garbage) { result.is_empty() }
   claim every link in result { link.is_true_of(experiment) }
+  claim terminates
 
   analysis = if experiment.fate(object) is :alive { experiment.now } else { experiment.before }
   links = analysis.trace.shortest_chain(object) else return []

@@ -19,6 +19,7 @@ pub type Experiment {
 
 pub fn Experiment.new(snapshot: Frozen<Snapshot>) -> Experiment {
   claim identical(result.snapshot, snapshot) and result.now.trace.heap.cuts.is_empty()
+  claim terminates
 
   before = Frozen.of(Analysis(Heap { snapshot }))
   Experiment { snapshot, before, now: before }
@@ -28,6 +29,7 @@ pub fn Experiment.new(snapshot: Frozen<Snapshot>) -> Experiment {
 pub fn Experiment.with_cuts(self, cuts: [ReferenceId]) -> Experiment {
   claim identical(result.snapshot, @snapshot)
   claim every id: ReferenceId { result.is_cut(id) == cuts.has(id) }
+  claim terminates
 
   if cuts.is_empty() { return Experiment { ..self, now: @before } }
   Experiment { ..self, now: Frozen.of(Analysis(Heap { snapshot: @snapshot, cuts: Set.of(cuts) })) }

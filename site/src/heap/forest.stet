@@ -23,7 +23,13 @@ pub spec fn is_under(trace: Trace, owners: [ObjectId?], object: Int, holder: Int
     and is_under(trace, owners, owner, holder)
 }
 
+// Only an object that has no owner may be its own shortcut, so a climb never stands still.
 pub spec fn are_shortcuts(trace: Trace, owners: [ObjectId?], shortcuts: [ObjectId]) -> Bool {
+  lead_upward(trace, owners, shortcuts)
+    and every object, above in shortcuts { above != object or owners[object] is none }
+}
+
+spec fn lead_upward(trace: Trace, owners: [ObjectId?], shortcuts: [ObjectId]) -> Bool {
   is_forest(trace, owners) and shortcuts.size == owners.size and every object, above in shortcuts {
     above < owners.size and is_under(trace, owners, object, above)
   }
@@ -37,12 +43,16 @@ pub fn find_shortcuts(trace: Trace, owners: [ObjectId?]) -> List<ObjectId> {
 
   var shortcuts = trace.heap.snapshot.object_ids()
   var lengths = List.filled(owners.size, 0)
-  for object in trace.order {
-    invariant are_shortcuts(trace, owners, shortcuts)
+  for rank, object in trace.order {
+    invariant lead_upward(trace, owners, shortcuts)
+    invariant every other, above in shortcuts {
+      above != other or owners[other] is none or trace.rank_of(other) >= rank
+    }
 
     owner = owners[object] else continue
     middle = shortcuts[owner]
     proof under_is_transitive(trace, owners, owner, middle, shortcuts[middle])
+    proof under_is_later(trace, owners, owner, shortcuts[middle])
     spans_both = lengths[owner] == lengths[middle]
     shortcuts[object] = if spans_both { shortcuts[middle] } else { owner }
     lengths[object] = if spans_both { 2 * lengths[owner] + 1 } else { 1 }
@@ -70,6 +80,7 @@ pub fn climbs_to(
   var at = object
   while owners[at] is some(owner) and trace.rank(at) > goal.rank {
     invariant is_under(trace, owners, at, holder) == is_under(trace, owners, object, holder)
+    decreases trace.rank_of(at)
 
     above = shortcuts[at]
     proof shortcut_skips_nothing(trace, owners, at, above, holder)

@@ -31,6 +31,7 @@ pub fn find_owners(trace: Trace) -> List<ObjectId?> {
   loop {
     // Guesses only move up, and never past the true owner.
     invariant is_fair_guess(trace, owners) and are_live_references(trace, links)
+    decreases room_to_rise(trace, owners)
 
     if not raise_owners(trace, edit owners, links) {
       proof settled_guess_is_right(trace, owners, links)
@@ -60,6 +61,9 @@ fn raise_owners(trace: Trace, edit owners: List<ObjectId?>, links: [ReferenceId]
   proved require is_fair_guess(trace, owners) and are_live_references(trace, links)
   claim is_fair_guess(trace, owners)
   claim result or every id in links { is_settled(trace, owners, id) }
+  claim if result {
+    room_to_rise(trace, owners) < room_to_rise(trace, old owners)
+  }
 
   at_start = copy owners
   shortcuts = find_shortcuts(trace, at_start)
@@ -67,6 +71,7 @@ fn raise_owners(trace: Trace, edit owners: List<ObjectId?>, links: [ReferenceId]
   for id in links {
     invariant is_fair_guess(trace, owners)
     invariant has_moved or owners == at_start
+    invariant room_to_rise(trace, owners) + Int(has_moved) <= room_to_rise(trace, at_start)
 
     reference = trace.heap.snapshot.references[id]
     owner = owners[reference.to] else continue
@@ -101,6 +106,7 @@ fn shared_owner(trace: Trace, owners: [ObjectId?], first: ObjectId, second: Obje
   while left != right {
     invariant has_shared_retainers(trace.heap, first, second, left)
     invariant has_shared_retainers(trace.heap, first, second, right)
+    decreases trace.rank_of(left) + trace.rank_of(right)
 
     if trace.rank(left) > trace.rank(right) {
       proof is_alive_without_later(trace, right, left)

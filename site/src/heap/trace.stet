@@ -36,6 +36,8 @@ pub fn Trace.new(heap: Heap) -> Trace {
     invariant is_search_tree(heap, order, visits) and has_roots(heap, visits, visits.size)
     invariant done <= order.size and is_queue(order, visits, done)
     invariant has_followed(heap, visits, done)
+    invariant order.size == visits.count(visit => visit is not none)
+    decreases visits.size - done
 
     holder = order[done]
     depth = visits[holder]?.depth else panic("only visited objects are queued")
@@ -45,6 +47,7 @@ pub fn Trace.new(heap: Heap) -> Trace {
       invariant is_queue(order, visits, done)
       invariant has_followed(heap, visits, done)
       invariant every i in 0..at { is_followed(heap, visits, heap.snapshot.outgoing[holder][i]) }
+      invariant order.size == visits.count(visit => visit is not none)
 
       held = heap.snapshot.references[id].to
       if not heap.holds(id) or visits[held] is not none { continue }

@@ -29,6 +29,13 @@ spec fn is_fair_guess(trace: Trace, owners: [ObjectId?]) -> Bool {
     and every object in 0..owners.size { is_fair_owner(trace, object, owners[object]) }
 }
 
+// Each move makes this smaller, so the moves come to an end.
+spec fn room_to_rise(trace: Trace, owners: [ObjectId?]) -> Int {
+  claim result >= 0
+
+  owners.sum(guess => if guess is some(owner) { trace.rank_of(owner) + 1 } else { 0 })
+}
+
 // The reference doesn't go round its target's owner.
 spec fn is_settled(trace: Trace, owners: [ObjectId?], id: ReferenceId) -> Bool {
   require owners.size == trace.visits.size
