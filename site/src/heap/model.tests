@@ -90,3 +90,24 @@ pub fn grip(heap: Heap, id: Size) -> Text {
   if distances(heap)[reference.from] is none { return "idle" }
   if distances(heap, removed: reference.to)[reference.from] is none { "looped" } else { "strong" }
 }
+
+// Tries every way to put the objects on the roots' side or the target's, and counts what crosses.
+pub fn fewest_by_trying(heap: Heap, target: Few) -> Int? {
+  var counts = List<Int>()
+  for sides in 0..1 << object_count {
+    near = List.filled_by(object_count, id => sides & (1 << id) != 0)
+    if not near[target] or heap.snapshot.objects.any(it => it.is_root and sides & it.bytes != 0) {
+      continue
+    }
+
+    var crossing = 0
+    for id, reference in heap.snapshot.references {
+      if reference.is_weak or heap.cuts.has(id) { continue }
+      if near[reference.to] and not near[reference.from] { crossing += 1 }
+    }
+
+    counts.push(crossing)
+  }
+
+  counts.min()
+}

@@ -1,0 +1,220 @@
+// No claim says what a view draws. So this uses the page at random, and after each step compares
+// its figures with the model's. The sizes are small enough to be shown to the byte.
+import random
+import test_tabs { BrowserTab, css, role }
+import ./driver { chain_names, control, freed, heading, open_pasted }
+import ./heap/heap { Heap }
+import ./heap/model { Arrow, Few, heap_of, object_count }
+
+with test_tabs
+
+type Step = toggle | center | free | restore_all | undo | redo | reload
+
+// What the page should be showing, with the heaps that Undo and Redo lead to.
+type Expected { heap: Heap, centered: Few = 0, past: List<Heap> = [], future: List<Heap> = [] }
+
+test "the page shows the model's figures through cuts, undos and reloads" {
+  set_time_limit(5m)
+  var rng = random.new(each(1..=4))
+  var expected = Expected { heap: random_heap(edit rng) }
+  tab = open_pasted(listing(expected.heap.snapshot))
+  tab.click(role(:tab, "References"))
+
+  var steps: List<Step> =
+    Step.all + [:toggle, :toggle, :toggle, :center, :center, :free, :undo, :redo]
+  rng.shuffle(edit steps)
+  for step in [Step.center, :toggle] + steps {
+    expected.take_step(tab, step, edit rng)
+    check_totals(tab, expected.heap)
+    check_map_and_table(tab, expected.heap)
+    check_verdict(tab, expected.heap, expected.centered)
+    check_neighbors(tab, expected.heap, expected.centered)
+    check_chain(tab, expected.heap, expected.centered)
+  }
+}
+
+// Most objects hang from an earlier one. Object 6 is only held weakly, so it's garbage.
+fn random_heap(edit rng: random.Rng) -> Heap {
+  var arrows = List<Arrow>()
+  for to in 1..object_count {
+    arrows.push(Arrow {
+      from: Few(rng.below(to)),
+      to: Few(to),
+      strength: if to == 6 { :weak } else { :strong },
+    })
+
+    arrows.push(Arrow {
+      from: Few(rng.below(object_count)),
+      to: Few(rng.below(6)),
+      strength: if to == 1 { :weak } else { :strong },
+    })
+  }
+
+  heap_of(arrows)
+}
+
+// Each reference is labeled with its id.
+fn listing(snapshot: Snapshot) -> Text {
+  var text = ""
+  for object in snapshot.objects {
+    text.add("{object.name} {object.bytes} {if object.is_root { "root" } else { "" }}\n")
+  }
+
+  for id, it in snapshot.references {
+    text.add("o{it.from} -> o{it.to} {id} {if it.is_weak { "weak" } else { "" }}\n")
+  }
+
+  text
+}
+
+// The references that a panel shows, in order.
+fn shown_ids(tab: BrowserTab, panel: Str) -> List<ReferenceId> {
+  tab.texts(css("{panel} .cutter .name")).map(label => Size(label.to_int() else panic("not an id")))
+}
+
+fn Expected.take_step(edit self, tab: BrowserTab, step: Step, edit rng: random.Rng) {
+  match step {
+    :toggle => {
+      id = Size(rng.below(@heap.snapshot.references.size))
+      tab.click(css(`.tables .cutter[aria-label$="(` + "{id})\"]"))
+      was_cut = @heap.cuts.has(id)
+      @change_cuts(
+        if was_cut { @heap.cuts.keys().filter(it => it != id) } else { @heap.cuts.keys() + [id] }
+      )
+    }
+    :center => {
+      @centered = Few(rng.below(object_count))
+      tab.type("Find an object", "o{@centered}")
+      tab.press("enter")
+    }
+    :free => if model.fewest_by_trying(@heap, @centered) is some(fewest) and fewest > 0 {
+      tab.click("Free it with {fewest.with_noun("cut", "cuts")}")
+      added = shown_ids(tab, ".cuts").filter(id => not @heap.cuts.has(id))
+      @change_cuts(@heap.cuts.keys() + added)
+      expect added.size == fewest and model.fate(@heap, @centered) == "freed"
+    }
+    :restore_all => if not @heap.cuts.is_empty() {
+      tab.click("Restore all")
+      @change_cuts([])
+    }
+    :undo => if @past.pop() is some(earlier) {
+      tab.click("Undo")
+      @future.push(replace(edit @heap, earlier))
+    }
+    :redo => if @future.pop() is some(later) {
+      tab.click("Redo")
+      @past.push(replace(edit @heap, later))
+    }
+    :reload => {
+      tab.reload()
+      tab.click(role(:tab, "References"))
+      (@past, @future) = ([], [])
+    }
+  }
+
+  expect tab.is_disabled("Undo") == @past.is_empty()
+    and tab.is_disabled("Redo") == @future.is_empty()
+}
+
+fn Expected.change_cuts(edit self, ids: [ReferenceId]) {
+  @past.push(@heap)
+  @future.clear()
+  @heap.cuts = Set.of(ids)
+}
+
+fn check_totals(tab: BrowserTab, now: Heap) {
+  fates = List.filled_by(object_count, id => model.fate(now, id))
+  zones = ["Alive", "Freed", "Garbage"].map(
+    title => (title, model.bytes_where(now, id => fates[id] == title.lower_ascii()))
+  )
+  expect tab.texts(css(".zone"))
+    == zones.filter(zone => zone.1 > 0).map(((title, bytes)) => "{title} {bytes} B")
+
+  (alive_bytes, freed_bytes) = (zones[0].1, zones[1].1)
+  expect freed(tab) == "{freed_bytes} B"
+  if freed_bytes > 0 {
+    summary = tab.texts(css(".freed p")).join("")
+    expect summary.starts_with("{fates.count(fate => fate == "freed")} object")
+    expect summary.ends_with(" of the {alive_bytes + freed_bytes} B that was alive.")
+  }
+}
+
+fn check_map_and_table(tab: BrowserTab, now: Heap) {
+  for id in 0..object_count {
+    expect tab.attribute(control(".map", "Center o{id}"), "data-tip")
+      == "o{id}: {standing(now, id)}, own size {1 << id} B"
+  }
+
+  for panel in [".tables", ".cuts", ".suggestions"] { check_effects(tab, now, panel) }
+  expect shown_ids(tab, ".tables").size == now.snapshot.references.size
+  expect shown_ids(tab, ".cuts") == now.cuts.keys()
+}
+
+fn check_verdict(tab: BrowserTab, now: Heap, object: Few) {
+  expect heading(tab) == match model.fate(now, object) {
+    "freed" => "o{object} would be freed"
+    "garbage" => "o{object} is already garbage"
+    else => if object == 0 { "o0 is a root" } else { "Why is o{object} still alive?" }
+  }
+
+  figures = [some(1 << object), model.retained_size(now, object)].filter_map(it => it)
+  expect tab.texts(css(".hub dd")) == figures.map(bytes => "{bytes} B")
+  fewest = model.fewest_by_trying(now, object) else 0
+  expect tab.texts(css("#verdict .primary")).join("")
+    == if fewest == 0 { "" } else { "Free it with {fewest.with_noun("cut", "cuts")}" }
+}
+
+fn check_neighbors(tab: BrowserTab, now: Heap, object: Few) {
+  for panel in [".holders", ".holdings"] {
+    ends = now.snapshot.references.map(it => if panel == ".holders" {
+      (it.to, it.from)
+    } else {
+      (it.from, it.to)
+    })
+
+    ids = shown_ids(tab, panel)
+    expect ids.sorted()
+      == List.filled_by(ends.size, id => Size(id)).filter(id => ends[id].0 == object)
+    expect tab.texts(css("{panel} .object .name")) == ids.map(id => "o{ends[id].1}")
+    expect tab.texts(css("{panel} .object small")) == ids.map(id => standing(now, ends[id].1))
+    check_effects(tab, now, panel)
+  }
+}
+
+// Chains may tie, so this accepts any that's real and is as short as the model's.
+fn check_chain(tab: BrowserTab, now: Heap, object: Few) {
+  shown = if model.fate(now, object) == "alive" { now } else { Heap { snapshot: now.snapshot } }
+  (ids, names) = (shown_ids(tab, ".chain"), chain_names(tab))
+  expect ids.size == (model.distances(shown)[object] else 0)
+  if ids.is_empty() { return }
+  expect names.first() == "o0" and names.last() == "o{object}"
+  for at, id in ids {
+    reference = now.snapshot.references[id]
+    expect names[at] == "o{reference.from}" and names[at + 1] == "o{reference.to}"
+    expect model.grip(shown, id) == "strong"
+  }
+
+  check_effects(tab, now, ".chain")
+}
+
+fn check_effects(tab: BrowserTab, now: Heap, panel: Str) {
+  expect tab.texts(css("{panel} .effect")) == shown_ids(tab, panel).map(id => effect(now, id))
+}
+
+fn effect(now: Heap, id: ReferenceId) -> Text {
+  if model.saving(now, id) is some(bytes) { return "frees {bytes} B" }
+  match model.grip(now, id) {
+    "strong" => "frees nothing"
+    "idle" => "dead holder"
+    "looped" => "loops back"
+    other => other
+  }
+}
+
+fn standing(now: Heap, object: Int) -> Text {
+  if model.retained_size(now, object) is some(bytes) {
+    "retains {bytes} B"
+  } else {
+    model.fate(now, object)
+  }
+}
