@@ -90,8 +90,16 @@ pub fn toggle_cut(id: ReferenceId) {
 
 pub fn cut_all(ids: [ReferenceId]) { set_cuts(@cuts.union(Set.of(ids))) }
 pub fn restore_all() { set_cuts(Set()) }
-pub fn undo_cuts() { @cut_history.undo(edit @cuts) }
-pub fn redo_cuts() { @cut_history.redo(edit @cuts) }
+
+pub fn undo_cuts() {
+  @aimed_at = none
+  @cut_history.undo(edit @cuts)
+}
+
+pub fn redo_cuts() {
+  @aimed_at = none
+  @cut_history.redo(edit @cuts)
+}
 
 fn set_cuts(wanted: Set<ReferenceId>) {
   @aimed_at = none

@@ -20,6 +20,22 @@ test "pointing at a reference marks what it would free, and cuts nothing" {
   expect tab.count(css(".at-stake")) == 0
 }
 
+test "nothing stays marked when undo or redo takes away the reference that has the focus" {
+  set_time_limit(120s)
+  tab = open_tab("/")
+  title = "lightbox → overlay (element)"
+  tab.click(control(".holdings", "Cut {title}"))
+  keys = each("ctrl+z", "ctrl+shift+z")
+  if keys == "ctrl+shift+z" {
+    tab.click("Restore all")
+    tab.click("Undo")
+  }
+
+  tab.focus(control(".cuts", "Restore {title}"))
+  tab.press(keys)
+  expect freed(tab) == "0 B" and tab.count(css(".at-stake")) == 0
+}
+
 test "the map tints what the centered object retains" {
   tab = open_tab("/")
   tab.click(control(".map", "Center harbor.jpg"))
