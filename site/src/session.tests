@@ -23,7 +23,9 @@ test "the page shows the model's figures through cuts, undos and reloads" {
   var steps: List<Step> =
     Step.all + [:toggle, :toggle, :toggle, :center, :center, :free, :undo, :redo]
   rng.shuffle(edit steps)
-  for step in [Step.center, :toggle] + steps {
+
+  // A shuffled redo seldom has anything to redo, so each session opens with one that does.
+  for step in [Step.center, :toggle, :undo, :redo] + steps {
     expected.take_step(tab, step, edit rng)
     check_totals(tab, expected.heap)
     check_map_and_table(tab, expected.heap)
@@ -85,6 +87,7 @@ fn Expected.take_step(edit self, tab: BrowserTab, step: Step, edit rng: random.R
     :center => {
       @centered = Few(rng.below(object_count))
       tab.type("Find an object", "o{@centered}")
+      expect tab.texts(css("[role=option] small")) == [standing(@heap, @centered)]
       tab.press("enter")
     }
     :free => if model.fewest_by_trying(@heap, @centered) is some(fewest) and fewest > 0 {

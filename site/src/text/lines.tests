@@ -7,6 +7,7 @@ expect read_line("photo\t1.5 MB\tBitmap  # big")
 
 expect read_line("b 2kB B") == :object(Object { name: "b", bytes: 2000, kind: "B" })
 expect read_line(`tv 8 "4K"`) == :object(Object { name: "tv", bytes: 8, kind: "4K" })
+expect read_line(`a 8 "kB"`) == :object(Object { name: "a", bytes: 8, kind: "kB" })
 expect read_line("#app 8") == :object(Object { name: "#app", bytes: 8 })
 expect read_line(`"a -> b" 8 "root"`) == :object(Object { name: "a -> b", bytes: 8, kind: "root" })
 expect read_line("root 8") == :object(Object { name: "root", bytes: 8 })

@@ -55,7 +55,7 @@ fn Writer.add_reference(edit self) {
 }
 
 fn Writer.size(edit self) -> (Text, Int) {
-  (unit, scale) = units[@rng.below(units.size)]
+  (unit, scale) = units[if @one_in(3) { 0 } else { @rng.below(units.size) }]
   whole = @rng.below(if scale == 1 { 2_000_000 } else { 1_020 })
   quarters = if scale == 1 { 0 } else { @rng.below(4) }
   digits = @pick([whole.with_commas(), "{whole}"])
