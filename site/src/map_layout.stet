@@ -36,8 +36,6 @@ pub fn whole_map(experiment: Experiment) -> MapLayout {
   wide = wide_objects(experiment, experiment.snapshot.total_bytes())
   var map = MapLayout {}
   for fate in Fate.all {
-    invariant are_to_scale(experiment, map.blocks) and are_totals(experiment, map.zones)
-
     tops = wide.filter(id => experiment.fate(id) == fate and owner_of(experiment, id) is none)
     map.add_zone(fate, experiment.total(fate).bytes, side_by_side(experiment, tops, 0, map.bytes))
   }
@@ -115,8 +113,6 @@ fn MapLayout.add_lower_rows(edit self, experiment: Experiment, wide: [ObjectId])
     invariant are_to_scale(experiment, @blocks)
 
     for above in @blocks.filter(block => block.row == row - 1) {
-      invariant are_to_scale(experiment, @blocks)
-
       objects = owned.get(above.object) else continue
       @blocks.append(side_by_side(experiment, objects, row, above.start))
     }

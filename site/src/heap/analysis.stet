@@ -52,7 +52,6 @@ pub fn Analysis.is_last_hold(self, id: ReferenceId) -> Bool {
       and @trace.heap.is_alive(reference.from)
       and not @trace.heap.retains(reference.to, reference.from)
   } by {
-    visited_is_alive(@trace, reference.from)
     is_alive_without_later(@trace, reference.from, reference.to)
   }
 

@@ -43,11 +43,8 @@ pub fn find_shortcuts(trace: Trace, owners: [ObjectId?]) -> List<ObjectId> {
 
   var shortcuts = trace.heap.snapshot.object_ids()
   var lengths = List.filled(owners.size, 0)
-  for rank, object in trace.order {
+  for object in trace.order {
     invariant lead_upward(trace, owners, shortcuts)
-    invariant every other, above in shortcuts {
-      above != other or owners[other] is none or trace.rank_of(other) >= rank
-    }
 
     owner = owners[object] else continue
     middle = shortcuts[owner]

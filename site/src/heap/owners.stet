@@ -69,8 +69,11 @@ fn raise_owners(trace: Trace, edit owners: List<ObjectId?>, links: [ReferenceId]
   shortcuts = find_shortcuts(trace, at_start)
   var has_moved = false
   for id in links {
+    // No move skips past something that retains the object.
     invariant is_fair_guess(trace, owners)
     invariant has_moved or owners == at_start
+
+    // Each move uses up some of the room that's left.
     invariant room_to_rise(trace, owners) + Int(has_moved) <= room_to_rise(trace, at_start)
 
     reference = trace.heap.snapshot.references[id]
