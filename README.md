@@ -42,38 +42,81 @@ A snapshot has a line for each object and for each reference, in any order.
 Where SPEC.md is silent, the page does this:
 
 - What's unreachable before any cut is *garbage*, and never counts as freed. A freed or garbage
-  object shows its own size, and no retained size.
+  object shows its own size, and no retained size. On the map, a freed block keeps the size that it
+  had before the cuts.
 - Retained sizes, chains and savings all take the cuts so far into account.
 - Two references between the same objects are two routes, and are cut separately.
-- A snapshot is refused whole if a line has a mistake, a name is repeated or unknown, or it has no
-  root. Names are case-sensitive. A kB is 1,000 bytes, and a KiB is 1,024.
+- A snapshot is refused whole if a line has a mistake, a name is repeated or unknown, it has no root,
+  or it adds up to more than about 9 petabytes. Names are case-sensitive.
+- `root` and `weak` count in any case, and in brackets, but only as words of their own and outside
+  quotes. Any kind of space separates words, except one of no width, which is dropped.
+- A kB is 1,000 bytes, and a KiB is 1,024. A fraction is rounded to the nearest byte. A comma only
+  separates thousands, so `0,500kB` is refused.
+- A type that looks like a size or a unit goes in quotes. `photo 2 4MB` is refused, and `photo 2 M`
+  is two megabytes.
 - The snapshot, the cuts and the centered object outlast a reload, if they fit in the browser's
   storage, but not the tab. Opening another snapshot, or an edited one, drops the cuts.
 
 ## What's proved
 
-These hold for every snapshot and every set of cuts. The definitions that they rest on are in
-[heap.stet](site/src/heap/heap.stet).
+These hold for every snapshot and every set of cuts. What "alive", "chain" and "retains" mean is
+defined in [heap.stet](site/src/heap/heap.stet).
+
+**The rules**
 
 - An object counts as alive exactly when a chain of strong, uncut references leads to it from a root,
-  which covers rules 1 and 3. It counts as freed exactly when it had such a chain and no longer has
-  (`Experiment.fate`).
+  which covers rules 1 and 3. It counts as freed exactly when it had such a chain and no longer has,
+  and as garbage exactly when it never had one (`Experiment.fate`).
 - Every object's retained size is as rule 2 says (`Analysis`).
-- The chain that's found is a real one, none is shorter, and every living object has one
-  (`Trace.shortest_chain`).
-- The bytes that a reference promises are exactly those that cutting it frees (`Analysis.saving`).
-- The total of freed bytes is the sum of the freed objects' sizes (`Experiment.total`).
 
-The proofs are about calls that return. That they do return, and in good time, is only tested.
+**The figures that the views are given**
+
+- An object has its own name, type and size, and its state and retained size are those after the cuts
+  (`object_facts`).
+- A reference has its own ends and label, and is rightly classed as strong, weak, cut, looping back
+  or having a dead holder. It promises exactly the bytes that cutting it would free, on top of the
+  cuts so far. One that promises nothing frees no object, and a weak one never promises anything
+  (`reference_facts`).
+- A living object's chain is real after the cuts, and none is shorter. A freed object's is a shortest
+  one from before the cuts, and garbage has none. The figures along it follow the cuts (`chain_to`).
+- "Held by" and "Holds" have each of the object's references once, and no others (`holders_of`,
+  `holdings_of`).
+- The alive, freed and garbage totals have the right numbers of objects and bytes, and add up to the
+  whole snapshot (`Experiment.total`, `totals_add_up`).
+- The cuts of "Free it" free any living object that isn't a root. None of them is weak, is cut already
+  or has a dead holder (`fewest_cuts`).
+- The preview of a cut has exactly the objects that it would free (`freed_by`).
+- Each suggested cut frees some bytes, and as many as it says (`biggest_cuts`). That they're the
+  biggest is only tested.
+- Each block on the map, and each zone of the whole map, has the right size (`whole_map`,
+  `map_inside`). Which of them appear, and where, is only tested.
+
+**From lines to a snapshot**
+
+- Once each line has been read, the snapshot has exactly those objects and references, each between
+  the names given, and as weak or as strong as its line. It's refused for the reasons above, and for
+  no others (`assemble`). Reading a line's words and sizes is only tested.
+
+Reading a snapshot, analyzing it after any cuts and finding a chain are proved to come to an end. The
+other claims are about calls that return. None says that a call is quick, or that it won't panic.
+
+## What's checked on every call
+
+That "Free it" makes the *fewest* cuts, and so the number of routes in the headline. A library finds
+the cuts, and nothing is proved about its answer. So the page counts a separate route for each cut,
+and panics if it can't. It's proved that no fewer cuts would do when that check passes
+(`count_routes`). That it does pass is only tested.
 
 ## What's only tested
 
-- Reading a snapshot's text, and rounding sizes for display.
-- That "Free it" frees the object with the fewest cuts, and so the number of routes in the headline.
-  That's compared with trying every cut, on small generated heaps.
-- Counts of objects, the alive and garbage totals, the map's layout and the order of each list.
-- All of the page itself: that it shows the right figure in the right place, and undo, search and
-  saving.
+- **Reading the text into lines, words and sizes.** Generated snapshots are written out with types,
+  labels, quotes, units, comments and odd spaces, and have to read back the same. The wording of a
+  mistake and its line number are only tested too.
+- **All of the page itself:** that it passes on the right cuts and draws the right figure in the right
+  place, and undo, search and saving. Besides the examples, [session.tests](site/src/session.tests)
+  plays four random sessions, and compares the page with a slow model after every step.
+- Rounding sizes for display, the counts under the snapshot's title, the copied report, the order of
+  each list, and which of several smallest sets "Free it" chooses.
 
 With 20,000 objects and up to 60,000 references, a cut took about half a second on a small test
 machine, and that much text took several seconds to appear in the editor. Finding owners takes
