@@ -1,5 +1,5 @@
-import test_tabs { open_tab }
-import ./driver { control, freed, heading, open_pasted }
+import test_tabs { css, open_tab }
+import ./driver { choose, control, freed, heading, open_pasted }
 
 with test_tabs
 
@@ -36,4 +36,13 @@ test "saved ids that don't fit their snapshot are dropped" {
   tab.store(:session, "session", json.encode(saved))
   tab.reload()
   expect heading(tab) == "Why is lightbox still alive?" and not tab.is_visible("Restore all")
+}
+
+test "a saved snapshot that this version refuses is shown with its mistakes" {
+  set_time_limit(120s)
+  tab = open_tab("/")
+  tab.store(:session, "session", json.encode(Saved { pasted: "app 1 root\ncache big" }))
+  tab.reload()
+  choose(tab, "Your snapshot")
+  expect tab.texts(css(".problems b")) == ["Line 2:"]
 }
