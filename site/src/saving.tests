@@ -38,11 +38,14 @@ test "saved ids that don't fit their snapshot are dropped" {
   expect heading(tab) == "Why is lightbox still alive?" and not tab.is_visible("Restore all")
 }
 
-test "a saved snapshot that this version refuses is shown with its mistakes" {
+test "a saved snapshot that this version refuses is shown with its mistake, however it's opened" {
   set_time_limit(120s)
+  origin: Source = each(:pasted, :sample(:chat))
+  (pasted, mistake) = each(("app 1 root\ncache big", "Line 2:"), ("app 1", "There’s no root"))
   tab = open_tab("/")
-  tab.store(:session, "session", json.encode(Saved { pasted: "app 1 root\ncache big" }))
+  tab.store(:session, "session", json.encode(Saved { origin, pasted }))
   tab.reload()
-  choose(tab, "Your snapshot")
-  expect tab.texts(css(".problems b")) == ["Line 2:"]
+  if origin is not :pasted { choose(tab, "Your snapshot") }
+  expect tab.texts(css(".problems")).join("").starts_with(mistake)
+  expect tab.value("Objects and references") == pasted
 }
