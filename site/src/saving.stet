@@ -3,6 +3,7 @@ import json { Json }
 import storage
 import ./session
 import ./source { Source }
+import ./views/editor
 
 // The cuts are saved in one value with their snapshot, so they can't be applied to another.
 data Saved {
@@ -24,7 +25,9 @@ task keep_saved {
   if not @has_resumed {
     @has_resumed = true
     saved = @slot.found else return
-    session.resume(saved.origin, saved.pasted, saved.cuts, saved.centered)
+    if not session.resume(saved.origin, saved.pasted, saved.cuts, saved.centered) {
+      editor.show_problems()
+    }
   } else {
     @slot.set(Saved {
       origin: session.origin,

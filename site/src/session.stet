@@ -34,11 +34,11 @@ pub live can_redo = @cut_history.can_redo()
 // The object that would be freed, with all that it retains, by the cut that's being aimed at.
 pub live at_stake: ObjectId? = if @aimed_at is some(id) { freed_by(@experiment, id) } else { none }
 
-pub fn switch_to(choice: Source) {
-  match choice {
-    :sample(sample) => open(choice, sample.snapshot())
-    :pasted => _ = open_text(@pasted)
-  }
+// Returns false if the pasted text has a mistake, as it may if another version saved it.
+pub fn switch_to(choice: Source) -> Bool {
+  :sample(sample) = choice else return open_text(@pasted)
+  open(choice, sample.snapshot())
+  true
 }
 
 // Returns false, and changes nothing, if the text has a mistake.
@@ -50,12 +50,12 @@ pub fn open_text(text: Text) -> Bool {
 }
 
 // What was saved may be from another version of the page, so ids that don't fit are dropped.
-pub fn resume(from: Source, text: Text, saved_cuts: [ReferenceId], object: ObjectId) {
+pub fn resume(from: Source, text: Text, saved_cuts: [ReferenceId], object: ObjectId) -> Bool {
   @pasted = text
-  switch_to(from)
-  if @origin != from { return }
+  if not switch_to(from) { return false }
   @cuts = Set.of(saved_cuts.filter(id => id < @uncut.snapshot.references.size))
   if object < @uncut.snapshot.objects.size { @centered = object }
+  true
 }
 
 fn open(from: Source, snapshot: Frozen<Snapshot>) {

@@ -28,6 +28,11 @@ pub fn show_editor() {
   @is_open = true
 }
 
+pub fn show_problems() {
+  @was_refused = true
+  show_editor()
+}
+
 fn explore() {
   @was_refused = not session.open_text(@draft)
   @is_open = @was_refused

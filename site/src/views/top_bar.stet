@@ -3,7 +3,7 @@ import widgets/menus
 import ../samples/samples { Sample }
 import ../session
 import ../source { Source }
-import ./editor { show_editor }
+import ./editor { show_editor, show_problems }
 import ./finder { Finder }
 import ./help { show_help }
 
@@ -32,7 +32,7 @@ pub view TopBar() {
 view Choice(choice: Source) {
   is_open = choice == session.origin
 
-  <menus.RadioItem checked={is_open} on.click={if not is_open { session.switch_to(choice) }}>
+  <menus.RadioItem checked={is_open} on.click={if not is_open and not session.switch_to(choice) { show_problems() }}>
     {choice.title()}
   </menus.RadioItem>
 }
