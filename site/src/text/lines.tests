@@ -40,6 +40,11 @@ test "a line that could be misread is refused" {
   expect read_line(line) fails Mistake { .. }
 }
 
+test "a keyword with something stuck to it isn't taken for a label, and a denied one doesn't count" {
+  line = each("a -> b weak;", "a -> b entry(weak)", "a 8 Window,root", "a -> b (not weak)")
+  expect read_line(line) fails Mistake { .. }
+}
+
 test "no line panics" (line: Text) {
   _ = read_line(line) catch mistake { expect not mistake.message.is_empty() }
 }
