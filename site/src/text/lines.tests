@@ -45,6 +45,48 @@ test "a keyword with something stuck to it isn't taken for a label, and a denied
   expect read_line(line) fails Mistake { .. }
 }
 
+// Whether a line is read as weak or as a root. It's none if the line is refused.
+fn is_marked(line: Str) -> Bool? {
+  found = read_line(line) catch _ { return none }
+  (found is :link(link) and link.is_weak) or (found is :object(object) and object.is_root)
+}
+
+type Printable = u8 where '!' <= it <= '~'
+
+fn punctuation(bytes: [Printable]) -> Text {
+  bytes.filter(it => it is not 'a'..='z' | 'A'..='Z' | '"').map(it => "{Char(it)}").join("")
+}
+
+test "a keyword outside quotes is never ignored, whatever is stuck to it" (
+  before: List<Printable>,
+  after: List<Printable>,
+) {
+  (start, keyword) = each(("a -> b", "weak"), ("a 8", "Root"))
+  marked = "{punctuation(before)}{keyword}{punctuation(after)}"
+  for word in [marked, "entry:{marked}", "{marked},entry", "“{marked}”", "（{marked}）"] {
+    expect is_marked("{start} {word}") != false
+    expect is_marked("{start} \"{word}\"") == false
+    expect is_marked("{start} \"{word}\" {keyword}") == true
+  }
+}
+
+test "a keyword counts with an invisible character anywhere in it" {
+  (start, keyword) = each(("a -> b", "weak"), ("a 8", "root"))
+  unseen = each("\u{ad}", "\u{200d}", "\u{200e}", "\u{202c}", "\u{fe0f}")
+  for at in 0..=keyword.size {
+    expect is_marked("{start} {keyword[..at]}{unseen}{keyword[at..]}") == true
+  }
+}
+
+test "a keyword never counts beside a word that denies it" {
+  (start, keyword) = each(("a -> b", "weak"), ("a 8", "root"))
+  denial = each("not", "NOT", "no", "non", "never", "false", "#not", "//not", "(not")
+  expect is_marked("{start} {denial} {keyword}") is none
+  expect is_marked("{start} {keyword} {denial}") is none
+  expect is_marked("{start} \"{denial}\" {keyword}") == true
+  expect is_marked("{start} {denial}") == false
+}
+
 test "no line panics" (line: Text) {
   _ = read_line(line) catch mistake { expect not mistake.message.is_empty() }
 }
