@@ -48,8 +48,10 @@ Where SPEC.md is silent, the page does this:
 - Two references between the same objects are two routes, and are cut separately.
 - A snapshot is refused whole if a line has a mistake, a name is repeated or unknown, it has no root,
   or it adds up to more than about 9 petabytes. Names are case-sensitive.
-- `root` and `weak` count in any case, and in brackets, but only as words of their own and outside
-  quotes. Any kind of space separates words, except one of no width, which is dropped.
+- `root` and `weak` count in any case, and in brackets, but not in quotes. A line that leaves them in
+  doubt is refused, as with `weak;`, `entry(weak)` or `not weak`. So a label such as `weak_ptr` on a
+  strong reference goes in quotes. `isWeak` and `WeakRef` are just labels.
+- Any kind of space separates words, except one of no width, which is dropped.
 - A kB is 1,000 bytes, and a KiB is 1,024. A fraction is rounded to the nearest byte. A comma only
   separates thousands, so `0,500kB` is refused.
 - A type that looks like a size or a unit goes in quotes. `photo 2 4MB` is refused, and `photo 2 M`

@@ -2,6 +2,7 @@
 //
 //     NAME SIZE [TYPE] [root]
 //     HOLDER -> HELD [LABEL] [weak]
+import unicode
 import ./sizes { is_unit, read_size }
 import ../heap/snapshot { Object }
 
@@ -15,6 +16,7 @@ type Word { text: Str, is_quoted: Bool = false }
 const arrow = "->"
 const spaces = ascii_set(" \t")
 const brackets = ascii_set("()[]")
+const denials: List<Text> = ["not", "no", "non", "never", "false"]
 
 pub fn read_lines(text: Str) -> List<Line> {
   text.lines().map(line => read_line(line) catch mistake { :mistake(mistake.message) })
@@ -45,9 +47,18 @@ fn with_plain_spaces(text: Str) -> Text {
 
 fn Word.is_arrow(self) -> Bool { not @is_quoted and @text == arrow }
 
-// "(Weak)" counts too, since to take it for a label would silently make the reference strong.
+// The word in lower case, without any characters that can't be seen.
+fn Word.spelling(self) -> Text {
+  unicode.split_where(@text, unicode.is_default_ignorable).join("").lower_ascii()
+}
+
 fn Word.is_keyword(self, keyword: Str) -> Bool {
-  not @is_quoted and @text.trim_chars(brackets).lower_ascii() == keyword
+  not @is_quoted and @spelling().trim_chars(brackets) == keyword
+}
+
+// Whether `wanted` is a whole run of its letters, as "weak" is in "entry(weak)" but not in "tweak".
+fn Word.mentions(self, wanted: Str) -> Bool {
+  not @is_quoted and unicode.split_where(@spelling(), it => it is not 'a'..='z').has(wanted)
 }
 
 fn split_words(line: Str) -> List<Word> {
@@ -123,5 +134,21 @@ fn read_ending(words: [Word], keyword: Str, noun: Str) -> (Text, Bool) {
     }
   }
 
-  (others.first()?.text else "", others.size < words.size)
+  has_keyword = others.size < words.size
+  other = others.first() else return ("", has_keyword)
+
+  // A wrong guess at "weak;" or "not weak" would silently change what's alive.
+  is_unclear = if has_keyword {
+    denials.any(it => other.mentions(it))
+  } else {
+    other.mentions(keyword)
+  }
+
+  if is_unclear {
+    fail Mistake {
+      message: "“{other.text}” is unclear. Write {keyword} as a word of its own or leave it out, and put a {noun} like this in quotes.",
+    }
+  }
+
+  (other.text, has_keyword)
 }
