@@ -29,6 +29,8 @@ test "a line that could be misread is refused" {
     "a 8 Big Map",
     "a 1 024",
     "photo 2 4MB",
+    "photo 2 MB, root",
+    "photo 2 megabytes",
     "a ->",
     "-> b c",
     "a -> b -> c",
