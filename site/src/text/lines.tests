@@ -89,6 +89,26 @@ test "a keyword never counts beside a word that denies it" {
   expect is_marked("{start} {denial}") == false
 }
 
+test "the rest of a size is never taken for a type, unless it's in quotes" (
+  after: List<Printable>,
+) {
+  rest =
+    each("kB", "MiB", "T", "Gi", "PB", "KBytes", "MBs", "megabytes", "Kibibyte", "024", "024kB")
+  for word in ["{rest}{punctuation(after)}", "({rest})"] {
+    for line in ["a 2 {word}", "a 2 root {word}"] {
+      expect read_lines(line) is not [:object(Object { bytes: 2, .. })]
+    }
+
+    expect read_line("a 2 \"{word}\"") == :object(Object { name: "a", bytes: 2, kind: word })
+  }
+}
+
+test "an ordinary type needs no quotes" {
+  kind =
+    each("byte[]", "[B", "Map<K,V>", "<p>", "2DContext", "u8", "Tab", "GBuffer", "RootView", "[]")
+  expect read_line("a 2 {kind}") == :object(Object { name: "a", bytes: 2, kind })
+}
+
 test "no line panics" (line: Text) {
   _ = read_line(line) catch mistake { expect not mistake.message.is_empty() }
 }
