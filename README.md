@@ -54,8 +54,8 @@ Where SPEC.md is silent, the page does this:
 - Any kind of space separates words, except one of no width, which is dropped.
 - A kB is 1,000 bytes, and a KiB is 1,024. A fraction is rounded to the nearest byte. A comma only
   separates thousands, so `0,500kB` is refused.
-- A type that looks like a size or a unit goes in quotes. `photo 2 4MB` is refused, and `photo 2 M`
-  is two megabytes.
+- A type that looks like a size or a unit goes in quotes. `photo 2 4MB` and `photo 2 megabytes` are
+  refused, and `photo 2 M` is two megabytes.
 - The snapshot, the cuts and the centered object outlast a reload, if they fit in the browser's
   storage, but not the tab. Opening another snapshot, or an edited one, drops the cuts.
 

@@ -3,7 +3,7 @@
 //     NAME SIZE [TYPE] [root]
 //     HOLDER -> HELD [LABEL] [weak]
 import unicode
-import ./sizes { is_unit, read_size }
+import ./sizes { is_unit, may_scale, read_size }
 import ../heap/snapshot { Object }
 
 pub data Link { from: Text, to: Text, label: Text = "", is_weak: Bool = false }
@@ -118,6 +118,15 @@ fn read_object(words: [Word]) -> Object {
   if words.get(end) is some(next) and not next.is_quoted and read_size(next.text) is not none {
     fail Mistake {
       message: "“{size}” and “{next.text}” both look like sizes. Put the name or the type in quotes, or write one size.",
+    }
+  }
+
+  // Otherwise "photo 2 megabytes" would be two bytes.
+  if size.bytes.last() is some('0'..='9')
+      and words[end..].first_where(it => not it.is_quoted and may_scale(it.spelling()))
+        is some(rest) {
+    fail Mistake {
+      message: "“{rest.text}” looks like part of the size. Write a size like 1.5MB, or put the type in quotes.",
     }
   }
 

@@ -21,6 +21,20 @@ table bytes_in(unit: Str) -> Int? {
 
 pub fn is_unit(word: Str) -> Bool { bytes_in(word.lower_ascii()) is not none }
 
+const multiples: List<Text> = [
+  "k", "m", "g", "t", "p", "ki", "mi", "gi", "ti", "pi",
+  "kilo", "mega", "giga", "tera", "peta", "kibi", "mebi", "gibi", "tebi", "pebi",
+]
+
+// Whether a word in lower case may be meant to make the number before it larger, as "mb,",
+// "megabytes" and "024;" are.
+pub fn may_scale(word: Str) -> Bool {
+  letters = word.bytes.filter(byte => byte is 'a'..='z').utf8_lossy()
+  if letters.is_empty() { return word.bytes.any(byte => byte.is_digit()) }
+  if letters == "p" { return false }  // A paragraph is likelier than a petabyte.
+  multiples.any(it => letters.strip_prefix(it) is some("" | "b" | "bs" | "byte" | "bytes"))
+}
+
 // A fraction of a larger unit is rounded to the nearest byte.
 pub fn read_size(text: Str) -> Size? {
   end = text.bytes.skip(0, number_characters)
