@@ -73,3 +73,16 @@ test "choosing the open snapshot again keeps its cuts" {
   choose(tab, "Photo gallery")
   expect freed(tab) == "23.6 MB"
 }
+
+test "a file's lines are the ones that the editor shows, however they end" {
+  set_time_limit(120s)
+  end = each("\n", "\r\n", "\r")
+  tab = open_tab("/")
+  tab.add_file("bad.txt", "text/plain", "app 1 root # main{end}{end}cache big{end}".bytes)
+  tab.add_file("good.txt", "text/plain", "app 1 root # main{end}cache 20{end}app -> cache".bytes)
+  tab.click("Paste your own")
+  tab.drop_files(field, ["bad.txt"])
+  expect tab.texts(css(".problems b")) == ["Line 3:"]
+  tab.drop_files(field, ["good.txt"])
+  expect tab.is_visible("2 objects (1 root), 1 reference (0 weak)")
+}
