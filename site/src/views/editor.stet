@@ -43,7 +43,9 @@ action load_file(files: List<File>) {
 
   text = await Files.read_text(files.first() else return)
   @has_unreadable_file = text is none
-  @draft = text else return
+
+  // The field draws a lone CR as the end of a line, so it has to be read as one.
+  @draft = (text else return).replace("\r\n", "\n").replace("\r", "\n")
   if @is_open { explore() }
 }
 
