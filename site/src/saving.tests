@@ -16,6 +16,14 @@ test "a reload keeps the snapshot, its cuts and the centered object" {
   expect tab.value("Objects and references") == listing
 }
 
+test "a reload keeps what's been typed and not yet explored" {
+  set_time_limit(120s)
+  tab = open_pasted("half typed")
+  tab.reload()
+  tab.click("Paste your own")
+  expect tab.value("Objects and references") == "half typed"
+}
+
 test "two tabs keep separate experiments" {
   set_time_limit(120s)
   first = open_pasted(listing)

@@ -74,6 +74,33 @@ test "choosing the open snapshot again keeps its cuts" {
   expect freed(tab) == "23.6 MB"
 }
 
+test "exploring the same text again keeps its cuts" {
+  set_time_limit(120s)
+  tab = open_pasted("app 1 root\ncache 20\napp -> cache")
+  tab.click("Free it with 1 cut")
+  tab.click("Edit your own")
+  tab.click("Explore")
+  expect freed(tab) == "20 B" and tab.is_enabled("Undo")
+}
+
+test "a look at another snapshot keeps this one's cuts" {
+  tab = open_tab("/")
+  tab.click("Free it with 2 cuts")
+  choose(tab, "API server")
+  choose(tab, "Photo gallery")
+  expect freed(tab) == "23.6 MB"
+}
+
+test "a file doesn't replace what's been typed without asking" {
+  set_time_limit(120s)
+  tab = open_tab("/")
+  tab.add_file("heap.txt", "text/plain", "app 8 root".bytes)
+  tab.click("Paste your own")
+  tab.type(field, "half typed")
+  tab.drop_files(field, ["heap.txt"])
+  expect tab.is_visible(field) and tab.value(field) == "half typed"
+}
+
 test "a file's lines are the ones that the editor shows, however they end" {
   set_time_limit(120s)
   end = each("\n", "\r\n", "\r")
