@@ -57,7 +57,8 @@ Where SPEC.md is silent, the page does this:
 - A type that looks like a size or a unit goes in quotes. `photo 2 4MB` and `photo 2 megabytes` are
   refused, and `photo 2 M` is two megabytes.
 - The snapshot, the cuts and the centered object outlast a reload, if they fit in the browser's
-  storage, but not the tab. Opening another snapshot, or an edited one, drops the cuts.
+  storage, but not the tab. Each snapshot keeps its cuts while another is open. Exploring an edited
+  one drops them, and the editor says so first.
 
 ## What's proved
 

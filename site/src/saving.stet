@@ -11,6 +11,7 @@ data Saved {
   pasted: Text = "",
   cuts: List<Size> = [],
   centered: Size = 0,
+  other_cuts: List<(Source, List<Size>)> = [],
 }
 
 Saved is Json
@@ -25,7 +26,8 @@ task keep_saved {
   if not @has_resumed {
     @has_resumed = true
     saved = @slot.found else return
-    if not session.resume(saved.origin, saved.pasted, saved.cuts, saved.centered) {
+    cuts = Map.of(saved.other_cuts + [(saved.origin, saved.cuts)], entry => entry)
+    if not session.resume(saved.origin, saved.pasted, cuts, saved.centered) {
       editor.show_problems()
     }
   } else {
@@ -34,6 +36,7 @@ task keep_saved {
       pasted: session.pasted,
       cuts: session.cuts.keys(),
       centered: session.centered,
+      other_cuts: session.other_cuts.map((origin, ids) => (origin, ids)),
     })
   }
 }

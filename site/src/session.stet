@@ -22,6 +22,9 @@ var trail = undo.History<ObjectId>.new()
 pub var cuts = Set<ReferenceId>()
 var cut_history = undo.History<Set<ReferenceId>>.new()
 
+// The cuts of the snapshots that aren't open.
+pub var other_cuts = Map<Source, List<ReferenceId>>()
+
 // The reference whose button has the pointer or the focus.
 var aimed_at: ReferenceId? = none
 
@@ -41,32 +44,46 @@ pub fn switch_to(choice: Source) -> Bool {
   true
 }
 
+pub fn has_cuts(source: Source) -> Bool {
+  if source == @origin { not @cuts.is_empty() } else { @other_cuts.has(source) }
+}
+
 // Returns false, and changes nothing, if the text has a mistake.
 pub fn open_text(text: Text) -> Bool {
   :accepted(snapshot) = read_snapshot(text) else return false
-  @pasted = text
+  if text != @pasted {
+    // A cut is known by its place, so in edited text it might fall on another reference.
+    if @origin is :pasted { @cuts.clear() } else { _ = @other_cuts.swap_remove(:pasted) }
+    @pasted = text
+  } else if @origin is :pasted {
+    return true
+  }
+
   open(:pasted, snapshot)
   true
 }
 
-// What was saved may be from another version of the page, so ids that don't fit are dropped.
-pub fn resume(from: Source, text: Text, saved_cuts: [ReferenceId], object: ObjectId) -> Bool {
+pub fn resume(from: Source, text: Text, saved_cuts: Map<Source, List<ReferenceId>>, object: ObjectId) -> Bool {
   @pasted = text
+  @other_cuts = saved_cuts.filter((_, ids) => not ids.is_empty())
   if not switch_to(from) { return false }
-  @cuts = Set.of(saved_cuts.filter(id => id < @uncut.snapshot.references.size))
   if object < @uncut.snapshot.objects.size { @centered = object }
   true
 }
 
 fn open(from: Source, snapshot: Frozen<Snapshot>) {
+  if not @cuts.is_empty() { @other_cuts[@origin] = @cuts.keys() }
   @origin = from
   @times_opened += 1
   @uncut = Experiment(snapshot)
   @centered = from.suspect(@uncut.before)
   @trail.clear()
-  @cuts.clear()
   @cut_history.clear()
   @aimed_at = none
+
+  // They may have been saved by another version of the page, so those that don't fit are dropped.
+  kept = @other_cuts.swap_remove(from) else []
+  @cuts = Set.of(kept.filter(id => id < snapshot.references.size))
 }
 
 pub fn aim_at(id: ReferenceId?) { @aimed_at = id }

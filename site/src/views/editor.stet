@@ -66,6 +66,9 @@ pub view Editor() {
       <Format/>
     </div>
     <Problems/>
+    if @draft != session.pasted and session.has_cuts(:pasted) {
+      <p role="status">"Exploring this will drop the cuts in your snapshot."</p>
+    }
     <footer>
       <uploads.FileButton multiple={false} on.files={load_file(value)}>
         "Load a file"
