@@ -11,7 +11,7 @@ const max_problems_listed = 4
 var is_open = false
 
 // The draft outlasts the dialog, so a stray Escape loses nothing.
-var draft = ""
+pub var draft = ""
 var was_refused = false
 var has_unreadable_file = false
 
@@ -27,6 +27,8 @@ pub fn show_editor() {
   @has_unreadable_file = false
   @is_open = true
 }
+
+pub fn resume(text: Text) { @draft = text }
 
 pub fn show_problems() {
   @was_refused = true
