@@ -56,9 +56,11 @@ Where SPEC.md is silent, the page does this:
   separates thousands, so `0,500kB` is refused.
 - A type that looks like a size or a unit goes in quotes. `photo 2 4MB` and `photo 2 megabytes` are
   refused, and `photo 2 M` is two megabytes.
-- The snapshot, the cuts and the centered object outlast a reload, if they fit in the browser's
-  storage, but not the tab. Each snapshot keeps its cuts while another is open. Exploring an edited
-  one drops them, and the editor says so first.
+- The snapshot, the cuts, the centered object and the editor's text outlast a reload, but not the tab.
+  If they don't fit in the browser's storage, the page says so, and a reload goes back to the last
+  session that did.
+- Each snapshot keeps its cuts while another is open. Exploring an edited one drops them, and the
+  editor says so first. It asks before a file replaces text that was typed or pasted.
 
 ## What's proved
 

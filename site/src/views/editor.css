@@ -16,7 +16,10 @@
   overflow-wrap: anywhere;
 }
 
-footer { display: flex; flex-wrap: wrap; gap: 0.5rem; }
+.problems + p { margin-top: 0.75rem; }
+
+footer, .question { display: flex; flex-wrap: wrap; gap: 0.5rem; }
+.question { align-items: center; font-weight: 600; }
 
 @media (max-width: 760px) {
   .body { grid-template-columns: minmax(0, 1fr); }

@@ -15,6 +15,12 @@ pub var draft = ""
 var was_refused = false
 var has_unreadable_file = false
 
+// A file's text waits here while we ask whether it should replace the draft.
+var waiting_text: Text? = none
+
+// A draft that's just as it came from a file can be replaced without asking.
+var loaded_text = ""
+
 // Nobody is told about a line that they're still typing, until they've tried to open it.
 live problems: List<Problem> = if @was_refused and read_snapshot(@draft) is :refused(found) {
   found
@@ -22,9 +28,12 @@ live problems: List<Problem> = if @was_refused and read_snapshot(@draft) is :ref
   []
 }
 
+live would_drop_cuts = @draft != session.pasted and session.has_cuts(:pasted)
+
 pub fn show_editor() {
   if @draft.is_blank() { @draft = session.pasted }
   @has_unreadable_file = false
+  @waiting_text = none
   @is_open = true
 }
 
@@ -43,12 +52,18 @@ fn explore() {
 action load_file(files: List<File>) {
   restart if running
 
-  text = await Files.read_text(files.first() else return)
-  @has_unreadable_file = text is none
+  @waiting_text = await Files.read_text(files.first() else return)
+  @has_unreadable_file = @waiting_text is none
+  if @draft.is_blank() or @draft == @loaded_text { use_file() }
+}
+
+fn use_file() {
+  text = @waiting_text.take() else return
 
   // The field draws a lone CR as the end of a line, so it has to be read as one.
-  @draft = (text else return).replace("\r\n", "\n").replace("\r", "\n")
-  if @is_open { explore() }
+  @draft = text.replace("\r\n", "\n").replace("\r", "\n")
+  @loaded_text = @draft
+  if @is_open and not @would_drop_cuts { explore() }
 }
 
 pub view Editor() {
@@ -68,9 +83,10 @@ pub view Editor() {
       <Format/>
     </div>
     <Problems/>
-    if @draft != session.pasted and session.has_cuts(:pasted) {
+    if @would_drop_cuts {
       <p role="status">"Exploring this will drop the cuts in your snapshot."</p>
     }
+    <FileQuestion/>
     <footer>
       <uploads.FileButton multiple={false} on.files={load_file(value)}>
         "Load a file"
@@ -87,6 +103,15 @@ pub view Editor() {
       <button class="primary" disabled={@draft.is_blank()} on.click={explore()}>"Explore"</button>
     </footer>
   </dialog.Dialog>
+}
+
+view FileQuestion() {
+  if @waiting_text is none { return }
+  <div class="question" role="alert">
+    "Replace your text with the file’s?"
+    <button on.click={use_file()}>"Replace it"</button>
+    <button autofocus on.click={@waiting_text = none}>"Keep my text"</button>
+  </div>
 }
 
 view Format() {
