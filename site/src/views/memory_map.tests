@@ -1,4 +1,4 @@
-import test_tabs { css, open_tab }
+import test_tabs { css, open_tab, role, wait }
 import ../driver { control, freed, heading }
 
 with test_tabs
@@ -34,6 +34,25 @@ test "nothing stays marked when undo or redo takes away the reference that has t
   tab.focus(control(".cuts", "Restore {title}"))
   tab.press(keys)
   expect freed(tab) == "0 B" and tab.count(css(".at-stake")) == 0
+}
+
+test "nothing stays marked when the keyboard takes away the reference under the pointer" {
+  set_time_limit(120s)
+  tab = open_tab("/")
+  tab.click(role(:tab, "References"))
+  (focused, key) = each(
+    (role(:field, "Search"), "q"),
+    (role(:tab, "References"), "left"),
+    (role(:button, "Next page"), "enter"),
+  )
+  tab.focus(focused)
+  reference = control(".tables", "Cut lightbox → overlay (element)")
+  tab.hover(reference)
+  expect tab.texts(css(".at-stake .name")) == ["overlay", "zoomCanvas"]
+  tab.press(key)
+  wait(1s)
+  tab.hover(css("h1"))
+  expect tab.count(reference) == 0 and tab.count(css(".at-stake")) == 0
 }
 
 test "the map tints what the centered object retains" {
