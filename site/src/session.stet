@@ -26,7 +26,7 @@ var cut_history = undo.History<Set<ReferenceId>>.new()
 pub var other_cuts = Map<Source, List<ReferenceId>>()
 
 // The reference whose button has the pointer or the focus.
-var aimed_at: ReferenceId? = none
+pub var aimed_at: ReferenceId? = none
 
 pub live experiment = @uncut.with_cuts(@cuts.keys())
 pub live centered_object = object_facts(@experiment, @centered)
@@ -88,18 +88,12 @@ fn open(from: Source, snapshot: Frozen<Snapshot>) {
 
 pub fn aim_at(id: ReferenceId?) { @aimed_at = id }
 
-// This ends the aim, as a change of cuts does. Either may remove the button, which then never hears
-// the pointer leave.
 pub fn center(object: ObjectId) {
-  @aimed_at = none
   @trail.change(edit @centered, it => it = object)
   Window.scroll_into_view("verdict")
 }
 
-pub fn go_back() {
-  @aimed_at = none
-  @trail.undo(edit @centered)
-}
+pub fn go_back() { @trail.undo(edit @centered) }
 
 pub fn toggle_cut(id: ReferenceId) {
   if @cuts.has(id) { set_cuts(@cuts.filter(cut => cut != id)) } else { cut_all([id]) }
@@ -108,15 +102,8 @@ pub fn toggle_cut(id: ReferenceId) {
 pub fn cut_all(ids: [ReferenceId]) { set_cuts(@cuts.union(Set.of(ids))) }
 pub fn restore_all() { set_cuts(Set()) }
 
-pub fn undo_cuts() {
-  @aimed_at = none
-  @cut_history.undo(edit @cuts)
-}
-
-pub fn redo_cuts() {
-  @aimed_at = none
-  @cut_history.redo(edit @cuts)
-}
+pub fn undo_cuts() { @cut_history.undo(edit @cuts) }
+pub fn redo_cuts() { @cut_history.redo(edit @cuts) }
 
 fn set_cuts(wanted: Set<ReferenceId>) {
   @aimed_at = none

@@ -4,6 +4,15 @@ import ../session
 
 // A reference's label and what cutting it would free. A press cuts it, or restores it.
 pub view CutButton(link: ReferenceFacts) {
+  // A button that's removed never hears the pointer or the focus leave.
+  task end_aim_if_removed {
+    run while session.aimed_at == link.id
+
+    id = link.id
+    on_exit(() => if session.aimed_at == id { session.aim_at(none) })
+    await sleep(forever)
+  }
+
   is_cut = link.grip is :cut
 
   <button
