@@ -1,4 +1,4 @@
-import test_tabs { css, open_tab }
+import test_tabs { css, open_tab, role, wait }
 import ./driver { chain_names, control, freed, heading, open_pasted }
 
 with test_tabs
@@ -48,6 +48,20 @@ test "the shortcuts do what the help says" {
   tab.press("escape")
   tab.press("e")
   expect tab.value("Objects and references") == ""
+}
+
+test "the keyboard can find out the garbage's size, and an exact size" {
+  set_time_limit(120s)
+  tab = open_pasted("app 1,234,567 root\nlost 89")
+  tab.focus("Help")
+  var tips = List<Text>()
+  for _ in 0..6 {
+    tab.press("tab")
+    wait(1s)
+    tips.append(tab.texts(role(:tooltip)))
+  }
+
+  expect tips.has("Garbage 89 B") and tips.has("1,234,567 bytes")
 }
 
 test "the page fits a narrow screen, even with long names" {
