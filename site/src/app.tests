@@ -64,6 +64,16 @@ test "the keyboard can find out the garbage's size, and an exact size" {
   expect tips.has("Garbage 89 B") and tips.has("1,234,567 bytes")
 }
 
+// A block's tooltip only repeats its row in the table.
+test "Tab reaches everything that has a tooltip, apart from the map's blocks" {
+  tab = open_tab("/")
+  tab.click("Free it with 2 cuts")
+  tab.click(control(".chain", "Center listeners"))
+  tab.click(role(:tab, each("Objects", "References")))
+  expect tab.texts(css(`[data-tip]:not(button, [tabindex="0"])`)) == []
+  expect tab.texts(css(`[data-tip][tabindex="-1"]:not(.block)`)) == []
+}
+
 test "the page fits a narrow screen, even with long names" {
   set_time_limit(120s)
   name = "x".repeat(200)
