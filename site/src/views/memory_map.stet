@@ -48,6 +48,7 @@ pub view MemoryMap() {
         words = "{zone_title(zone.fate)} {size_text(zone.bytes)}"
         <div
           class="zone clipped is-{zone.fate.name}"
+          tabindex="0"
           data-tip={words}
           style.left="{percent(zone.start, @map.bytes)}%"
           style.width="{percent(zone.bytes, @map.bytes)}%"

@@ -37,7 +37,7 @@ view Hub(object: ObjectFacts) {
 
 view Figure(label: Str, bytes: Int) {
   <dt>{label}</dt>
-  <dd data-tip={bytes.with_noun("byte", "bytes")}>{size_text(bytes)}</dd>
+  <dd tabindex="0" data-tip={bytes.with_noun("byte", "bytes")}>{size_text(bytes)}</dd>
 }
 
 view Wing(side: Side, ids: List<ReferenceId>) {
