@@ -63,7 +63,12 @@ pub fn open_text(text: Text) -> Bool {
   true
 }
 
-pub fn resume(from: Source, text: Text, saved_cuts: Map<Source, List<ReferenceId>>, object: ObjectId) -> Bool {
+pub fn resume(
+  from: Source,
+  text: Text,
+  saved_cuts: Map<Source, List<ReferenceId>>,
+  object: ObjectId,
+) -> Bool {
   @pasted = text
   @other_cuts = saved_cuts.filter((_, ids) => not ids.is_empty())
   if not switch_to(from) { return false }

@@ -1,18 +1,10 @@
 import icons { Icon }
 import ../facts { ReferenceFacts }
+import ../heap/snapshot { ReferenceId }
 import ../session
 
 // A reference's label and what cutting it would free. A press cuts it, or restores it.
 pub view CutButton(link: ReferenceFacts) {
-  // A button that's removed never hears the pointer or the focus leave.
-  task end_aim_if_removed {
-    run while session.aimed_at == link.id
-
-    id = link.id
-    on_exit(() => if session.aimed_at == id { session.aim_at(none) })
-    await sleep(forever)
-  }
-
   is_cut = link.grip is :cut
 
   <button
@@ -32,6 +24,15 @@ pub view CutButton(link: ReferenceFacts) {
       <small class="effect clipped">{link.effect()}</small>
     </span>
   </button>
+  if session.aimed_at == link.id { <Aim key={link.id} id={link.id}/> }
+}
+
+// Ends the aim if the button is removed, since it then never hears the pointer or the focus leave.
+view Aim(id: ReferenceId) {
+  task end_with_view {
+    on_exit(() => if session.aimed_at == id { session.aim_at(none) })
+    await sleep(forever)
+  }
 }
 
 fn advice(link: ReferenceFacts) -> Text {

@@ -32,7 +32,10 @@ pub view TopBar() {
 view Choice(choice: Source) {
   is_open = choice == session.origin
 
-  <menus.RadioItem checked={is_open} on.click={if not is_open and not session.switch_to(choice) { show_problems() }}>
+  <menus.RadioItem
+    checked={is_open}
+    on.click={if not is_open and not session.switch_to(choice) { show_problems() }}
+  >
     {choice.title()}
   </menus.RadioItem>
 }
