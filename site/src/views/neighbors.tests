@@ -38,6 +38,25 @@ test "each reference's tooltip says why it frees what it does" {
     ]
 }
 
+test "a label that's too long for its button is in the tooltip, for every kind of reference" {
+  set_time_limit(120s)
+  label = "registeredListeners[0]"
+  tab = open_pasted("""
+    app 1 root
+    a 2
+    lost 4
+    app -> a {label}.first
+    app -> a {label}.second
+    app -> a {label}.third weak
+    a -> a {label}.fourth
+    lost -> a {label}.fifth
+    """)
+  tab.click(css(".holders li:first-child .cutter"))
+  for grip in ["cut", "strong", "weak", "looped", "idle"] {
+    expect (tab.attribute(css(".holders .cutter.is-{grip}"), "data-tip") else "").contains(label)
+  }
+}
+
 test "cutting a weak reference frees nothing" {
   tab = open_tab("/")
   tab.click(control(".holders", "Cut analytics → lightbox (lastView)"))
