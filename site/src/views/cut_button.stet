@@ -11,7 +11,7 @@ pub view CutButton(link: ReferenceFacts) {
     class="plain cutter is-{link.grip.name}"
     class.frees={link.saving is not none}
     aria-label="{if is_cut { "Restore" } else { "Cut" }} {link.title()}"
-    data-tip={advice(link)}
+    data-tip={if link.label.is_empty() { advice(link) } else { "{link.label}: {advice(link)}" }}
     on.click={session.toggle_cut(link.id)}
     on.pointerenter={session.aim_at(link.id)}
     on.pointerleave={session.aim_at(none)}

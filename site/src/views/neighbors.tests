@@ -32,9 +32,9 @@ test "each reference's tooltip says why it frees what it does" {
   ]
   expect titles.map(title => tab.attribute(control(".wing", "Cut {title}"), "data-tip") else "")
     == [
-      "Cut this to free slides and all that it retains.",
-      "lightbox has another strong route, so it stays alive without this.",
-      "lightbox retains overlay, and a cycle can’t keep itself alive.",
+      "slides: Cut this to free slides and all that it retains.",
+      "this: lightbox has another strong route, so it stays alive without this.",
+      "controller: lightbox retains overlay, and a cycle can’t keep itself alive.",
     ]
 }
 
