@@ -42,6 +42,23 @@ test "a reference frees what its row said it would" {
   expect freed(tab) == "450 B"
 }
 
+test "a search for any state that the tables show finds just its rows" {
+  set_time_limit(120s)
+  tab = open_pasted(diamond + "\nshared -> app\nlost -> lost")
+  tab.click(control(".chain", "Cut app → left"))
+  expect ["root", "alive", "freed", "garbage"].map(word => found_by(tab, word))
+    == ["app", "right shared", "left", "lost"]
+  tab.click(role(:tab, "References"))
+  expect ["weak", "cut", "loops back", "dead holder"].map(word => found_by(tab, word))
+    == ["app", "app", "shared", "left lost"]
+}
+
+fn found_by(tab: BrowserTab, search: Str) -> Text {
+  tab.type("Search", search)
+  wait(1s)
+  tab.texts(css(".tables tbody tr > :first-child .name")).join(" ")
+}
+
 test "centering from far down the table brings the answer into view" {
   tab = open_tab("/")
   tab.click(control(".tables", "Center timers"))
