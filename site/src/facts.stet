@@ -19,7 +19,13 @@ pub data ObjectFacts {
 
 // Two kinds of strong reference are never the reason that their target is alive. An idle one has a
 // dead holder, and a looped one has a holder that's only alive because the target is.
-pub type Grip = strong | weak | cut | idle | looped
+pub table Grip | words: Str {
+  strong | "Strong"
+  weak | "Weak"
+  cut | "Cut"
+  idle | "Dead holder"
+  looped | "Loops back"
+}
 
 // `saving` is what cutting the reference would free, on top of the cuts that have been made.
 pub data ReferenceFacts {
@@ -157,13 +163,8 @@ pub fn ReferenceFacts.title(self) -> Text {
 
 // What cutting the reference would do, or why there's no point.
 pub fn ReferenceFacts.effect(self) -> Text {
-  match @grip {
-    :strong => if @saving is some(bytes) { "frees {size_text(bytes)}" } else { "frees nothing" }
-    :weak => "weak"
-    :cut => "cut"
-    :idle => "dead holder"
-    :looped => "loops back"
-  }
+  if @grip is not :strong { return @grip.words.lower_ascii() }
+  if @saving is some(bytes) { "frees {size_text(bytes)}" } else { "frees nothing" }
 }
 
 // The references to an object, nearest to a root first. This order and the next ignore the cuts, so

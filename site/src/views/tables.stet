@@ -1,7 +1,9 @@
 // Every object and every reference, to sort, search and filter.
-import extra/data_table { DataTable, column }
+import fields
+import extra/data_table { DataTable, FilterOption, column }
 import widgets/tabs
-import ../facts { ObjectFacts, object_facts, reference_facts }
+import ../facts { Grip, ObjectFacts, object_facts, reference_facts }
+import ../heap/experiment { Fate }
 import ../session
 import ../text/sizes { percent, size_text }
 import ./cut_button { CutButton }
@@ -9,6 +11,19 @@ import ./cut_button { CutButton }
 table Listing | title: Str {
   objects     | "Objects"
   references  | "References"
+}
+
+// A table searches and filters by its rows' fields, so they have to say what the cells do.
+type State = root | alive | freed | garbage
+data ObjectRow { object: ObjectFacts, state: State }
+
+ObjectRow is fields.Fields
+
+table state_of(is_root: Bool, fate: Fate) -> State {
+  true | _        => :root
+  _    | :alive   => :alive
+  _    | :freed   => :freed
+  _    | :garbage => :garbage
 }
 
 pub view Tables() {
@@ -34,29 +49,36 @@ pub view Tables() {
 }
 
 view Objects() {
-  live rows =
-    session.experiment.snapshot.object_ids().map(id => object_facts(session.experiment, id))
+  live rows = session.experiment.snapshot.object_ids().map(id => {
+    object = object_facts(session.experiment, id)
+    ObjectRow { state: state_of(object.is_root, object.fate), object }
+  })
+
   live alive_bytes = session.experiment.total(:alive).bytes
   live columns = [
-    column("name", "Object"),
-    column("kind", "Type"),
-    column("fate", "State", filter: true),
-    column("bytes", "Own size", searchable: false),
-    column("retained", "Retains", searchable: false),
+    column("object.name", "Object"),
+    column("object.kind", "Type"),
+    column("state", "State", filter: true),
+    column("object.bytes", "Own size", searchable: false),
+    column("object.retained", "Retains", searchable: false),
   ]
-  live table = data_table.table(@rows, row => "{row.id}", @columns, default_sort: "-retained")
+  live table =
+    data_table.table(@rows, row => "{row.object.id}", @columns, default_sort: "-object.retained")
 
   <DataTable table={@table} label="All objects">
-    view cell(object, field) {
+    view cell(row, field) {
       match field {
-        "name" => <Name object={object}/>
-        "kind" => "{object.kind}"
-        "fate" if object.is_root => <span class="badge warning">"root"</span>
-        "fate" => <span class="badge" class.success={object.fate is :freed}>
-          {object.fate.name}
+        "object.name" => <Name object={row.object}/>
+        "object.kind" => "{row.object.kind}"
+        "state" => <span
+          class="badge"
+          class.warning={row.state is :root}
+          class.success={row.state is :freed}
+        >
+          {row.state.name}
         </span>
-        "bytes" => "{size_text(object.bytes)}"
-        else => <Retained bytes={object.retained} whole={@alive_bytes}/>
+        "object.bytes" => "{size_text(row.object.bytes)}"
+        else => <Retained bytes={row.object.retained} whole={@alive_bytes}/>
       }
     }
   </DataTable>
@@ -70,7 +92,12 @@ view References() {
   live columns = [
     column("from.name", "Holder"),
     column("to.name", "Held"),
-    column("grip", "Reference", filter: true, also_shows: ["label"]),
+    column(
+      "grip",
+      "Reference",
+      options: Grip.all.map(grip => FilterOption { value: grip.name, label: grip.words }),
+      also_shows: ["label"],
+    ),
     column("saving", "Would free", searchable: false),
   ]
   live table = data_table.table(@rows, row => "{row.id}", @columns, default_sort: "-saving")
