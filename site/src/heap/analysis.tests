@@ -60,6 +60,14 @@ test "a very long list whose nodes all point back at its head" {
   expect analysis.saving(0) == length - 1 and analysis.retained[150_000] == 50_000
 }
 
+test "a very long doubly linked list that's held at both ends" {
+  length = 200_000
+  var list = linked_list(length)
+  for id in 2..length { list.add_reference(Reference { from: id, to: id - 1 }) }
+  list.add_reference(Reference { from: 0, to: length - 1 })
+  expect Analysis(Heap { snapshot: Frozen.of(list) }).retained[1..].all(bytes => bytes == 1)
+}
+
 test "a deep heap with stray references retains what the library says" (seed: u64) {
   length = 300
   var list = linked_list(length), rng = random.new(seed)
