@@ -68,6 +68,34 @@ test "a very long doubly linked list that's held at both ends" {
   expect Analysis(Heap { snapshot: Frozen.of(list) }).retained[1..].all(bytes => bytes == 1)
 }
 
+// In each of these, two routes to an object part far above it.
+type Shape = two_lists | list_and_array | random_links_back
+
+test "a very long list with second routes is analyzed in time, whatever their shape" {
+  length = 200_000
+  shape = each(Shape.all)
+  var list = linked_list(length), rng = random.new(1)
+  middle = length / 2
+  list.add_reference(Reference { from: 0, to: middle })
+  for id in 1..middle {
+    list.add_reference(match shape {
+      :two_lists => Reference { from: id, to: middle + id }
+      :list_and_array => Reference { from: middle, to: id }
+      :random_links_back => Reference { from: 2 * id, to: Size(rng.below(2 * id)) }
+    })
+  }
+
+  library = dominators_of(list)
+  for id, owner in Analysis(Heap { snapshot: Frozen.of(list) }).owners {
+    expect owner == library.immediate_dominator(id)
+  }
+}
+
+fn dominators_of(list: Snapshot) -> graph.Dominators {
+  edges = list.references.map(it => (Int(it.from), Int(it.to)))
+  (graph.Graph.from_edges(list.objects.size, edges) else panic("no edge dangles")).dominators(0)
+}
+
 test "a deep heap with stray references retains what the library says" (seed: u64) {
   length = 300
   var list = linked_list(length), rng = random.new(seed)
@@ -77,8 +105,7 @@ test "a deep heap with stray references retains what the library says" (seed: u6
     list.add_reference(Reference { from: a, to: min(a + b % 20, length - 1) })
   }
 
-  edges = list.references.map(it => (Int(it.from), Int(it.to)))
-  library = (graph.Graph.from_edges(length, edges) else panic("no edge dangles")).dominators(0)
+  library = dominators_of(list)
   analysis = Analysis(Heap { snapshot: Frozen.of(list) })
   for id in 0..length {
     expect analysis.owners[id] == library.immediate_dominator(id)
