@@ -72,6 +72,7 @@ test "a very long doubly linked list that's held at both ends" {
 type Shape = two_lists | list_and_array | random_links_back
 
 test "a very long list with second routes is analyzed in time, whatever their shape" {
+  set_time_limit(120s)
   length = 200_000
   shape = each(Shape.all)
   var list = linked_list(length), rng = random.new(1)

@@ -4,7 +4,10 @@
 //
 // This is Cooper, Harvey and Kennedy's algorithm. The library's `dominators` has a better worst
 // case, but nothing is proved about its answers, and every retained size rests on these.
-import ./forest { climbs_to, find_shortcuts, is_forest, is_under, under_is_transitive }
+import graph
+import ./forest {
+  are_shortcuts, climbs_to, find_shortcuts, is_forest, is_under, under_is_transitive,
+}
 import ./heap { Chain, Heap, held_is_alive, root_is_alive }
 import ./snapshot { ObjectId, ReferenceId }
 import ./trace { Trace, are_live_references, is_alive_without_later, visited_is_alive }
@@ -27,7 +30,7 @@ pub fn find_owners(trace: Trace) -> List<ObjectId?> {
   claim are_owners(trace, result)
 
   var owners = first_guess(trace)
-  var links = trace.live_references()
+  var links = depth_first(trace)
   loop {
     // Guesses only move up, and never past the true owner.
     invariant is_fair_guess(trace, owners) and are_live_references(trace, links)
@@ -41,6 +44,20 @@ pub fn find_owners(trace: Trace) -> List<ObjectId?> {
     // Going only one way would take a pass for each node of a doubly linked list.
     links.reverse()
   }
+}
+
+// The live references, with those along a list kept in order, so that one pass can carry a move
+// from end to end. The order only affects how many passes it takes.
+fn depth_first(trace: Trace) -> List<ReferenceId> {
+  claim are_live_references(trace, result)
+
+  (snapshot, links) = (trace.heap.snapshot, trace.live_references())
+  edges = links.map(id => (Int(snapshot.references[id].from), Int(snapshot.references[id].to)))
+  holding = graph.Graph.from_edges(snapshot.objects.size, edges) else panic("no reference dangles")
+  roots = trace.order.filter(id => snapshot.objects[id].is_root).map(id => Int(id))
+  var finished = List.filled(snapshot.objects.size, 0)
+  for time, object in holding.postorder(roots) { finished[object] = time }
+  links.sorted_by(id => -finished[snapshot.references[id].from])
 }
 
 // Guesses that each object is owned by the one before it on its shortest chain.
@@ -84,7 +101,7 @@ fn raise_owners(trace: Trace, edit owners: List<ObjectId?>, links: [ReferenceId]
     is_far = trace.depth(reference.from) > trace.depth(reference.to) + far
     if is_far and climbs_to(trace, at_start, shortcuts, reference.from, owner) { continue }
 
-    shared = shared_owner(trace, owners, owner, reference.from)
+    shared = shared_owner(trace, owners, at_start, shortcuts, owner, reference.from)
     if shared != owner {
       proof retainers_retain_holder(trace, id)
       owners[reference.to] = shared
@@ -95,12 +112,21 @@ fn raise_owners(trace: Trace, edit owners: List<ObjectId?>, links: [ReferenceId]
   has_moved
 }
 
-// The nearest object that both are under.
-fn shared_owner(trace: Trace, owners: [ObjectId?], first: ObjectId, second: ObjectId) -> ObjectId? {
-  proved require is_fair_guess(trace, owners)
+// Climbs from both objects until they meet. The shortcuts are those of the guesses `at_start`.
+fn shared_owner(
+  trace: Trace,
+  owners: [ObjectId?],
+  at_start: [ObjectId?],
+  shortcuts: [ObjectId],
+  first: ObjectId,
+  second: ObjectId,
+) -> ObjectId? {
+  proved require is_fair_guess(trace, owners) and is_fair_guess(trace, at_start)
+  proved require are_shortcuts(trace, at_start, shortcuts)
   proved require trace.rank_of(first) >= 0 and trace.rank_of(second) >= 0
   claim if result is some(shared) {
-    0 <= trace.rank_of(shared) <= trace.rank_of(first) and is_under(trace, owners, second, shared)
+    0 <= trace.rank_of(shared) <= trace.rank_of(first)
+      and (owners != at_start or is_under(trace, at_start, second, shared))
   }
 
   claim has_shared_retainers(trace.heap, first, second, result)
@@ -109,17 +135,49 @@ fn shared_owner(trace: Trace, owners: [ObjectId?], first: ObjectId, second: Obje
   while left != right {
     invariant has_shared_retainers(trace.heap, first, second, left)
     invariant has_shared_retainers(trace.heap, first, second, right)
+    invariant 0 <= trace.rank_of(left) <= trace.rank_of(first) and 0 <= trace.rank_of(right)
+    invariant owners != at_start or is_under(trace, at_start, second, right)
     decreases trace.rank_of(left) + trace.rank_of(right)
 
     if trace.rank(left) > trace.rank(right) {
-      proof is_alive_without_later(trace, right, left)
-      left = try owners[left]
+      left = try step_up(trace, owners, at_start, shortcuts, left, right)
     } else {
-      above = try owners[right]
-      proof under_is_transitive(trace, owners, second, right, above)
+      above = try step_up(trace, owners, at_start, shortcuts, right, left)
+      proof if owners == at_start { under_is_transitive(trace, at_start, second, right, above) }
       right = above
     }
   }
 
   left
+}
+
+// Goes to the object's owner, or by its shortcut if that's higher and still isn't above `earlier`.
+fn step_up(
+  trace: Trace,
+  owners: [ObjectId?],
+  at_start: [ObjectId?],
+  shortcuts: [ObjectId],
+  object: ObjectId,
+  earlier: ObjectId,
+) -> ObjectId? {
+  proved require is_fair_guess(trace, owners) and is_fair_guess(trace, at_start)
+  proved require are_shortcuts(trace, at_start, shortcuts)
+  proved require 0 <= trace.rank_of(earlier) < trace.rank_of(object)
+  claim if result is some(next) {
+    0 <= trace.rank_of(next) < trace.rank_of(object)
+      and (owners != at_start or is_under(trace, at_start, object, next))
+  }
+
+  claim has_shared_retainers(trace.heap, object, earlier, result)
+
+  proof is_alive_without_later(trace, earlier, object)
+  owner = try owners[object]
+  above = shortcuts[object]
+  if trace.rank(above) >= trace.rank(owner)
+      or climbs_to(trace, at_start, shortcuts, earlier, above) {
+    return owner
+  }
+
+  proof jump_skips_no_shared_retainer(trace, at_start, object, earlier, above)
+  above
 }

@@ -91,6 +91,29 @@ proof fn retained_is_under(trace: Trace, owners: [ObjectId?], object: ObjectId, 
   }
 }
 
+// Anything on the way up to `above` that retained `other` would have it under `above` too.
+proof fn jump_skips_no_shared_retainer(
+  trace: Trace,
+  owners: [ObjectId?],
+  object: ObjectId,
+  other: ObjectId,
+  above: ObjectId,
+) {
+  require is_fair_guess(trace, owners) and object < owners.size and other < owners.size
+  require is_under(trace, owners, object, above) and not is_under(trace, owners, other, above)
+  decreases trace.rank_of(object) + 1
+  claim has_shared_retainers(trace.heap, object, other, above)
+
+  if trace.heap.retains(object, other) {
+    retained_is_under(trace, owners, other, object)
+    under_is_transitive(trace, owners, other, object, above)
+  }
+
+  if object != above and owners[object] is some(owner) {
+    jump_skips_no_shared_retainer(trace, owners, owner, other, above)
+  }
+}
+
 spec fn is_settled_guess(trace: Trace, owners: [ObjectId?]) -> Bool {
   is_fair_guess(trace, owners) and every id in 0..trace.heap.snapshot.references.size {
     if trace.is_live_reference(id) { is_settled(trace, owners, id) }
