@@ -91,10 +91,11 @@ defined in [heap.stet](site/src/heap/heap.stet).
 - The cuts of "Free it" free any living object that isn't a root. None of them is weak, is cut already
   or has a dead holder (`fewest_cuts`).
 - The preview of a cut has exactly the objects that it would free (`freed_by`).
-- Each suggested cut frees some bytes, and as many as it says (`biggest_cuts`). That they're the
-  biggest is only tested.
-- Each block on the map, and each zone of the whole map, has the right size (`whole_map`,
-  `map_inside`). Which of them appear, and where, is only tested.
+- Each suggested cut frees some bytes, and as many as it says. None is listed twice, and one that frees
+  any bytes is only left out for four others that each free as many (`biggest_cuts`).
+- Each block on the map has the right size, as has the whole that it's a share of. The whole map has a
+  zone of the right size for each state that has any bytes (`whole_map`, `map_inside`). Which blocks
+  appear, and where anything goes, is only tested.
 
 **From lines to a snapshot**
 

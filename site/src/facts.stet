@@ -20,11 +20,11 @@ pub data ObjectFacts {
 // Two kinds of strong reference are never the reason that their target is alive. An idle one has a
 // dead holder, and a looped one has a holder that's only alive because the target is.
 pub table Grip | words: Str {
-  strong | "Strong"
-  weak | "Weak"
-  cut | "Cut"
-  idle | "Dead holder"
-  looped | "Loops back"
+  strong       | "Strong"
+  weak         | "Weak"
+  cut          | "Cut"
+  idle         | "Dead holder"
+  looped       | "Loops back"
 }
 
 // `saving` is what cutting the reference would free, on top of the cuts that have been made.

@@ -10,18 +10,57 @@ const max_suggestions = 4
 // The cuts that would each free the most. They may overlap, so their savings don't add up.
 pub fn biggest_cuts(experiment: Experiment) -> List<ReferenceFacts> {
   claim every link in result { link.is_true_of(experiment) and (link.saving else 0) > 0 }
-
-  var savings = experiment.now.trace.live_references().map(id => (experiment.now.saving(id), id))
-  savings.retain(((bytes, _)) => bytes > 0)
-  savings.sort_by(((bytes, _)) => -bytes)
-  savings.truncate(max_suggestions)
-  prove every entry in savings {
-    entry.1 < experiment.snapshot.references.size
-      and entry.0 > 0
-      and entry.0 == experiment.now.saving(entry.1)
+  claim every later in 0..result.size {
+    every earlier in 0..later { result[earlier].id != result[later].id }
   }
 
-  savings.map(((_, id)) => reference_facts(experiment, id))
+  // A cut that frees any bytes is only left out if the list is full of others that free as many.
+  claim every id in 0..experiment.snapshot.references.size {
+    bytes = experiment.now.saving(id)
+    bytes <= 0
+      or (any link in result { link.id == id })
+      or (result.size == max_suggestions and every link in result { (link.saving else 0) >= bytes })
+  }
+
+  savings = List.filled_by(experiment.snapshot.references.size, id => experiment.now.saving(id))
+  chosen = largest(savings)
+  links = chosen.map(id => reference_facts(experiment, id))
+  prove every at, link in links {
+    link.id == chosen[at] and (link.saving else 0) == savings[link.id]
+  }
+
+  prove every id in chosen {
+    any link in links { link.id == id }
+  }
+
+  prove every id, bytes in savings {
+    bytes <= 0 or chosen.has(id) or every link in links { (link.saving else 0) >= bytes }
+  }
+
+  links
+}
+
+// The places of the largest savings, leaving out those of no bytes.
+fn largest(savings: [Int]) -> List<ReferenceId> {
+  claim every id in result { id < savings.size and savings[id] > 0 }
+  claim every later in 0..result.size {
+    every earlier in 0..later { result[earlier] != result[later] }
+  }
+
+  claim every id, bytes in savings {
+    bytes <= 0
+      or result.has(id)
+      or (result.size == max_suggestions and every other in result { savings[other] >= bytes })
+  }
+
+  var ids = List<ReferenceId>()
+  for id, bytes in savings {
+    if bytes > 0 { ids.push(id) }
+  }
+
+  ids.sort_by(id => -savings[id])
+  ids.truncate(max_suggestions)
+  ids
 }
 
 // The object that cutting a reference would free, with all that it retains.

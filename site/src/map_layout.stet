@@ -1,6 +1,6 @@
 // Lays out the memory map. Each object is a block as wide as what it retains, and lies under its
 // owner. Places and widths are in bytes.
-import ./heap/experiment { Experiment, Fate }
+import ./heap/experiment { Experiment, Fate, totals_add_up }
 import ./heap/snapshot { ObjectId }
 
 pub const max_rows = 7
@@ -29,13 +29,28 @@ pub spec fn are_totals(experiment: Experiment, zones: [Zone]) -> Bool {
   }
 }
 
+// A fate that has no bytes needs none.
+pub spec fn has_zone(experiment: Experiment, zones: [Zone], fate: Fate) -> Bool {
+  experiment.bytes_with(fate, experiment.snapshot.objects.size) == 0
+    or any zone in zones { zone.fate == fate }
+}
+
 // The living come first, then the freed, and then the garbage.
 pub fn whole_map(experiment: Experiment) -> MapLayout {
   claim are_to_scale(experiment, result.blocks) and are_totals(experiment, result.zones)
 
+  // No bytes are missing from the zones, or from the whole that they're drawn as shares of.
+  claim result.bytes == experiment.snapshot.objects.sum(object => object.bytes)
+  claim every fate: Fate { has_zone(experiment, result.zones, fate) }
+
+  spec count = experiment.snapshot.objects.size
+  proof totals_add_up(experiment)
   wide = wide_objects(experiment, experiment.snapshot.total_bytes())
   var map = MapLayout {}
-  for fate in Fate.all {
+  for at, fate in Fate.all {
+    invariant map.bytes == Fate.all[..at].sum(it => experiment.bytes_with(it, count))
+    invariant every done in Fate.all[..at] { has_zone(experiment, map.zones, done) }
+
     tops = wide.filter(id => experiment.fate(id) == fate and owner_of(experiment, id) is none)
     map.add_zone(fate, experiment.total(fate).bytes, side_by_side(experiment, tops, 0, map.bytes))
   }
@@ -45,7 +60,7 @@ pub fn whole_map(experiment: Experiment) -> MapLayout {
 }
 
 pub fn map_inside(experiment: Experiment, top: ObjectId) -> MapLayout {
-  claim are_to_scale(experiment, result.blocks)
+  claim are_to_scale(experiment, result.blocks) and result.bytes == true_width(experiment, top)
 
   var map = MapLayout {}
   map.add_zone(

@@ -66,6 +66,8 @@ pub fn read_snapshot(text: Str) -> Reading {
     any object in snapshot.objects { object.is_root }
   }
 
+  claim terminates
+
   assemble(read_lines(text))
 }
 
