@@ -1,4 +1,4 @@
-import test_tabs { css, open_tab }
+import test_tabs { css, open_tab, role }
 import ./driver { choose, control, freed, heading, open_pasted }
 
 with test_tabs
@@ -22,6 +22,16 @@ test "a reload keeps what's been typed and not yet explored" {
   tab.reload()
   tab.click("Paste your own")
   expect tab.value("Objects and references") == "half typed"
+}
+
+test "a save that fails is reported, and leaves the last one that didn't" {
+  tab = open_tab("/")
+  tab.click("Free it with 2 cuts")
+  tab.set_storage_full(true)
+  tab.click("Restore all")
+  expect tab.has_text(role(:alert), "couldn't be saved")
+  tab.reload()
+  expect freed(tab) == "23.6 MB"
 }
 
 test "two tabs keep separate experiments" {

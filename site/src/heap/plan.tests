@@ -21,6 +21,25 @@ test "the cuts free the object, and no fewer would" (arrows: List<Arrow>, other_
   }
 }
 
+test "no other cuts that are as few take less else with the object" (
+  arrows: [Arrow; 8],
+  target: Few,
+) {
+  heap = heap_of(arrows)
+  cuts = fewest_cuts(Trace(heap), target)
+  var chosen = copy heap
+  chosen.cuts.extend(cuts)
+  for picks in 0..1 << arrows.size {
+    others = List.filled_by(arrows.size, id => Size(id)).filter(id => picks & (1 << id) != 0)
+    if others.size != cuts.size { continue }
+    var other = copy heap
+    other.cuts.extend(others)
+    if model.fate(other, target) != "freed" { continue }
+    expect model.bytes_where(heap, id => model.fate(chosen, id) == "freed")
+      <= model.bytes_where(heap, id => model.fate(other, id) == "freed")
+  }
+}
+
 // These are too large to try every cut, but `fewest_cuts` panics unless its answer is the smallest.
 test "the check on the answer passes in large, tangled heaps" (seed: u64) {
   size = 40
