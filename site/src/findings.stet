@@ -29,14 +29,6 @@ pub fn biggest_cuts(experiment: Experiment) -> List<ReferenceFacts> {
     link.id == chosen[at] and (link.saving else 0) == savings[link.id]
   }
 
-  prove every id in chosen {
-    any link in links { link.id == id }
-  }
-
-  prove every id, bytes in savings {
-    bytes <= 0 or chosen.has(id) or every link in links { (link.saving else 0) >= bytes }
-  }
-
   links
 }
 

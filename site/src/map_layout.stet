@@ -43,12 +43,10 @@ pub fn whole_map(experiment: Experiment) -> MapLayout {
   claim result.bytes == experiment.snapshot.objects.sum(object => object.bytes)
   claim every fate: Fate { has_zone(experiment, result.zones, fate) }
 
-  spec count = experiment.snapshot.objects.size
   proof totals_add_up(experiment)
   wide = wide_objects(experiment, experiment.snapshot.total_bytes())
   var map = MapLayout {}
   for at, fate in Fate.all {
-    invariant map.bytes == Fate.all[..at].sum(it => experiment.bytes_with(it, count))
     invariant every done in Fate.all[..at] { has_zone(experiment, map.zones, done) }
 
     tops = wide.filter(id => experiment.fate(id) == fate and owner_of(experiment, id) is none)

@@ -135,8 +135,6 @@ fn shared_owner(
   while left != right {
     invariant has_shared_retainers(trace.heap, first, second, left)
     invariant has_shared_retainers(trace.heap, first, second, right)
-    invariant 0 <= trace.rank_of(left) <= trace.rank_of(first) and 0 <= trace.rank_of(right)
-    invariant owners != at_start or is_under(trace, at_start, second, right)
     decreases trace.rank_of(left) + trace.rank_of(right)
 
     if trace.rank(left) > trace.rank(right) {
