@@ -36,6 +36,7 @@ test "a line that could be misread is refused" {
     "a -> b -> c",
     "weak a -> b",
     "a -> b on click",
+    "a -> b #->weak",
     `"a 8`,
     `"" 8`,
   )
