@@ -80,7 +80,7 @@ fn split_words(line: Str) -> List<Word> {
       }
 
       // Only a # by itself starts a comment, since #app and #private are likely names.
-      if text == "#" { break }
+      if text == "#" and not rest.starts_with("#{arrow}") { break }
       words.push(Word { text })
       rest = rest[text.size..].trim_start()
     }
