@@ -9,6 +9,16 @@ browser. It's written in Stet, whose pages are experimental, and has only been t
     stet prove          # proves the claims
     stet release        # writes the site to site/dist
 
+## Questions for the owner
+
+- **Should cuts follow their references into an edited snapshot?** They're dropped, with a warning.
+  They could be matched by names and label, though two references may share all three.
+- **Should work outlast the tab?** Closing it loses the pasted snapshot and all cuts, without asking.
+  Keeping them would leave someone's snapshot on the device, and tabs would have to share it.
+- **Should a label such as `WeakRef` or `weakSelf` be refused without `weak`?** It's only a label, so
+  that reference is strong. Refusing it would also refuse the strong field that holds a WeakRef.
+- **Should `#old 8 root` be a comment?** It's an object called `#old`, since `#app` is a likely name.
+
 ## Using it
 
 Open one of three made-up leaky apps, or paste a snapshot of your own.
@@ -116,18 +126,22 @@ and panics if it can't. It's proved that no fewer cuts would do when that check 
 ## What's only tested
 
 - **Reading the text into lines, words and sizes.** Generated snapshots are written out with types,
-  labels, quotes, units, comments and odd spaces, and have to read back the same. The wording of a
-  mistake and its line number are only tested too.
+  labels, quotes, units, comments and odd spaces, and have to read back the same. Lines with anything
+  stuck to a keyword or a unit have to be read in full or refused. The misspelled units and the words
+  such as `not` that it looks for are short English lists. The wording of a mistake and its line
+  number are only tested too.
 - **All of the page itself:** that it passes on the right cuts and draws the right figure in the right
   place, and undo, search and saving. Besides the examples, [session.tests](site/src/session.tests)
   plays four random sessions, and compares the page with a slow model after every step.
+  [keeping.tests](site/src/keeping.tests) plays three more, and checks that no text or cut is lost.
 - Rounding sizes for display, the counts under the snapshot's title, the copied report, the order of
   each list, and which of several smallest sets "Free it" chooses.
 
 With 20,000 objects and up to 60,000 references, a cut took about half a second on a small test
-machine, and that much text took several seconds to appear in the editor. Finding owners takes
-quadratic time or more on some shapes of heap. The page isn't meant for a full dump of millions of
-objects.
+machine, and that much text took several seconds to appear in the editor. Finding owners can take
+quadratic time. The worst shape that's known is a long list whose nodes each point 100 back, which
+took 10 seconds for 80,000 nodes in a native build. The page isn't meant for a full dump of millions
+of objects.
 
 ## The code
 
