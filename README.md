@@ -9,16 +9,6 @@ browser. It's written in Stet, whose pages are experimental, and has only been t
     stet prove          # proves the claims
     stet release        # writes the site to site/dist
 
-## Questions for the owner
-
-- **Should cuts follow their references into an edited snapshot?** They're dropped, with a warning.
-  They could be matched by names and label, though two references may share all three.
-- **Should work outlast the tab?** Closing it loses the pasted snapshot and all cuts, without asking.
-  Keeping them would leave someone's snapshot on the device, and tabs would have to share it.
-- **Should a label such as `WeakRef` or `weakSelf` be refused without `weak`?** It's only a label, so
-  that reference is strong. Refusing it would also refuse the strong field that holds a WeakRef.
-- **Should `#old 8 root` be a comment?** It's an object called `#old`, since `#app` is a likely name.
-
 ## Using it
 
 Open one of three made-up leaky apps, or paste a snapshot of your own.
@@ -48,6 +38,10 @@ A snapshot has a line for each object and for each reference, in any order.
 2. An object's retained size is exactly its own bytes, plus those of everything that's reachable only
    through it.
 3. Cutting a reference frees nothing that still has another strong route from a root.
+4. A type retains exactly the living bytes that would go if all its members vanished, with no byte
+   counted twice.
+5. A bundle frees exactly what it promised, and nothing that still has a strong route from a root.
+6. After "Free them all", the only members alive are roots.
 
 Where SPEC.md is silent, the page does this:
 
@@ -60,17 +54,51 @@ Where SPEC.md is silent, the page does this:
   or it adds up to more than about 9 petabytes. Names are case-sensitive.
 - `root` and `weak` count in any case, and in brackets, but not in quotes. A line that leaves them in
   doubt is refused, as with `weak;`, `entry(weak)` or `not weak`. So a label such as `weak_ptr` on a
-  strong reference goes in quotes. `isWeak` and `WeakRef` are just labels.
+  strong reference goes in quotes. `isWeak`, `WeakRef` and `weakSelf` are just labels, and without
+  `weak` their reference is strong.
+- Only a `#` by itself starts a comment. `#old 8 root` is an object called `#old`.
 - Any kind of space separates words, except one of no width, which is dropped.
 - A kB is 1,000 bytes, and a KiB is 1,024. A fraction is rounded to the nearest byte. A comma only
   separates thousands, so `0,500kB` is refused.
 - A type that looks like a size or a unit goes in quotes. `photo 2 4MB` and `photo 2 megabytes` are
   refused, and `photo 2 M` is two megabytes.
-- The snapshot, the cuts, the centered object and the editor's text outlast a reload, but not the tab.
-  If they don't fit in the browser's storage, the page says so, and a reload goes back to the last
-  session that did.
-- Each snapshot keeps its cuts while another is open. Exploring an edited one drops them, and the
-  editor says so first. It asks before a file replaces text that was typed or pasted.
+- The snapshot, the cuts, the centered object or type and the editor's text outlast a reload. Closing
+  the tab loses them, without asking. If they don't fit in the browser's storage, the page says so,
+  and a reload goes back to the last session that did.
+- Each snapshot keeps its cuts while another is open. Cuts don't follow their references into an
+  edited snapshot: exploring it drops them, and the editor says so first. It asks before a file
+  replaces text that was typed or pasted.
+- "Biggest single cuts" lists up to four, with equal ones in the snapshot's order. It skips a cut if
+  one above it frees all its objects.
+
+**Types**
+
+- Types are case-sensitive. Objects without one form the group (no type). A type that's spelled that
+  way is another, and is shown in quotes.
+- Types are listed by what they retain, and so are a type's members. Those that aren't alive have no
+  retained size, and come last. Ties go by the order of the objects' lines.
+- The finder offers an object of exactly that name, then a type of exactly that name, then other
+  objects, and then other types.
+- The map marks what a centered type retains. Objects that are too thin or too deep for blocks of
+  their own are marked together, in a strip under their nearest owner that has one. A bundle's preview
+  is drawn in the same way. Zooming to a type shows just what it retains.
+- "Free them all" makes the fewest further cuts that free every living member that isn't a root. Of
+  several smallest sets, it takes the one that frees the least else. It's one step of undo.
+
+**Bundles**
+
+- A bundle is all the references from one type to a different type that have the same label, or none,
+  and are all weak or all strong. `[0]`, `[17]` and `[]` are one label, but `[-1]` and `items[0]` are
+  each their own.
+- Pressing a bundle cuts the rest of its references, or restores them if all are cut. It's one step of
+  undo.
+- The largest saving comes first, then the most references, then the snapshot's order. That order
+  follows the cuts, so a bundle may move when it's pressed.
+- A bundle comes last if each of its references, cut or not, is weak, has a dead holder or loops back.
+  A reference loops back if its own target retains its holder.
+- In "Your cuts" and the report, a wholly cut bundle of more than ten references takes one line, where
+  its first cut would be, however the cuts were made. One of them can be restored alone from either of
+  its objects, or from the table of references.
 
 ## What's proved
 
