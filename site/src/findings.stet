@@ -7,23 +7,27 @@ import ./text/sizes { size_text }
 
 const max_suggestions = 4
 
-// The cuts that would each free the most. They may overlap, so their savings don't add up.
+// The cuts that would each free the most, skipping any whose objects are all freed by one above it.
 pub fn biggest_cuts(experiment: Experiment) -> List<ReferenceFacts> {
   claim every link in result { link.is_true_of(experiment) and (link.saving else 0) > 0 }
   claim every later in 0..result.size {
-    every earlier in 0..later { result[earlier].id != result[later].id }
+    every earlier in 0..later {
+      result[earlier].id != result[later].id
+        and not covers(experiment, result[earlier].id, result[later].id)
+    }
   }
 
-  // A cut that frees any bytes is only left out if the list is full of others that free as many.
+  // A cut that frees any bytes is only left out for one that frees all its objects, or if the list
+  // is full of others that free as many bytes.
   claim every id in 0..experiment.snapshot.references.size {
     bytes = experiment.now.saving(id)
     bytes <= 0
-      or (any link in result { link.id == id })
+      or (any link in result { covers(experiment, link.id, id) })
       or (result.size == max_suggestions and every link in result { (link.saving else 0) >= bytes })
   }
 
   savings = List.filled_by(experiment.snapshot.references.size, id => experiment.now.saving(id))
-  chosen = largest(savings)
+  chosen = largest(experiment, savings)
   links = chosen.map(id => reference_facts(experiment, id))
   prove every at, link in links {
     link.id == chosen[at] and (link.saving else 0) == savings[link.id]
@@ -32,16 +36,26 @@ pub fn biggest_cuts(experiment: Experiment) -> List<ReferenceFacts> {
   links
 }
 
-// The places of the largest savings, leaving out those of no bytes.
-fn largest(savings: [Int]) -> List<ReferenceId> {
+// Of two cuts that each free their target, whether `outer` frees all that `inner` does.
+fn covers(experiment: Experiment, outer: ReferenceId, inner: ReferenceId) -> Bool {
+  require outer < experiment.snapshot.references.size
+    and inner < experiment.snapshot.references.size
+
+  references = experiment.snapshot.references
+  experiment.now.retains(references[outer].to, references[inner].to)
+}
+
+// The places of the largest savings, leaving out those of no bytes and those that are covered.
+fn largest(experiment: Experiment, savings: [Int]) -> List<ReferenceId> {
+  require savings.size == experiment.snapshot.references.size
   claim every id in result { id < savings.size and savings[id] > 0 }
   claim every later in 0..result.size {
-    every earlier in 0..later { result[earlier] != result[later] }
+    every earlier in 0..later { not covers(experiment, result[earlier], result[later]) }
   }
 
   claim every id, bytes in savings {
     bytes <= 0
-      or result.has(id)
+      or (any other in result { covers(experiment, other, id) })
       or (result.size == max_suggestions and every other in result { savings[other] >= bytes })
   }
 
@@ -51,8 +65,13 @@ fn largest(savings: [Int]) -> List<ReferenceId> {
   }
 
   ids.sort_by(id => -savings[id])
-  ids.truncate(max_suggestions)
-  ids
+  var chosen = List<ReferenceId>()
+  for id in ids {
+    if chosen.size == max_suggestions { break }
+    if not chosen.any(above => covers(experiment, above, id)) { chosen.push(id) }
+  }
+
+  chosen
 }
 
 // The object that cutting a reference would free, with all that it retains.

@@ -5,13 +5,24 @@ test "only the four biggest cuts are suggested" {
   expect biggest_cuts(Experiment(star.snapshot)).map(link => link.to.id) == [6, 5, 4, 3]
 }
 
+test "a cut inside one that's above it gives its place to the next" {
+  nested = heap_of(strong([(0, 4), (4, 5), (5, 6), (0, 1), (0, 2), (0, 3)]))
+  expect biggest_cuts(Experiment(nested.snapshot)).map(link => link.to.id) == [4, 3, 2, 1]
+}
+
 test "the suggestions are the model's biggest savings, in order" (
   arrows: List<Arrow>,
   other_root: Few,
 ) {
   now = heap_of(arrows, other_root: other_root)
   savings = List.filled_by(arrows.size, id => model.saving(now, id))
-  var biggest = savings.filter_map(saving => saving).sorted().reversed()
+
+  // A saving has a bit for each object that it frees.
+  var biggest = List<Int>()
+  for saving in savings.filter_map(it => it).sorted().reversed() {
+    if not biggest.any(above => above & saving == saving) { biggest.push(saving) }
+  }
+
   biggest.truncate(4)
   suggested = biggest_cuts(Experiment(now.snapshot).with_cuts(now.cuts.keys()))
   expect suggested.map(link => savings[link.id] else 0) == biggest

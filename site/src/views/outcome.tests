@@ -47,11 +47,12 @@ test "cuts that were made together are undone together" {
 test "the biggest cuts are worked out again once one route is gone" {
   tab = open_tab("/")
   effects = css(".suggestions .effect")
-  expect tab.texts(effects) == ["frees 14.5 MB", "frees 8.3 MB", "frees 8.3 MB", "frees 6.2 MB"]
+  names = css(".suggestions .ends span")
+  expect tab.texts(effects) == ["frees 14.5 MB", "frees 5.1 MB", "frees 4.4 MB", "frees 3.9 MB"]
+  expect tab.texts(names) == ["slides", "market.pixels", "dunes.pixels", "overlay"]
   tab.click(control(".holders", "Cut nextSlide → lightbox (self)"))
-  expect tab.texts(effects) == ["frees 23.6 MB", "frees 23.6 MB", "frees 23.6 MB", "frees 14.5 MB"]
-  expect tab.texts(css(".suggestions .ends span"))
-    == ["listeners", "onResize", "lightbox", "slides"]
+  expect tab.texts(effects) == ["frees 23.6 MB", "frees 4.4 MB", "frees 900.0 kB", "frees 90.0 kB"]
+  expect tab.texts(names) == ["listeners", "dunes.pixels", "analytics", "banner"]
 }
 
 test "the cuts can be copied for a bug report" {
