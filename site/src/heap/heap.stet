@@ -73,6 +73,12 @@ pub spec fn Heap.becomes(self, after: Heap, cut: ReferenceId) -> Bool {
     and every id: ReferenceId { after.cuts.has(id) == (@cuts.has(id) or id == cut) }
 }
 
+// Whether `after` is this heap with just these references cut too.
+pub spec fn Heap.becomes_by(self, after: Heap, cuts: [ReferenceId]) -> Bool {
+  identical(after.snapshot, @snapshot)
+    and every id: ReferenceId { after.cuts.has(id) == (@cuts.has(id) or cuts.has(id)) }
+}
+
 // Whether `after` is this heap with any number of further cuts.
 pub spec fn Heap.can_become(self, after: Heap) -> Bool {
   identical(after.snapshot, @snapshot) and every id in @cuts { after.cuts.has(id) }

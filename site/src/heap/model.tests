@@ -69,10 +69,12 @@ pub fn retained_size(heap: Heap, holder: Int) -> Int? {
   bytes_where(heap, object => retains(heap, holder, object))
 }
 
-// Makes the cut, and sees what goes. It's none if nothing does.
-pub fn saving(heap: Heap, id: Size) -> Int? {
+pub fn saving(heap: Heap, id: Size) -> Int? { joint_saving(heap, [id]) }
+
+// Makes the cuts, and sees what goes. It's none if nothing does.
+pub fn joint_saving(heap: Heap, ids: [Size]) -> Int? {
   var cut = copy heap
-  cut.cuts.add(id)
+  cut.cuts.extend(ids)
   (before, after) = (distances(heap), distances(cut))
   if before.count(it => it is none) == after.count(it => it is none) { return none }
   bytes_where(heap, object => before[object] is not none and after[object] is none)
