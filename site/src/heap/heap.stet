@@ -60,6 +60,32 @@ pub spec fn Heap.retained_size(self, holder: Int) -> Int {
   @ids().sum(object => @bytes_if(object, @retains(holder, object)))
 }
 
+// Whether `object` has a chain that touches no member of a kind, and isn't one itself.
+pub spec fn Heap.outlives_kind(self, object: Int, kind: Str) -> Bool {
+  any chain: Chain {
+    @is_chain(chain.links, object, nothing) and @avoids_kind(chain.links, object, kind)
+  }
+}
+
+pub spec fn Heap.avoids_kind(self, links: [ReferenceId], object: Int, kind: Str) -> Bool {
+  not @is_member(object, kind) and every id in links {
+    id < @snapshot.references.size and not @is_member(@snapshot.references[id].from, kind)
+  }
+}
+
+pub spec fn Heap.is_member(self, object: Int, kind: Str) -> Bool {
+  0 <= object < @snapshot.objects.size and @snapshot.objects[object].kind == kind
+}
+
+// Whether `object` is alive, and would go if all of a kind's members vanished.
+pub spec fn Heap.kind_retains(self, kind: Str, object: Int) -> Bool {
+  @is_alive(object) and not @outlives_kind(object, kind)
+}
+
+pub spec fn Heap.kind_retained_size(self, kind: Str) -> Int {
+  @ids().sum(object => @bytes_if(object, @kind_retains(kind, object)))
+}
+
 // The bytes that are alive here, and not in `after`.
 pub spec fn Heap.freed_size(self, after: Heap) -> Int { @freed_among(after, @ids()) }
 

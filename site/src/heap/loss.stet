@@ -22,6 +22,23 @@ pub fn lost_to(trace: Trace, cuts: [ReferenceId]) -> Selection {
   lost
 }
 
+// A kind's living members, and all that would be lost if they held nothing.
+pub fn retained_by_kind(trace: Trace, kind: Str) -> Selection {
+  claim identical(result.snapshot, trace.heap.snapshot)
+  claim every object: Int { result.has(object) == trace.heap.kind_retains(kind, object) }
+  claim result.bytes == trace.heap.kind_retained_size(kind)
+
+  members = trace.heap.snapshot.members(kind)
+  var cuts = List<ReferenceId>()
+  for member in members { cuts.extend(trace.heap.snapshot.outgoing[member]) }
+  var retained = lost_to(trace, cuts)
+  for member in members {
+    if trace.is_alive(member) { retained.add(member) }
+  }
+
+  retained
+}
+
 // Adds each object whose shortest chain has one of the cuts, and returns all the references to
 // them.
 fn break_chains(trace: Trace, cuts: [ReferenceId], edit lost: Selection) -> List<ReferenceId> {

@@ -3,17 +3,24 @@ import ./heap { Heap }
 import ./snapshot { Object, Reference, Snapshot }
 
 pub const object_count = 7
+pub const kind_names: List<Text> = ["", "Node", "node"]
 
 pub type Few = Int where 0 <= it < object_count
 pub type Strength = strong | also_strong | weak | cut
+pub type Kind = Int where 0 <= it < 3
 pub data Arrow { from: Few, to: Few, strength: Strength = :strong }
 
 // Object 0 is always a root. Each size is a different power of two, so a total says exactly which
 // objects are in it.
-pub fn heap_of(arrows: [Arrow], other_root: Few = 0) -> Heap {
+pub fn heap_of(arrows: [Arrow], other_root: Few = 0, kinds: [Kind] = []) -> Heap {
   var made = Snapshot(), cuts = Set<Size>()
   for id in 0..object_count {
-    made.add_object(Object { name: "o{id}", bytes: 1 << id, is_root: id == 0 or id == other_root })
+    made.add_object(Object {
+      name: "o{id}",
+      bytes: 1 << id,
+      kind: kind_names[kinds.get(id) else 0],
+      is_root: id == 0 or id == other_root,
+    })
   }
 
   for id, arrow in arrows {
@@ -33,14 +40,18 @@ pub fn strong(pairs: [(Few, Few)]) -> List<Arrow> { pairs.map(((from, to)) => Ar
 
 // How many references each object is from a root, once `removed` is taken out of the heap.
 pub fn distances(heap: Heap, removed: Int? = none) -> List<Int?> {
+  distances_without(heap, id => id == removed)
+}
+
+fn distances_without(heap: Heap, is_removed: fn(Int) -> Bool) -> List<Int?> {
   var found: List<Int?> = List.filled(heap.snapshot.objects.size, none)
   for id, object in heap.snapshot.objects {
-    if object.is_root and id != removed { found[id] = 0 }
+    if object.is_root and not is_removed(id) { found[id] = 0 }
   }
 
   for round in 0..found.size {
     for id, reference in heap.snapshot.references {
-      if reference.is_weak or heap.cuts.has(id) or reference.to == removed { continue }
+      if reference.is_weak or heap.cuts.has(id) or is_removed(reference.to) { continue }
       if found[reference.from] == round and found[reference.to] is none {
         found[reference.to] = round + 1
       }
@@ -67,6 +78,14 @@ pub fn bytes_where(heap: Heap, is_counted: fn(Int) -> Bool) -> Int {
 pub fn retained_size(heap: Heap, holder: Int) -> Int? {
   if distances(heap)[holder] is none { return none }
   bytes_where(heap, object => retains(heap, holder, object))
+}
+
+// Takes out all of a kind's members, and sees what goes. It's none if nothing does.
+pub fn kind_retained_size(heap: Heap, kind: Str) -> Int? {
+  before = distances(heap)
+  after = distances_without(heap, id => heap.snapshot.objects[id].kind == kind)
+  if before == after { return none }
+  bytes_where(heap, object => before[object] is not none and after[object] is none)
 }
 
 pub fn saving(heap: Heap, id: Size) -> Int? { joint_saving(heap, [id]) }

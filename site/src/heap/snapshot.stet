@@ -3,6 +3,8 @@
 pub type ObjectId = Size
 pub type ReferenceId = Size
 
+// What the page calls an object's type is its `kind` in the code, where `type` is a keyword. It's
+// empty for an object that has none.
 pub data Object { name: Text, bytes: Size, kind: Text = "", is_root: Bool = false }
 pub data Reference { from: ObjectId, to: ObjectId, label: Text = "", is_weak: Bool = false }
 
@@ -11,6 +13,7 @@ pub type Snapshot {
   pub readonly references: List<Reference> = [],
   pub readonly outgoing: List<List<ReferenceId>> = [],
   pub readonly incoming: List<List<ReferenceId>> = [],
+  pub readonly kinds: Map<Text, List<ObjectId>> = Map(),
 }
   // No reference dangles.
   claim every reference in @references {
@@ -30,8 +33,13 @@ pub type Snapshot {
   // It lists each just once.
   claim every ids in @outgoing { is_rising(ids) }
   claim every ids in @incoming { is_rising(ids) }
+  // Each kind lists exactly its members, once each.
+  claim every id, object in @objects { @kinds.get(object.kind) is some(ids) and ids.has(id) }
+  claim every kind, ids in @kinds {
+    is_rising(ids) and every id in ids { id < @objects.size and @objects[id].kind == kind }
+  }
 
-spec fn is_rising(ids: [ReferenceId]) -> Bool {
+spec fn is_rising(ids: [Size]) -> Bool {
   opaque
   every at in 1..ids.size { ids[at - 1] < ids[at] }
 }
@@ -41,6 +49,7 @@ pub fn Snapshot.new() -> Snapshot { Snapshot {} }
 pub fn Snapshot.add_object(edit self, take object: Object) {
   claim @objects == old @objects + [object] and @references == old @references
 
+  @kinds.get_or_insert(object.kind, []).push(@objects.size)
   @objects.push(object)
   @outgoing.push([])
   @incoming.push([])
@@ -59,4 +68,12 @@ pub fn Snapshot.total_bytes(self) -> Int { @objects.sum(object => object.bytes) 
 
 pub fn Snapshot.object_ids(self) -> List<ObjectId> {
   List.filled_by(@objects.size, id => ObjectId(id))
+}
+
+pub fn Snapshot.members(self, kind: Str) -> List<ObjectId> {
+  claim every id: ObjectId {
+    result.has(id) == (id < @objects.size and @objects[id].kind == kind)
+  }
+
+  @kinds.get(kind) else []
 }

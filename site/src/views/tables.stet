@@ -1,9 +1,10 @@
-// Every object and every reference, to sort, search and filter.
+// Every object, reference and type, to sort, search and filter.
 import fields
 import extra/data_table { DataTable, FilterOption, column }
 import widgets/tabs
 import ../facts { Grip, ObjectFacts, object_facts, reference_facts }
 import ../heap/experiment { Fate }
+import ../kinds { all_kinds }
 import ../session
 import ../text/sizes { percent, size_text }
 import ./cut_button { CutButton }
@@ -11,6 +12,7 @@ import ./cut_button { CutButton }
 table Listing | title: Str {
   objects     | "Objects"
   references  | "References"
+  kinds       | "Types"
 }
 
 // A table searches and filters by its rows' fields, so they have to say what the cells do.
@@ -43,6 +45,7 @@ pub view Tables() {
       match @listing {
         :objects => <Objects/>
         :references => <References/>
+        :kinds => <Kinds/>
       }
     </tabs.Panel>
   </section>
@@ -109,6 +112,33 @@ view References() {
         "to.name" => <Name object={link.to}/>
         "grip" => <div class="reference"><CutButton link={link}/></div>
         else => "{link.saving.map(size_text) else "–"}"
+      }
+    }
+  </DataTable>
+}
+
+view Kinds() {
+  live rows = all_kinds(session.experiment)
+  live alive_bytes = session.experiment.total(:alive).bytes
+  live columns = [
+    column("title", "Type"),
+    column("alive", "Alive", searchable: false),
+    column("bytes", "Own size", searchable: false),
+    column("retained", "Retains", searchable: false),
+    column("freed", "Freed", searchable: false),
+    column("garbage", "Garbage", searchable: false),
+  ]
+  live table = data_table.table(@rows, row => row.title, @columns, default_sort: "-retained")
+
+  <DataTable table={@table} label="All types">
+    view cell(kind, field) {
+      match field {
+        "title" => "{kind.title}"
+        "alive" => "{kind.alive.with_commas()}"
+        "bytes" => "{size_text(kind.bytes)}"
+        "retained" => <Retained bytes={kind.retained} whole={@alive_bytes}/>
+        "freed" => "{kind.freed.with_commas()}"
+        else => "{kind.garbage.with_commas()}"
       }
     }
   </DataTable>

@@ -1,5 +1,6 @@
 import test_tabs { BrowserTab, css, open_tab, role, wait }
 import ../driver { control, freed, heading, open_pasted }
+import ../leaks
 
 with test_tabs
 
@@ -64,4 +65,33 @@ test "centering from far down the table brings the answer into view" {
   tab.click(control(".tables", "Center timers"))
   wait(1s)
   expect heading(tab) == "timers is a root" and tab.bounding_box(css("#verdict")).y >= 0.0
+}
+
+test "types are listed by what they retain, and follow a cut" {
+  set_time_limit(120s)
+  tab = open_pasted(leaks.views)
+  for name in ["v1", "v2", "v3"] {
+    expect tab.texts(css(`.tables tr:has([aria-label="Center ` + name + `"]) > :last-child`))
+      == ["40 B"]
+  }
+
+  tab.click(role(:tab, "Types"))
+  expect column_texts(tab, 1) == ["App", "View", "Image", "Theme", "Bus", "closure", "Cache"]
+  expect column_texts(tab, 4) == ["495 B", "220 B", "200 B", "100 B", "75 B", "55 B", "30 B"]
+  expect row_texts(tab, 2) == ["View", "3", "120 B", "220 B", "0", "1"]
+  tab.click(control(".suggestions", "Cut app → bus"))
+  expect column_texts(tab, 1) == ["App", "Cache", "Image", "View", "Theme", "Bus", "closure"]
+  expect row_texts(tab, 4) == ["View", "2", "80 B", "180 B", "1", "1"]
+  expect row_texts(tab, 7) == ["closure", "0", "0 B", "–", "3", "0"]
+}
+
+fn row_texts(tab: BrowserTab, number: Int) -> List<Text> {
+  tab.texts(css(".tables tbody tr:nth-child({number}) > *"))
+}
+
+test "the table keeps types that tie in the snapshot's order" {
+  set_time_limit(120s)
+  tab = open_pasted("a 9 Lost\nb 0 root\nc 5 Zebra root\nd 5 Ant root\ne 99 Gone")
+  tab.click(role(:tab, "Types"))
+  expect column_texts(tab, 1) == ["Zebra", "Ant", "(no type)", "Lost", "Gone"]
 }

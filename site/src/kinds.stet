@@ -1,0 +1,58 @@
+// What the page says about a type of object, as plain values for the views to draw.
+import fields
+import ./heap/experiment { Experiment }
+import ./heap/loss { retained_by_kind }
+
+const no_kind = "(no type)"
+
+// The counts are of members. `alive` includes the `roots`, and `bytes` are the living members' own.
+pub data KindFacts {
+  name: Text,
+  key title: Text,
+  alive: Int,
+  roots: Int,
+  freed: Int,
+  garbage: Int,
+  bytes: Int,
+  retained: Int?,
+}
+
+pub KindFacts is fields.Fields
+
+// No two kinds share a title, since a snapshot can't have one with both a space and a quote in it.
+pub fn kind_title(kind: Str) -> Text {
+  if kind.is_empty() { return no_kind }
+  if kind == no_kind { "\"{kind}\"" } else { kind }
+}
+
+pub fn kind_facts(experiment: Experiment, kind: Str) -> KindFacts {
+  spec now = experiment.now.trace.heap
+  spec ids = experiment.snapshot.members(kind)
+  claim result.name == kind
+  claim result.alive == ids.count(id => experiment.has_fate(id, :alive))
+  claim result.freed == ids.count(id => experiment.has_fate(id, :freed))
+  claim result.garbage == ids.count(id => experiment.has_fate(id, :garbage))
+  claim result.bytes == ids.sum(id => now.bytes_if(id, now.is_alive(id)))
+  claim (result.retained is none) == (result.alive == 0)
+  claim if result.retained is some(bytes) { bytes == now.kind_retained_size(kind) }
+
+  (objects, members) = (experiment.snapshot.objects, experiment.snapshot.members(kind))
+  alive = members.count(id => experiment.fate(id) is :alive)
+  KindFacts {
+    name: kind,
+    title: kind_title(kind),
+    alive,
+    roots: members.count(id => objects[id].is_root),
+    freed: members.count(id => experiment.fate(id) is :freed),
+    garbage: members.count(id => experiment.fate(id) is :garbage),
+    bytes: members.sum(id => if experiment.fate(id) is :alive { objects[id].bytes } else { 0 }),
+    retained: if alive > 0 { retained_by_kind(experiment.now.trace, kind).bytes } else { none },
+  }
+}
+
+// Those that retain the most come first, and those with none alive come last.
+pub fn all_kinds(experiment: Experiment) -> List<KindFacts> {
+  experiment.snapshot.kinds
+    .map((kind, _) => kind_facts(experiment, kind))
+    .sorted_by(kind => -(kind.retained else -1))
+}
