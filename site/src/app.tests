@@ -55,7 +55,7 @@ test "the keyboard can find out the garbage's size, and an exact size" {
   tab = open_pasted("app 1,234,567 root\nlost 89")
   tab.focus("Help")
   var tips = List<Text>()
-  for _ in 0..6 {
+  for _ in 0..7 {
     tab.press("tab")
     wait(1s)
     tips.append(tab.texts(role(:tooltip)))

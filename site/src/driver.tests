@@ -20,3 +20,10 @@ pub fn choose(tab: BrowserTab, title: Str) {
   tab.click("Choose a snapshot")
   tab.click(role(:menuitemradio, title))
 }
+
+pub fn figures(tab: BrowserTab) -> Text { tab.texts(css(".hub dl > *")).join(" ") }
+
+pub fn center_type(tab: BrowserTab, title: Str) {
+  tab.click(role(:tab, "Types"))
+  tab.click(control(".tables", "Center type {title}"))
+}

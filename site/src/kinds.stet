@@ -1,7 +1,8 @@
 // What the page says about a type of object, as plain values for the views to draw.
 import fields
-import ./heap/experiment { Experiment }
+import ./heap/experiment { Experiment, Fate }
 import ./heap/loss { retained_by_kind }
+import ./heap/snapshot { ObjectId }
 
 const no_kind = "(no type)"
 
@@ -18,6 +19,11 @@ pub data KindFacts {
 }
 
 pub KindFacts is fields.Fields
+
+// A kind is alive for as long as any member is.
+pub fn KindFacts.fate(self) -> Fate {
+  if @alive > 0 { :alive } else if @freed > 0 { :freed } else { :garbage }
+}
 
 // No two kinds share a title, since a snapshot can't have one with both a space and a quote in it.
 pub fn kind_title(kind: Str) -> Text {
@@ -55,4 +61,13 @@ pub fn all_kinds(experiment: Experiment) -> List<KindFacts> {
   experiment.snapshot.kinds
     .map((kind, _) => kind_facts(experiment, kind))
     .sorted_by(kind => -(kind.retained else -1))
+}
+
+// A kind's members, ordered in the same way.
+pub fn members_by_size(experiment: Experiment, kind: Str) -> List<ObjectId> {
+  claim is_permutation(result, experiment.snapshot.members(kind))
+
+  experiment.snapshot.members(kind).sorted_by(id => {
+    if experiment.fate(id) is :alive { -experiment.now.retained[id] } else { 1 }
+  })
 }

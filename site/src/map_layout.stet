@@ -1,6 +1,7 @@
 // Lays out the memory map. Each object is a block as wide as what it retains, and lies under its
 // owner. Places and widths are in bytes.
 import ./heap/experiment { Experiment, Fate, totals_add_up }
+import ./heap/selection { Selection }
 import ./heap/snapshot { ObjectId }
 
 pub const max_rows = 7
@@ -67,6 +68,18 @@ pub fn map_inside(experiment: Experiment, top: ObjectId) -> MapLayout {
     side_by_side(experiment, [top], 0, 0),
   )
   map.add_lower_rows(experiment, wide_objects(experiment, map.bytes))
+  map
+}
+
+// The map of just what a kind retains.
+pub fn map_of_kind(experiment: Experiment, retained: Selection) -> MapLayout {
+  claim are_to_scale(experiment, result.blocks) and result.bytes == retained.bytes
+
+  wide = wide_objects(experiment, retained.bytes).filter(id => retained.has(id))
+  tops = wide.filter(id => not (owner_of(experiment, id) is some(owner) and retained.has(owner)))
+  var map = MapLayout {}
+  map.add_zone(:alive, retained.bytes, side_by_side(experiment, tops, 0, 0))
+  map.add_lower_rows(experiment, wide)
   map
 }
 

@@ -3,15 +3,18 @@ import json { Json }
 import storage
 import ./session
 import ./source { Source }
+import ./subject { Subject }
 import ./views/editor
 
 // The cuts are saved in one value with their snapshot, so they can't be applied to another.
+// `centered` is an object, and only counts if there's no `centered_kind`.
 data Saved {
   origin: Source = :sample(:gallery),
   pasted: Text = "",
   cuts: List<Size> = [],
   centered: Size = 0,
   other_cuts: List<(Source, List<Size>)> = [],
+  centered_kind: Text? = none,
 }
 
 Saved is Json
@@ -31,16 +34,21 @@ task keep_saved {
     editor.resume(@draft_slot.value)
     saved = @slot.found else return
     cuts = Map.of(saved.other_cuts + [(saved.origin, saved.cuts)], entry => entry)
-    if not session.resume(saved.origin, saved.pasted, cuts, saved.centered) {
-      editor.show_problems()
+    centered: Subject = if saved.centered_kind is some(kind) {
+      :kind(kind)
+    } else {
+      :object(saved.centered)
     }
+
+    if not session.resume(saved.origin, saved.pasted, cuts, centered) { editor.show_problems() }
   } else {
     @draft_slot.set("")  // The session has first call on the room.
     @slot.set(Saved {
       origin: session.origin,
       pasted: session.pasted,
       cuts: session.cuts.keys(),
-      centered: session.centered,
+      centered: if session.centered is :object(id) { id } else { 0 },
+      centered_kind: if session.centered is :kind(kind) { kind } else { none },
       other_cuts: session.other_cuts.map((origin, ids) => (origin, ids)),
     })
 

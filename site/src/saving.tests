@@ -16,6 +16,28 @@ test "a reload keeps the snapshot, its cuts and the centered object" {
   expect tab.value("Objects and references") == listing
 }
 
+test "a reload keeps a centered type, even the group that has none" {
+  set_time_limit(120s)
+  tab = open_pasted(listing)
+  tab.click(control(".hub", "Center type (no type)"))
+  tab.reload()
+  expect heading(tab) == "Why are (no type) objects still alive?"
+  tab.click(control(".members", "Center photo"))
+  tab.reload()
+  expect heading(tab) == "Why is photo still alive?"
+}
+
+test "a session that was saved before types could be centered still opens" {
+  tab = open_tab("/")
+  tab.store(
+    :session,
+    "session",
+    `{"origin":"pasted","pasted":"a 1 root\nb 2\nc 4\na -> b\nb -> c","cuts":[1],"centered":2,"other_cuts":[]}`,
+  )
+  tab.reload()
+  expect heading(tab) == "c would be freed" and freed(tab) == "4 B"
+}
+
 test "a reload keeps what's been typed and not yet explored" {
   set_time_limit(120s)
   tab = open_pasted("half typed")
@@ -48,6 +70,7 @@ test "two tabs keep separate experiments" {
 test "saved ids that don't fit their snapshot are dropped" {
   saved = each(
     Saved { cuts: [900], centered: 900 },
+    Saved { centered_kind: "lightbox" },
     Saved { origin: :pasted, pasted: "no snapshot", cuts: [2], centered: 1 },
   )
   tab = open_tab("/")

@@ -1,11 +1,11 @@
-// The page's state: which snapshot is open, which of its objects is centered, and what's been cut.
+// The page's state: which snapshot is open, what's centered, and what's been cut.
 import extra/undo
-import ./facts { object_facts }
 import ./findings { freed_by }
 import ./heap/experiment { Experiment }
 import ./heap/snapshot { ObjectId, ReferenceId, Snapshot }
 import ./samples/samples { Sample }
 import ./source { Source }
+import ./subject { Subject }
 import ./text/reader { read_snapshot }
 
 pub var origin = Source.sample(:gallery)
@@ -17,8 +17,8 @@ pub var pasted = ""
 pub var times_opened = 0
 
 var uncut = Experiment(Sample.gallery.snapshot())
-pub var centered: ObjectId = Sample.gallery.suspect_id()
-var trail = undo.History<ObjectId>.new()
+pub var centered = Subject.object(Sample.gallery.suspect_id())
+var trail = undo.History<Subject>.new()
 pub var cuts = Set<ReferenceId>()
 var cut_history = undo.History<Set<ReferenceId>>.new()
 
@@ -29,7 +29,6 @@ pub var other_cuts = Map<Source, List<ReferenceId>>()
 pub var aimed_at: ReferenceId? = none
 
 pub live experiment = @uncut.with_cuts(@cuts.keys())
-pub live centered_object = object_facts(@experiment, @centered)
 pub live can_go_back = @trail.can_undo()
 pub live can_undo = @cut_history.can_undo()
 pub live can_redo = @cut_history.can_redo()
@@ -67,12 +66,12 @@ pub fn resume(
   from: Source,
   text: Text,
   saved_cuts: Map<Source, List<ReferenceId>>,
-  object: ObjectId,
+  subject: Subject,
 ) -> Bool {
   @pasted = text
   @other_cuts = saved_cuts.filter((_, ids) => not ids.is_empty())
   if not switch_to(from) { return false }
-  if object < @uncut.snapshot.objects.size { @centered = object }
+  if subject.is_in(@uncut.snapshot) { @centered = subject }
   true
 }
 
@@ -81,7 +80,7 @@ fn open(from: Source, snapshot: Frozen<Snapshot>) {
   @origin = from
   @times_opened += 1
   @uncut = Experiment(snapshot)
-  @centered = from.suspect(@uncut.before)
+  @centered = :object(from.suspect(@uncut.before))
   @trail.clear()
   @cut_history.clear()
   @aimed_at = none
@@ -93,8 +92,8 @@ fn open(from: Source, snapshot: Frozen<Snapshot>) {
 
 pub fn aim_at(id: ReferenceId?) { @aimed_at = id }
 
-pub fn center(object: ObjectId) {
-  @trail.change(edit @centered, it => it = object)
+pub fn center(subject: Subject) {
+  @trail.change(edit @centered, it => it = subject)
   Window.scroll_into_view("verdict")
 }
 

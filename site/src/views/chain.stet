@@ -1,5 +1,5 @@
 // The centered object's shortest chain from a root.
-import ../facts { ReferenceFacts, chain_to }
+import ../facts { ObjectFacts, ReferenceFacts, chain_to }
 import ../session
 import ./cut_button { CutButton }
 import ./object_card { ObjectCard }
@@ -8,16 +8,16 @@ import ./object_card { ObjectCard }
 const links_at_each_end = 3
 const links_per_press = 50
 
-pub view Chain() {
+pub view Chain(object: ObjectFacts) {
   var head = links_at_each_end
-  live links = chain_to(session.experiment, session.centered)
+  live links = chain_to(session.experiment, object.id)
   live hidden = @links.size - @head - links_at_each_end
 
   first = @links.first() else return
 
   <section class="chain">
     <h3 class="caption">
-      if session.centered_object.fate is :alive {
+      if object.fate is :alive {
         "Shortest chain from a root"
       } else {
         "Shortest chain before your cuts"

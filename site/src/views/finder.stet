@@ -22,7 +22,7 @@ pub view Finder() {
       on.input={@query = value}
       on.pick={
         @query = ""
-        session.center(value.id)
+        session.center(:object(value.id))
       }
     >
       view row(object) {

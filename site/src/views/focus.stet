@@ -1,28 +1,46 @@
-// The panel that answers the page's question for the centered object.
+// The panel that answers the page's question for the centered object or type.
 import icons { Icon }
-import ../facts { ObjectFacts }
+import ../facts { ObjectFacts, object_facts }
 import ../heap/plan { fewest_cuts }
+import ../heap/snapshot { ReferenceId }
+import ../kinds { KindFacts, kind_facts }
 import ../session
 import ./chain { Chain }
-import ./neighbors { Neighbors }
+import ./members { Members }
+import ./neighbors { KindNeighbors, Neighbors }
+
+type Facts = object(ObjectFacts) | kind(KindFacts)
 
 pub view Focus() {
-  live needed_cuts = fewest_cuts(session.experiment.now.trace, session.centered)
+  live centered: Facts = match session.centered {
+    :object(id) => :object(object_facts(session.experiment, id))
+    :kind(kind) => :kind(kind_facts(session.experiment, kind))
+  }
 
-  <section class="panel focus" tabindex="-1" aria-label="Centered object">
+  live needed_cuts: List<ReferenceId> = match session.centered {
+    :object(id) => fewest_cuts(session.experiment.now.trace, id)
+    :kind(_) => []
+  }
+
+  is_kind = @centered is :kind(_)
+
+  <section class="panel focus" tabindex="-1" aria-label={if is_kind { "Centered type" } else { "Centered object" }}>
     <header id="verdict">
       if session.can_go_back {
         <button
           class="icon"
           aria-label="Back"
-          data-tip="Back to the last object"
+          data-tip="Back to the last object or type"
           on.click={session.go_back()}
         >
           <Icon name={icons.arrow_left}/>
         </button>
       }
       <hgroup aria-live="polite">
-        <Verdict object={session.centered_object} routes={@needed_cuts.size}/>
+        match @centered {
+          :object(object) => <Verdict object={object} routes={@needed_cuts.size}/>
+          :kind(kind) => <KindVerdict kind={kind}/>
+        }
       </hgroup>
       if not @needed_cuts.is_empty() {
         <button
@@ -35,9 +53,17 @@ pub view Focus() {
         </button>
       }
     </header>
-    <Neighbors key={session.centered}/>
-    // A cut can make the chain longer, so it goes last, where it pushes no other reference aside.
-    <Chain key={session.centered}/>
+    match @centered {
+      :object(object) => {
+        <Neighbors key={object.id} object={object}/>
+        // A cut can make the chain longer, so it goes last, where it pushes no other reference aside.
+        <Chain key={object.id} object={object}/>
+      }
+      :kind(kind) => {
+        <KindNeighbors key={kind.title} kind={kind}/>
+        <Members key={kind.title} kind={kind.name}/>
+      }
+    }
   </section>
 }
 
@@ -65,6 +91,28 @@ view Verdict(object: ObjectFacts, routes: Int) {
     :garbage => {
       <h2><span class="name is-garbage">{object.name}</span>" is already garbage"</h2>
       <p>"No strong route leads to it from a root, so it’s only waiting to be collected."</p>
+    }
+  }
+}
+
+view KindVerdict(kind: KindFacts) {
+  match kind.fate() {
+    :alive => {
+      <h2>"Why are "<span class="name">{kind.title}</span>" objects still alive?"</h2>
+      <p>
+        "{kind.alive.with_noun("member is", "members are")} alive."
+        if kind.roots > 0 {
+          " {kind.roots.with_noun("member is a root", "members are roots")} and will stay."
+        }
+      </p>
+    }
+    :freed => {
+      <h2>"No "<span class="name is-freed">{kind.title}</span>" objects would be left"</h2>
+      <p>"Your cuts leave no strong route to any of them from a root."</p>
+    }
+    :garbage => {
+      <h2>"All "<span class="name is-garbage">{kind.title}</span>" objects are already garbage"</h2>
+      <p>"No strong route leads to any of them from a root."</p>
     }
   }
 }

@@ -1,7 +1,9 @@
 // Every byte of the snapshot in one picture, which rearranges itself at each cut.
 import ../facts { object_facts }
 import ../heap/experiment { Fate }
-import ../map_layout { Block, map_inside, whole_map }
+import ../heap/loss { retained_by_kind }
+import ../heap/selection { Selection }
+import ../map_layout { Block, map_inside, map_of_kind, whole_map }
 import ../session
 import ../text/sizes { percent, size_text }
 import ./object_card { standing }
@@ -17,10 +19,19 @@ table zone_title(fate: Fate) -> Str {
   :garbage => "Garbage"
 }
 
+// What the centered type retains.
+live retained: Selection? = if session.centered is :kind(kind) {
+  retained_by_kind(session.experiment.now.trace, kind)
+} else {
+  none
+}
+
 pub view MemoryMap() {
   var is_zoomed = false
-  live map = if @is_zoomed {
-    map_inside(session.experiment, session.centered)
+  live map = if @is_zoomed and session.centered is :object(id) {
+    map_inside(session.experiment, id)
+  } else if @is_zoomed and @retained is some(retained) {
+    map_of_kind(session.experiment, retained)
   } else {
     whole_map(session.experiment)
   }
@@ -65,12 +76,17 @@ pub view MemoryMap() {
 view BlockButton(block: Block, whole: Int) {
   object = object_facts(session.experiment, block.object)
   now = session.experiment.now
+  (is_centered, is_retained) = match session.centered {
+    :object(id) => (object.id == id, now.retains(id, object.id))
+    :kind(kind) =>
+      (object.kind == kind and object.fate is :alive, @retained?.has(object.id) == true)
+  }
 
   <button
     class="plain block is-{object.fate.name}"
     class.is-root={object.is_root}
-    class.is-centered={object.id == session.centered}
-    class.is-retained={now.retains(session.centered, object.id)}
+    class.is-centered={is_centered}
+    class.is-retained={is_retained}
     class.at-stake={session.at_stake is some(top) and now.retains(top, object.id)}
     style.left="{percent(block.start, whole)}%"
     style.width="{percent(block.bytes, whole)}%"
@@ -78,7 +94,7 @@ view BlockButton(block: Block, whole: Int) {
     tabindex="-1"
     aria-label="Center {object.name}"
     data-tip="{object.name}: {standing(object)}, own size {size_text(object.bytes)}"
-    on.click={session.center(object.id)}
+    on.click={session.center(:object(object.id))}
   >
     if percent(block.bytes, whole) >= least_labeled_share {
       <span class="name clipped">{object.name}</span>

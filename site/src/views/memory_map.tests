@@ -1,5 +1,5 @@
 import test_tabs { css, open_tab, role, wait }
-import ../driver { control, freed, heading }
+import ../driver { center_type, control, freed, heading }
 
 with test_tabs
 
@@ -77,4 +77,19 @@ test "a block is drawn to scale, under its owner" {
   expect (harbor.width / whole.width - 6.224 / 33.13).abs() < 0.002
   expect ((harbor.x - slides.x) / whole.width - 8.324 / 33.13).abs() < 0.002
   expect harbor.y - slides.y == 28.0
+}
+
+test "the map tints what the centered type retains, and zooms to just that" {
+  set_time_limit(120s)
+  tab = open_tab("/")
+  center_type(tab, "Array")
+  names: List<Text> = ["slides", "harbor.jpg", "harbor.pixels", "glacier.jpg", "glacier.pixels"]
+  expect tab.texts(css(".is-retained .name")) == names
+  expect tab.texts(css(".block.is-centered .name")) == ["slides"]
+  tab.click("Zoom to centered")
+  expect tab.texts(css(".block .name")) == names and tab.texts(css(".zone")) == ["Alive 14.5 MB"]
+
+  // No one closure retains the lightbox, but two do between them.
+  center_type(tab, "closure")
+  expect tab.texts(css(".is-retained .name"))[0] == "lightbox"
 }

@@ -32,6 +32,7 @@ h3.holdings { text-align: end; }
 .hub.is-freed { --tone: var(--freed); --fill: var(--freed-soft); }
 .hub.is-garbage { --tone: var(--muted-foreground); --fill: var(--muted); border-style: dashed; }
 .hub strong { color: var(--tone); font-size: 1.05rem; line-height: 1.25; }
+.kind { justify-self: start; min-height: 24px; font-size: 13px; text-align: start; white-space: normal; }
 
 dl {
   display: grid;

@@ -1,7 +1,9 @@
-// The centered object, wired to what holds it on one side and to what it holds on the other.
+// The centered object or type, wired to what holds it on one side and to what it holds on the
+// other.
 import extra/data_table/pagination
 import ../facts { ObjectFacts, ReferenceFacts, holders_of, holdings_of, reference_facts }
 import ../heap/snapshot { ReferenceId }
+import ../kinds { KindFacts, kind_title }
 import ../session
 import ../text/sizes { size_text }
 import ./cut_button { CutButton }
@@ -14,12 +16,18 @@ table Side | title: Str | when_empty: Str {
   holdings | "Holds"    | "It refers to nothing."
 }
 
-pub view Neighbors() {
+pub view Neighbors(object: ObjectFacts) {
+  chain_end = session.experiment.now.trace.visits[object.id]?.via
+
   <div class="frame">
     <div class="neighbors">
-      <Wing side={:holders} ids={holders_of(session.experiment, session.centered)}/>
-      <Hub object={session.centered_object}/>
-      <Wing side={:holdings} ids={holdings_of(session.experiment, session.centered)}/>
+      <Wing side={:holders} ids={holders_of(session.experiment, object.id)} chain_end={chain_end}/>
+      <Hub object={object}/>
+      <Wing
+        side={:holdings}
+        ids={holdings_of(session.experiment, object.id)}
+        chain_end={chain_end}
+      />
     </div>
   </div>
 }
@@ -27,10 +35,40 @@ pub view Neighbors() {
 view Hub(object: ObjectFacts) {
   <div class="hub is-{object.fate.name}" class.is-root={object.is_root}>
     <strong class="name">{object.name}</strong>
-    if not object.kind.is_empty() { <small>{object.kind}</small> }
+    <button
+      class="link kind"
+      aria-label="Center type {kind_title(object.kind)}"
+      on.click={session.center(:kind(object.kind))}
+    >
+      {kind_title(object.kind)}
+    </button>
     <dl>
       <Figure label="Own size" bytes={object.bytes}/>
       if object.retained is some(bytes) { <Figure label="Retains" bytes={bytes}/> }
+    </dl>
+  </div>
+}
+
+pub view KindNeighbors(kind: KindFacts) {
+  <div class="frame">
+    <div class="neighbors">
+      <KindHub kind={kind}/>
+    </div>
+  </div>
+}
+
+view KindHub(kind: KindFacts) {
+  <div class="hub is-{kind.fate().name}">
+    <strong class="name">{kind.title}</strong>
+    <dl>
+      <dt>"Alive"</dt>
+      <dd>{kind.alive.with_commas()}</dd>
+      <Figure label="Own size" bytes={kind.bytes}/>
+      if kind.retained is some(bytes) { <Figure label="Retains" bytes={bytes}/> }
+      <dt>"Freed"</dt>
+      <dd>{kind.freed.with_commas()}</dd>
+      <dt>"Garbage"</dt>
+      <dd>{kind.garbage.with_commas()}</dd>
     </dl>
   </div>
 }
@@ -40,13 +78,12 @@ view Figure(label: Str, bytes: Int) {
   <dd tabindex="0" data-tip={bytes.with_noun("byte", "bytes")}>{size_text(bytes)}</dd>
 }
 
-view Wing(side: Side, ids: List<ReferenceId>) {
+view Wing(side: Side, ids: List<ReferenceId>, chain_end: ReferenceId?) {
   var page: Size = 1
   live start = (@page - 1) * rows_per_page
   live links = ids[@start..min(@start + rows_per_page, ids.size)].map(
     id => reference_facts(session.experiment, id)
   )
-  live chain_end = session.experiment.now.trace.visits[session.centered]?.via
 
   <h3 class="caption {side.name}">"{side.title} ({ids.size.with_commas()})"</h3>
   <div class="wing {side.name}">
@@ -55,7 +92,7 @@ view Wing(side: Side, ids: List<ReferenceId>) {
     } else {
       <ul>
         for link in @links {
-          <li class="is-{link.grip.name}" class.in-chain={link.id == @chain_end}>
+          <li class="is-{link.grip.name}" class.in-chain={link.id == chain_end}>
             <div class="end-object">
               <ObjectCard object={if side is :holders { link.from } else { link.to }}/>
             </div>
@@ -64,7 +101,7 @@ view Wing(side: Side, ids: List<ReferenceId>) {
           </li>
         }
       </ul>
-      <Wires links={@links} chain_end={@chain_end}/>
+      <Wires links={@links} chain_end={chain_end}/>
     }
   </div>
   if ids.size > rows_per_page {

@@ -8,9 +8,9 @@ pub view ObjectCard(object: ObjectFacts) {
   <button
     class="plain object is-{object.fate.name}"
     class.is-root={object.is_root}
-    class.is-centered={object.id == session.centered}
+    class.is-centered={session.centered == :object(object.id)}
     aria-label="Center {object.name}"
-    on.click={session.center(object.id)}
+    on.click={session.center(:object(object.id))}
   >
     <span class="title">
       if object.is_root { <Icon name={icons.anchor}/> }

@@ -117,7 +117,7 @@ view Row(link: ReferenceFacts) {
     <button
       class="plain ends name"
       aria-label="Center {link.to.name}"
-      on.click={session.center(link.to.id)}
+      on.click={session.center(:object(link.to.id))}
     >
       <small class="clipped">"{link.from.name} →"</small>
       <span class="clipped">{link.to.name}</span>

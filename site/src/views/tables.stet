@@ -6,6 +6,7 @@ import ../facts { Grip, ObjectFacts, object_facts, reference_facts }
 import ../heap/experiment { Fate }
 import ../kinds { all_kinds }
 import ../session
+import ../subject { Subject }
 import ../text/sizes { percent, size_text }
 import ./cut_button { CutButton }
 
@@ -71,7 +72,7 @@ view Objects() {
   <DataTable table={@table} label="All objects">
     view cell(row, field) {
       match field {
-        "object.name" => <Name object={row.object}/>
+        "object.name" => <Name text={row.object.name} subject={:object(row.object.id)}/>
         "object.kind" => "{row.object.kind}"
         "state" => <span
           class="badge"
@@ -108,8 +109,8 @@ view References() {
   <DataTable table={@table} label="All references" empty="This snapshot has no references.">
     view cell(link, field) {
       match field {
-        "from.name" => <Name object={link.from}/>
-        "to.name" => <Name object={link.to}/>
+        "from.name" => <Name text={link.from.name} subject={:object(link.from.id)}/>
+        "to.name" => <Name text={link.to.name} subject={:object(link.to.id)}/>
         "grip" => <div class="reference"><CutButton link={link}/></div>
         else => "{link.saving.map(size_text) else "–"}"
       }
@@ -133,7 +134,7 @@ view Kinds() {
   <DataTable table={@table} label="All types">
     view cell(kind, field) {
       match field {
-        "title" => "{kind.title}"
+        "title" => <Name text={kind.title} subject={:kind(kind.name)}/>
         "alive" => "{kind.alive.with_commas()}"
         "bytes" => "{size_text(kind.bytes)}"
         "retained" => <Retained bytes={kind.retained} whole={@alive_bytes}/>
@@ -144,9 +145,13 @@ view Kinds() {
   </DataTable>
 }
 
-view Name(object: ObjectFacts) {
-  <button class="plain name" aria-label="Center {object.name}" on.click={session.center(object.id)}>
-    <span class="clipped">{object.name}</span>
+view Name(text: Str, subject: Subject) {
+  <button
+    class="plain name"
+    aria-label={if subject is :kind(_) { "Center type {text}" } else { "Center {text}" }}
+    on.click={session.center(subject)}
+  >
+    <span class="clipped">{text}</span>
   </button>
 }
 
