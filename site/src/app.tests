@@ -33,6 +33,17 @@ test "an exact name is found before a larger object" {
   expect tab.texts(css("[role=option] .name")) == ["a", "app"]
 }
 
+test "a type is found after the objects, unless its name is exact" {
+  tab = open_tab("/")
+  tab.type("Find an object", "detached")
+  expect tab.texts(css("[role=option] .clipped"))
+    == ["overlay", "zoomCanvas", "Detached div", "Detached canvas"]
+  tab.type("Find an object", "ImageBitmap")
+  expect tab.texts(css("[role=option] small"))[0] == "retains 25.2 MB"
+  tab.press("enter")
+  expect heading(tab) == "Why are ImageBitmap objects still alive?"
+}
+
 test "the shortcuts do what the help says" {
   tab = open_tab("/")
   tab.click("Free it with 2 cuts")

@@ -7,8 +7,8 @@ import ./views/help { show_help }
 pub type Shortcut = find | back | undo | redo | paste | help
 
 pub const all: List<Command<Shortcut>> = [
-  Command { id: :find, label: "Find an object", keys: "/" },
-  Command { id: :back, label: "Back to the last object", keys: "b" },
+  Command { id: :find, label: "Find an object or a type", keys: "/" },
+  Command { id: :back, label: "Back to the last object or type", keys: "b" },
   Command { id: :undo, label: "Undo a cut", keys: "mod+z" },
   Command { id: :redo, label: "Redo a cut", keys: "mod+shift+z" },
   Command { id: :paste, label: "Paste or edit a snapshot", keys: "e" },

@@ -1,5 +1,5 @@
 .finder { display: grid; flex: 0 1 18rem; grid-template-columns: minmax(0, 1fr); }
-.name { font-size: 13px; }
+.name, .kind { font-size: 13px; }
 small { white-space: nowrap; }
 
 @media (max-width: 600px) {

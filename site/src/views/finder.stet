@@ -1,33 +1,44 @@
 import widgets/combobox
 import ../facts { object_facts }
-import ../search { find_objects }
+import ../kinds { kind_facts }
+import ../search { find }
 import ../session
-import ./object_card { standing }
+import ./object_card { kind_standing, standing }
 
-// A field that finds an object by its name or its type, and centers it.
+// A field that finds a type, or an object by its name or its type, and centers it.
 pub view Finder() {
   var query = ""
-  live matches =
-    find_objects(session.experiment, @query).map(id => object_facts(session.experiment, id))
+  live matches = find(session.experiment, @query)
 
   <div class="finder">
     <combobox.Combobox
       id="finder"
       aria-label="Find an object"
-      placeholder="Find an object…"
+      placeholder="Find an object or a type…"
       mode={:auto_highlight}
-      no_options="No object matches."
+      no_options="No object or type matches."
       text={@query}
       options={@matches}
       on.input={@query = value}
       on.pick={
         @query = ""
-        session.center(:object(value.id))
+        session.center(value)
       }
     >
-      view row(object) {
-        <span class="name clipped">{object.name}</span>
-        <small class="end">{standing(object)}</small>
+      view row(subject) {
+        match subject {
+          :object(id) => {
+            object = object_facts(session.experiment, id)
+            <span class="name clipped">{object.name}</span>
+            <small class="end">{standing(object)}</small>
+          }
+          :kind(name) => {
+            kind = kind_facts(session.experiment, name)
+            <span class="badge">"type"</span>
+            <span class="kind clipped">{kind.title}</span>
+            <small class="end">{kind_standing(kind)}</small>
+          }
+        }
       }
     </combobox.Combobox>
   </div>

@@ -1,5 +1,6 @@
 import icons { Icon }
 import ../facts { ObjectFacts }
+import ../kinds { KindFacts }
 import ../session
 import ../text/sizes { size_text }
 
@@ -22,4 +23,8 @@ pub view ObjectCard(object: ObjectFacts) {
 
 pub fn standing(object: ObjectFacts) -> Text {
   if object.retained is some(bytes) { "retains {size_text(bytes)}" } else { object.fate.name }
+}
+
+pub fn kind_standing(kind: KindFacts) -> Text {
+  if kind.retained is some(bytes) { "retains {size_text(bytes)}" } else { kind.fate().name }
 }
