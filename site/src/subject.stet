@@ -9,3 +9,10 @@ pub fn Subject.is_in(self, snapshot: Snapshot) -> Bool {
     :kind(kind) => snapshot.kinds.has(kind)
   }
 }
+
+pub fn Subject.objects(self, snapshot: Snapshot) -> List<ObjectId> {
+  match self {
+    :object(id) => [id]
+    :kind(kind) => snapshot.members(kind)
+  }
+}

@@ -110,11 +110,12 @@ pub spec fn Heap.can_become(self, after: Heap) -> Bool {
   identical(after.snapshot, @snapshot) and every id in @cuts { after.cuts.has(id) }
 }
 
-// Whether `object` is dead once these references are cut too, whatever else is cut with them.
-pub spec fn Heap.is_freed_by(self, object: Int, cuts: [ReferenceId]) -> Bool {
+// Whether the only ones alive are roots once these references are cut too, whatever else is cut
+// with them.
+pub spec fn Heap.are_freed_by(self, objects: [ObjectId], cuts: [ReferenceId]) -> Bool {
   every after: Heap {
     if @can_become(after) and (every id in cuts { after.cuts.has(id) }) {
-      not after.is_alive(object)
+      after.keeps_only_roots(objects)
     }
   }
 }
@@ -124,10 +125,17 @@ pub spec fn Heap.further_cuts(self, after: Heap, end: Int) -> Int {
   range_list(0, end).count(id => after.cuts.has(id) and not @cuts.has(id))
 }
 
-// Whether every way to free `object` takes at least `count` further cuts.
-pub spec fn Heap.needs_cuts(self, object: Int, count: Int) -> Bool {
+pub spec fn Heap.keeps_only_roots(self, objects: [ObjectId]) -> Bool {
+  every object in objects {
+    if @is_alive(object) { @snapshot.objects.get(object)?.is_root == true }
+  }
+}
+
+// Whether every way to free all these objects, apart from roots, takes at least `count` further
+// cuts.
+pub spec fn Heap.needs_cuts(self, objects: [ObjectId], count: Int) -> Bool {
   every after: Heap {
-    if @can_become(after) and not after.is_alive(object) {
+    if @can_become(after) and after.keeps_only_roots(objects) {
       @further_cuts(after, @snapshot.references.size) >= count
     }
   }

@@ -3,17 +3,17 @@ import ./model { Arrow, Few, heap_of, object_count, strong }
 import ./snapshot { Object, Reference, Snapshot }
 
 test "one cut further up beats two at the object" {
-  expect fewest_cuts(Trace(heap_of(strong([(0, 1), (1, 2), (1, 3), (2, 4), (3, 4)]))), 4) == [0]
+  expect fewest_cuts(Trace(heap_of(strong([(0, 1), (1, 2), (1, 3), (2, 4), (3, 4)]))), [4]) == [0]
 }
 
 test "of equal cuts, the nearest is chosen" {
-  expect fewest_cuts(Trace(heap_of(strong([(0, 1), (1, 2), (2, 3)]))), 3) == [2]
+  expect fewest_cuts(Trace(heap_of(strong([(0, 1), (1, 2), (2, 3)]))), [3]) == [2]
 }
 
 test "the cuts free the object, and no fewer would" (arrows: List<Arrow>, other_root: Few) {
   heap = heap_of(arrows, other_root: other_root)
   for target in 0..object_count {
-    cuts = fewest_cuts(Trace(heap), target)
+    cuts = fewest_cuts(Trace(heap), [target])
     expect cuts.size == (model.fewest_by_trying(heap, target) else 0)
     var after = copy heap
     after.cuts.extend(cuts)
@@ -26,7 +26,7 @@ test "no other cuts that are as few take less else with the object" (
   target: Few,
 ) {
   heap = heap_of(arrows)
-  cuts = fewest_cuts(Trace(heap), target)
+  cuts = fewest_cuts(Trace(heap), [target])
   var chosen = copy heap
   chosen.cuts.extend(cuts)
   for picks in 0..1 << arrows.size {
@@ -38,6 +38,33 @@ test "no other cuts that are as few take less else with the object" (
     expect model.bytes_where(heap, id => model.fate(chosen, id) == "freed")
       <= model.bytes_where(heap, id => model.fate(other, id) == "freed")
   }
+}
+
+test "the cuts for several objects leave only roots, are the fewest, and take the least else" (
+  arrows: [Arrow; 4],
+  holders: [Few; 5],
+  objects: List<Few>,
+  other_root: Few,
+) {
+  // Most objects hang from an earlier one, so that there's something to free.
+  tree = List.filled_by(holders.size, at => Arrow { from: holders[at] % (at + 1), to: at + 1 })
+  heap = heap_of(tree + arrows, other_root: other_root)
+  ids = List.filled_by(heap.snapshot.references.size, id => Size(id))
+  costs = List.filled_by(1 << ids.size, picks => {
+    cost(heap, objects, ids.filter(id => picks & (1 << id) != 0))
+  })
+
+  cuts = fewest_cuts(Trace(heap), objects.map(id => Size(id)))
+  expect cost(heap, objects, cuts) == costs.filter_map(it => it).min()
+}
+
+// How many cuts there are and what they free, if they leave none of the objects alive but roots.
+fn cost(heap: Heap, objects: [Few], cuts: [ReferenceId]) -> (Int, Int)? {
+  var after = copy heap
+  after.cuts.extend(cuts)
+  distances = model.distances(after)
+  if objects.any(id => (distances[id] else 0) > 0) { return none }
+  (cuts.size, model.joint_saving(heap, cuts) else 0)
 }
 
 // These are too large to try every cut, but `fewest_cuts` panics unless its answer is the smallest.
@@ -54,6 +81,8 @@ test "the check on the answer passes in large, tangled heaps" (seed: u64) {
   }
 
   var after = Heap { snapshot: Frozen.of(tangle), cuts: Set.of([1, 2, 3]) }
-  after.cuts.extend(fewest_cuts(Trace(after), size - 1))
-  expect model.distances(after)[size - 1] is none
+  targets = List.filled_by(each(1, 9), at => Size(size - 1 - at))
+  after.cuts.extend(fewest_cuts(Trace(after), targets))
+  distances = model.distances(after)
+  expect targets.all(id => distances[id] is none)
 }

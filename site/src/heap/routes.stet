@@ -5,11 +5,11 @@ import ./snapshot { ObjectId, ReferenceId }
 
 part proofs/routes
 
-// How many routes to `object` the used references make, leaving out any that are weak or cut. It's
-// none if a route starts anywhere but at a root.
-pub fn count_routes(heap: Heap, is_used: [Bool], object: ObjectId) -> Int? {
-  require object < heap.snapshot.objects.size and is_used.size == heap.snapshot.references.size
-  claim if result is some(routes) { heap.needs_cuts(object, routes) }
+// How many routes the used references make to those `objects` that aren't roots, leaving out any
+// that are weak or cut. It's none if a route starts anywhere but at a root.
+pub fn count_routes(heap: Heap, is_used: [Bool], objects: [ObjectId]) -> Int? {
+  require is_used.size == heap.snapshot.references.size
+  claim if result is some(routes) { heap.needs_cuts(objects, routes) }
 
   // For each object, how many more routes arrive at it than leave it.
   var endings = List.filled(heap.snapshot.objects.size, 0)
@@ -25,10 +25,16 @@ pub fn count_routes(heap: Heap, is_used: [Bool], object: ObjectId) -> Int? {
     }
   }
 
+  wanted = Set.of(objects)
+  var routes = 0
   for id, candidate in heap.snapshot.objects {
-    if endings[id] < 0 and not candidate.is_root { return none }
+    invariant are_among_dead_endings(heap, endings, objects, routes, id)
+
+    proof if candidate.is_root { root_is_always_alive(heap, id) }
+    if candidate.is_root { continue }
+    if endings[id] < 0 { return none }
+    if wanted.has(id) { routes += endings[id] }
   }
 
-  proof each_route_needs_a_cut(heap, endings, object)
-  endings[object]
+  routes
 }

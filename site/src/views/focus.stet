@@ -2,7 +2,6 @@
 import icons { Icon }
 import ../facts { ObjectFacts, object_facts }
 import ../heap/plan { fewest_cuts }
-import ../heap/snapshot { ReferenceId }
 import ../kinds { KindFacts, kind_facts }
 import ../session
 import ./chain { Chain }
@@ -17,14 +16,16 @@ pub view Focus() {
     :kind(kind) => :kind(kind_facts(session.experiment, kind))
   }
 
-  live needed_cuts: List<ReferenceId> = match session.centered {
-    :object(id) => fewest_cuts(session.experiment.now.trace, id)
-    :kind(_) => []
-  }
+  live needed_cuts =
+    fewest_cuts(session.experiment.now.trace, session.centered.objects(session.experiment.snapshot))
 
   is_kind = @centered is :kind(_)
 
-  <section class="panel focus" tabindex="-1" aria-label={if is_kind { "Centered type" } else { "Centered object" }}>
+  <section
+    class="panel focus"
+    tabindex="-1"
+    aria-label={if is_kind { "Centered type" } else { "Centered object" }}
+  >
     <header id="verdict">
       if session.can_go_back {
         <button
@@ -45,18 +46,20 @@ pub view Focus() {
       if not @needed_cuts.is_empty() {
         <button
           class="primary"
-          data-tip="Makes the fewest cuts that free it."
+          data-tip="Makes the fewest cuts that free {if is_kind { "every member that isn’t a root" } else { "it" }}."
           on.click={session.cut_all(@needed_cuts)}
         >
           <Icon name={icons.scissors}/>
-          "Free it with {@needed_cuts.size.with_noun("cut", "cuts")}"
+          "Free {if is_kind { "them all" } else { "it" }} "
+          "with {@needed_cuts.size.with_noun("cut", "cuts")}"
         </button>
       }
     </header>
     match @centered {
       :object(object) => {
         <Neighbors key={object.id} object={object}/>
-        // A cut can make the chain longer, so it goes last, where it pushes no other reference aside.
+        // A cut can make the chain longer, so it goes last, where it pushes no other reference
+        // aside.
         <Chain key={object.id} object={object}/>
       }
       :kind(kind) => {

@@ -34,24 +34,37 @@ proof fn chain_stays_outside(
   }
 }
 
+// Whether the group has each of these objects that's alive and isn't a root.
+spec fn has_targets(trace: Trace, is_near: [Bool], objects: [ObjectId]) -> Bool {
+  is_near.size == trace.heap.snapshot.objects.size and every object in objects {
+    if trace.rank_of(object) >= 0 {
+      is_near[object] or trace.heap.snapshot.objects[object].is_root
+    }
+  }
+}
+
 proof fn closed_group_is_freed(
   trace: Trace,
   is_near: [Bool],
   cuts: [ReferenceId],
-  object: ObjectId,
+  objects: [ObjectId],
 ) {
-  require closes_group(trace, is_near, cuts) and object < is_near.size and is_near[object]
-  claim trace.heap.is_freed_by(object, cuts)
+  require closes_group(trace, is_near, cuts) and has_targets(trace, is_near, objects)
+  claim trace.heap.are_freed_by(objects, cuts)
 
   prove every after: Heap {
     if trace.heap.can_become(after) and (every id in cuts { after.cuts.has(id) }) {
-      not after.is_alive(object)
+      after.keeps_only_roots(objects)
     }
   } by {
-    prove every chain: Chain { not after.is_chain(chain.links, object, nothing) } by {
-      if after.is_chain(chain.links, object, nothing) {
-        chain_stays_outside(trace, is_near, cuts, after, chain.links, object)
+    prove every object in objects {
+      every chain: Chain {
+        if after.is_chain(chain.links, object, nothing) {
+          trace.rank_of(object) >= 0 and not is_near[object]
+        }
       }
+    } by {
+      chain_stays_outside(trace, is_near, cuts, after, chain.links, object)
     }
   }
 }

@@ -67,32 +67,26 @@ proof fn one_more_used(
   }
 }
 
-spec fn starts_at_roots(heap: Heap, endings: [Int]) -> Bool {
-  endings.size == heap.snapshot.objects.size
-    and every id, object in heap.snapshot.objects { object.is_root or endings[id] >= 0 }
-}
-
-proof fn dead_endings_include(after: Heap, endings: [Int], object: ObjectId, end: Size) {
-  require starts_at_roots(after, endings) and end <= endings.size and not after.is_alive(object)
-  decreases end
-  claim dead_endings(after, endings, end) >= if object < end { endings[object] } else { 0 }
-
-  if end > 0 {
-    dead_endings_include(after, endings, object, end - 1)
-    if after.snapshot.objects[end - 1].is_root { root_is_alive(after, end - 1, nothing) }
+// Once the objects are freed, at least `routes` end at the dead among the first `end` objects.
+spec fn are_among_dead_endings(
+  heap: Heap,
+  endings: [Int],
+  objects: [ObjectId],
+  routes: Int,
+  end: Int,
+) -> Bool {
+  every after: Heap {
+    if heap.can_become(after) and after.keeps_only_roots(objects) {
+      routes <= dead_endings(after, endings, end)
+    }
   }
 }
 
-proof fn each_route_needs_a_cut(heap: Heap, endings: [Int], object: ObjectId) {
-  require are_endings_cut(heap, endings, heap.snapshot.references.size)
-  require starts_at_roots(heap, endings) and object < endings.size
-  claim heap.needs_cuts(object, endings[object])
-
-  prove every after: Heap {
-    if heap.can_become(after) and not after.is_alive(object) {
-      dead_endings(after, endings, endings.size) >= endings[object]
-    }
+proof fn root_is_always_alive(heap: Heap, object: ObjectId) {
+  require object < heap.snapshot.objects.size and heap.snapshot.objects[object].is_root
+  claim every after: Heap {
+    if heap.can_become(after) { after.is_alive(object) }
   } by {
-    dead_endings_include(after, endings, object, endings.size)
+    root_is_alive(after, object, nothing)
   }
 }
