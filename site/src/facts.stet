@@ -156,15 +156,17 @@ pub fn chain_to(experiment: Experiment, object: ObjectId) -> List<ReferenceFacts
   links.map(id => reference_facts(experiment, id))
 }
 
-pub fn ReferenceFacts.title(self) -> Text {
-  ends = "{@from.name} → {@to.name}"
-  if @label.is_empty() { ends } else { "{ends} ({@label})" }
+pub fn ReferenceFacts.title(self) -> Text { arrow_text(@from.name, @to.name, @label) }
+pub fn ReferenceFacts.effect(self) -> Text { effect_text(@grip, @saving) }
+
+pub fn arrow_text(from: Str, to: Str, label: Str) -> Text {
+  if label.is_empty() { "{from} → {to}" } else { "{from} → {to} ({label})" }
 }
 
-// What cutting the reference would do, or why there's no point.
-pub fn ReferenceFacts.effect(self) -> Text {
-  if @grip is not :strong { return @grip.words.lower_ascii() }
-  if @saving is some(bytes) { "frees {size_text(bytes)}" } else { "frees nothing" }
+// What a cut would do, or why there's no point.
+pub fn effect_text(grip: Grip, saving: Int?) -> Text {
+  if grip is not :strong { return grip.words.lower_ascii() }
+  if saving is some(bytes) { "frees {size_text(bytes)}" } else { "frees nothing" }
 }
 
 // The references to an object, nearest to a root first. This order and the next ignore the cuts, so
