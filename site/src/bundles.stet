@@ -12,6 +12,9 @@ pub data Field { from: Text, to: Text, label: Text, is_weak: Bool }
 
 pub type Bundles = Map<Field, List<ReferenceId>>
 
+// What one press cuts or restores.
+pub type Cuttable = reference(ReferenceId) | bundle(Field)
+
 fn field_of(snapshot: Snapshot, id: ReferenceId) -> Field {
   require id < snapshot.references.size
 

@@ -1,5 +1,6 @@
 // The page's state: which snapshot is open, what's centered, and what's been cut.
 import extra/undo
+import ./bundles { Cuttable, find_bundles }
 import ./findings { freed_by }
 import ./heap/experiment { Experiment }
 import ./heap/snapshot { ObjectId, ReferenceId, Snapshot }
@@ -25,16 +26,21 @@ var cut_history = undo.History<Set<ReferenceId>>.new()
 // The cuts of the snapshots that aren't open.
 pub var other_cuts = Map<Source, List<ReferenceId>>()
 
-// The reference whose button has the pointer or the focus.
-pub var aimed_at: ReferenceId? = none
+// The reference or bundle whose button has the pointer or the focus.
+pub var aimed_at: Cuttable? = none
 
 pub live experiment = @uncut.with_cuts(@cuts.keys())
+pub live all_bundles = find_bundles(@uncut.snapshot)
 pub live can_go_back = @trail.can_undo()
 pub live can_undo = @cut_history.can_undo()
 pub live can_redo = @cut_history.can_redo()
 
 // The object that would be freed, with all that it retains, by the cut that's being aimed at.
-pub live at_stake: ObjectId? = if @aimed_at is some(id) { freed_by(@experiment, id) } else { none }
+pub live at_stake: ObjectId? = if @aimed_at is some(:reference(id)) {
+  freed_by(@experiment, id)
+} else {
+  none
+}
 
 // Returns false if the pasted text has a mistake, as it may if another version saved it.
 pub fn switch_to(choice: Source) -> Bool {
@@ -90,7 +96,7 @@ fn open(from: Source, snapshot: Frozen<Snapshot>) {
   @cuts = Set.of(kept.filter(id => id < snapshot.references.size))
 }
 
-pub fn aim_at(id: ReferenceId?) { @aimed_at = id }
+pub fn aim_at(target: Cuttable?) { @aimed_at = target }
 
 pub fn center(subject: Subject) {
   @trail.change(edit @centered, it => it = subject)
@@ -99,8 +105,13 @@ pub fn center(subject: Subject) {
 
 pub fn go_back() { @trail.undo(edit @centered) }
 
-pub fn toggle_cut(id: ReferenceId) {
-  if @cuts.has(id) { set_cuts(@cuts.filter(cut => cut != id)) } else { cut_all([id]) }
+pub fn toggle_cut(target: Cuttable) {
+  ids: List<ReferenceId> = match target {
+    :reference(id) => [id]
+    :bundle(field) => @all_bundles[field]
+  }
+
+  if ids.all(id => @cuts.has(id)) { set_cuts(@cuts.difference(Set.of(ids))) } else { cut_all(ids) }
 }
 
 pub fn cut_all(ids: [ReferenceId]) { set_cuts(@cuts.union(Set.of(ids))) }

@@ -16,9 +16,11 @@
   transition: background-color 0.15s, border-color 0.15s, color 0.15s;
 }
 
+.bundle { max-width: 12rem; height: 46px; border-radius: 14px; }
+
 .words { display: grid; min-width: 0; }
 .name { color: var(--foreground); font-size: 11px; }
-.effect { color: inherit; font-size: 11px; }
+.count, .effect { color: inherit; font-size: 11px; }
 .frees .effect { color: var(--freed); font-weight: 600; }
 
 .is-weak { border: 1px dashed var(--input); background: var(--card); }

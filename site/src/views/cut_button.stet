@@ -1,36 +1,72 @@
 import icons { Icon }
-import ../facts { ReferenceFacts }
-import ../heap/snapshot { ReferenceId }
+import ../bundles { BundleFacts, Cuttable }
+import ../facts { Grip, ReferenceFacts }
 import ../session
 
 // A reference's label and what cutting it would free. A press cuts it, or restores it.
 pub view CutButton(link: ReferenceFacts) {
-  is_cut = link.grip is :cut
+  <Cutter
+    target={:reference(link.id)}
+    title={link.title()}
+    label={link.label}
+    grip={link.grip}
+    frees={link.saving is not none}
+    tip={advice(link)}
+  >
+    <small class="effect clipped">{link.effect()}</small>
+  </Cutter>
+}
+
+pub view BundleButton(bundle: BundleFacts) {
+  <Cutter
+    target={:bundle(bundle.field)}
+    title={bundle.title()}
+    label={bundle.field.label}
+    grip={bundle.grip()}
+    frees={bundle.saving is not none}
+    tip={bundle_advice(bundle)}
+  >
+    <small class="count clipped">{bundle.tally()}</small>
+    <small class="effect clipped">{bundle.effect()}</small>
+  </Cutter>
+}
+
+view Cutter(
+  target: Cuttable,
+  title: Str,
+  label: Str,
+  grip: Grip,
+  frees: Bool,
+  tip: Str,
+  children: view(),
+) {
+  is_cut = grip is :cut
 
   <button
-    class="plain cutter is-{link.grip.name}"
-    class.frees={link.saving is not none}
-    aria-label="{if is_cut { "Restore" } else { "Cut" }} {link.title()}"
-    data-tip={if link.label.is_empty() { advice(link) } else { "{link.label}: {advice(link)}" }}
-    on.click={session.toggle_cut(link.id)}
-    on.pointerenter={session.aim_at(link.id)}
+    class="plain cutter is-{grip.name}"
+    class.frees={frees}
+    class.bundle={target is :bundle(_)}
+    aria-label="{if is_cut { "Restore" } else { "Cut" }} {title}"
+    data-tip={if label.is_empty() { "{tip}" } else { "{label}: {tip}" }}
+    on.click={session.toggle_cut(target)}
+    on.pointerenter={session.aim_at(target)}
     on.pointerleave={session.aim_at(none)}
-    on.focus={session.aim_at(link.id)}
+    on.focus={session.aim_at(target)}
     on.blur={session.aim_at(none)}
   >
     <Icon name={if is_cut { icons.undo_2 } else { icons.scissors }}/>
     <span class="words">
-      if not link.label.is_empty() { <span class="name clipped">{link.label}</span> }
-      <small class="effect clipped">{link.effect()}</small>
+      if not label.is_empty() { <span class="name clipped">{label}</span> }
+      children()
     </span>
   </button>
-  if session.aimed_at == link.id { <Aim key={link.id} id={link.id}/> }
+  if session.aimed_at == target { <Aim key={target} target={target}/> }
 }
 
 // Ends the aim if the button is removed, since it then never hears the pointer or the focus leave.
-view Aim(id: ReferenceId) {
+view Aim(target: Cuttable) {
   task end_with_view {
-    on_exit(() => if session.aimed_at == id { session.aim_at(none) })
+    on_exit(() => if session.aimed_at == target { session.aim_at(none) })
     await sleep(forever)
   }
 }
@@ -44,5 +80,18 @@ fn advice(link: ReferenceFacts) -> Text {
     :weak => "A weak reference keeps nothing alive."
     :cut => "Restore this reference."
     :idle => "{link.from.name} isn’t alive, so this keeps nothing alive."
+  }
+}
+
+fn bundle_advice(bundle: BundleFacts) -> Text {
+  match bundle.grip() {
+    :strong if bundle.saving is not none => "Cutting all of these {bundle.effect()}."
+    :strong => "All that’s alive would stay alive without these."
+    :looped if bundle.idle > 0 => "Each of these loops back, or has a holder that isn’t alive."
+    :looped =>
+      "Each of these leads to what retains its holder, and a cycle can’t keep itself alive."
+    :weak => "Weak references keep nothing alive."
+    :cut => "Restore all of these."
+    :idle => "None of their holders is alive, so these keep nothing alive."
   }
 }

@@ -53,6 +53,7 @@ li { display: flex; align-items: center; height: 52px; margin: 0; }
 .end-object, .label { display: grid; grid-template-columns: minmax(0, 1fr); min-width: 0; }
 .end-object { flex: 4 1 7rem; max-width: 14rem; }
 .label { flex: 1 0 7.75rem; max-width: 10rem; }
+.of-kind .label { flex-basis: 10rem; max-width: 12rem; }
 
 li, path { --wire: var(--input); --line: solid; }
 .in-chain { --wire: var(--primary-text); }

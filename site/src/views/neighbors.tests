@@ -1,5 +1,6 @@
-import test_tabs { css, open_tab }
-import ../driver { control, freed, heading, open_pasted }
+import test_tabs { BrowserTab, css, open_tab }
+import ../driver { center_type, control, figures, freed, heading, open_pasted }
+import ../leaks
 
 with test_tabs
 
@@ -92,4 +93,89 @@ test "many references come in pages, which stay put at a cut and start over at a
   expect tab.texts(names) == ["item2", "item1"] and freed(tab) == "2 B"
   tab.click(control(".holders", "Center app"))
   expect tab.texts(names) == ["list"]
+}
+
+const closures = "closure → View (this), 3 references"
+
+// Each bundle's other type, label, count and effect.
+fn bundle_texts(tab: BrowserTab, side: Str) -> List<Text> {
+  List.filled_by(tab.count(css(".wing{side} li")), at => {
+    tab.texts(css(".wing{side} li:nth-child({at + 1}) :is(.name, .count, .effect)")).join(", ")
+  })
+}
+
+test "a type's sides list its bundles, whose other types can be centered" {
+  set_time_limit(120s)
+  tab = open_pasted(leaks.views)
+  center_type(tab, "View")
+  expect bundle_texts(tab, ".holders") == [
+    "closure, this, 3 references, frees 40 B",
+    "Cache, [], 2 references, frees nothing",
+    "Cache, [], 2 references, weak",
+  ]
+  expect bundle_texts(tab, ".holdings")
+    == ["Theme, style, 2 references, frees 100 B", "Image, icon, 1 reference, frees nothing"]
+  expect tab.texts(css(".holdings .object small")) == ["retains 100 B", "retains 200 B"]
+  tab.click(control(".holdings", "Center type Theme"))
+  expect bundle_texts(tab, ".holders") == ["View, style, 2 references, frees 100 B"]
+  expect tab.is_visible("It refers to no other type.")
+}
+
+test "a bundle frees what it promised, in one step that outlasts a reload" {
+  set_time_limit(120s)
+  tab = open_pasted(leaks.views)
+  center_type(tab, "View")
+  tab.click("Cut {closures}")
+  expect freed(tab) == "40 B"
+  expect figures(tab) == "Alive 2 Own size 80 B Retains 180 B Freed 1 Garbage 1"
+  expect bundle_texts(tab, ".holders")[..2]
+    == ["Cache, [], 2 references, frees 180 B", "closure, this, 3 of 3 cut, cut"]
+  tab.click("Cut Cache → View ([]), 2 references")
+  expect freed(tab) == "220 B" and tab.count(css("#verdict .primary")) == 0
+  expect figures(tab) == "Alive 0 Own size 0 B Freed 3 Garbage 1"
+  expect tab.texts(css(".tables .name"))
+    == ["App", "Image", "Bus", "Cache", "closure", "View", "Theme"]
+  tab.click("Undo")
+  expect freed(tab) == "40 B"
+  tab.reload()
+  expect heading(tab) == "Why are View objects still alive?"
+  expect tab.texts(css(".cuts .ends small")) == ["c1 →", "c2 →", "c3 →"]
+}
+
+test "a press cuts the rest of a bundle, and the next restores all of it" {
+  set_time_limit(120s)
+  tab = open_pasted(leaks.views)
+  tab.click(control(".tables", "Center v3"))
+  tab.click(control(".holders", "Cut c3 → v3 (this)"))
+  tab.click("Center type View")
+  expect bundle_texts(tab, ".holders").has("closure, this, 1 of 3 cut, frees nothing more")
+  tab.click("Cut {closures}")
+  expect tab.is_visible("Your cuts (3)") and freed(tab) == "40 B"
+  tab.click("Restore {closures}")
+  expect tab.count(css(".cuts")) == 0
+  tab.click("Undo")
+  tab.click(control(".cuts", "Restore c3 → v3 (this)"))
+  expect bundle_texts(tab, ".holders").has("closure, this, 2 of 3 cut, frees 40 B more")
+}
+
+test "a bundle keeps the keyboard's focus as it moves down its list and back" {
+  set_time_limit(120s)
+  tab = open_pasted(leaks.views)
+  center_type(tab, "View")
+  tab.press_in("Cut {closures}", "enter")
+  expect tab.is_focused("Restore {closures}")
+  tab.press("enter")
+  expect tab.is_focused("Cut {closures}") and freed(tab) == "0 B"
+  tab.press_in(control(".holders", "Center type closure"), "enter")
+  expect tab.is_focused(css(".focus"))
+}
+
+test "many bundles come in pages" {
+  set_time_limit(120s)
+  var text = "map 1 Map root\n"
+  for id in 1..=8 { text.add("item{id} {id} Item\nmap -> item{id} key{id}\n") }
+  tab = open_pasted(text)
+  tab.click("Center type Item")
+  tab.click(css(".pager button", text: "2"))
+  expect tab.texts(css(".holders .cutter .name")) == ["key2", "key1"]
 }

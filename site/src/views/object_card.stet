@@ -21,6 +21,20 @@ pub view ObjectCard(object: ObjectFacts) {
   </button>
 }
 
+// The same for a type.
+pub view KindCard(kind: KindFacts) {
+  <button
+    class="plain object is-{kind.fate().name}"
+    aria-label="Center type {kind.title}"
+    on.click={session.center(:kind(kind.name))}
+  >
+    <span class="title">
+      <Icon name={icons.layers}/><span class="name clipped">{kind.title}</span>
+    </span>
+    <small class="clipped">{kind_standing(kind)}</small>
+  </button>
+}
+
 pub fn standing(object: ObjectFacts) -> Text {
   if object.retained is some(bytes) { "retains {size_text(bytes)}" } else { object.fate.name }
 }
