@@ -1,4 +1,5 @@
 // What to try next, and what's been learned so far.
+import ./bundles { Bundles, Cuttable, Field, bundle_facts }
 import ./facts { ReferenceFacts, reference_facts }
 import ./heap/experiment { Experiment }
 import ./heap/heap { Heap }
@@ -6,6 +7,7 @@ import ./heap/snapshot { ObjectId, ReferenceId }
 import ./text/sizes { size_text }
 
 const max_suggestions = 4
+const max_listed_from_bundle = 10
 
 // The cuts that would each free the most, skipping any whose objects are all freed by one above it.
 pub fn biggest_cuts(experiment: Experiment) -> List<ReferenceFacts> {
@@ -91,13 +93,40 @@ pub fn freed_by(experiment: Experiment, id: ReferenceId) -> ObjectId? {
   if experiment.now.is_last_hold(id) { experiment.snapshot.references[id].to } else { none }
 }
 
+// The cuts in the order that they were made, with one line for a large bundle that's wholly cut.
+pub fn cut_lines(cuts: Set<ReferenceId>, all_bundles: Bundles) -> List<Cuttable> {
+  var folded = List<Field?>(), places = Map<ReferenceId, Size>()
+  for field, ids in all_bundles {
+    if ids.size <= max_listed_from_bundle or not ids.all(id => cuts.has(id)) { continue }
+    for id in ids { places[id] = folded.size }
+    folded.push(field)
+  }
+
+  var lines = List<Cuttable>()
+  for id in cuts {
+    if places.get(id) is some(at) {
+      // Only its first cut finds the bundle still there.
+      if folded[at].take() is some(field) { lines.push(:bundle(field)) }
+    } else {
+      lines.push(:reference(id))
+    }
+  }
+
+  lines
+}
+
 // The experiment as plain text, to paste into a bug report.
-pub fn report(experiment: Experiment) -> Text {
+pub fn report(experiment: Experiment, all_bundles: Bundles) -> Text {
   freed = experiment.total(:freed)
   var text = "Cutting these would free {size_text(freed.bytes)}"
   text.add(" in {freed.objects.with_noun("object", "objects")}:\n")
-  for id in experiment.now.trace.heap.cuts {
-    text.add("- {reference_facts(experiment, id).title()}\n")
+  for line in cut_lines(experiment.now.trace.heap.cuts, all_bundles) {
+    title = match line {
+      :reference(id) => reference_facts(experiment, id).title()
+      :bundle(field) => bundle_facts(experiment, field, all_bundles[field]).title()
+    }
+
+    text.add("- {title}\n")
   }
 
   text

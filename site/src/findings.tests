@@ -1,4 +1,6 @@
+import ./bundles { find_bundles }
 import ./heap/model { Arrow, Few, heap_of, strong }
+import ./leaks { experiment_on, many_views }
 
 test "only the four biggest cuts are suggested" {
   star = heap_of(strong([(0, 2), (0, 5), (0, 1), (0, 6), (0, 3), (0, 4)]))
@@ -26,4 +28,11 @@ test "the suggestions are the model's biggest savings, in order" (
   biggest.truncate(4)
   suggested = biggest_cuts(Experiment(now.snapshot).with_cuts(now.cuts.keys()))
   expect suggested.map(link => savings[link.id] else 0) == biggest
+}
+
+test "a bundle only takes one line if it has more than ten references" {
+  (count, lines) = each((10, 42), (11, 6))
+  snapshot = experiment_on(many_views(count)).snapshot
+  everything = Set.of(List.filled_by(snapshot.references.size, id => Size(id)))
+  expect cut_lines(everything, find_bundles(snapshot)).size == lines
 }

@@ -44,6 +44,8 @@ li {
   margin: 0;
 }
 
+li.of-kind { grid-template-columns: minmax(0, 1fr) 9.5rem; height: 52px; }
+
 .ends {
   display: grid;
   grid-template-columns: minmax(0, 1fr);

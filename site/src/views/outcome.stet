@@ -1,11 +1,13 @@
 // What the cuts would free, the list of them, and which to try next.
 import icons { Icon }
 import widgets/toasts
+import ../bundles { BundleFacts, bundle_facts }
 import ../facts { ReferenceFacts, reference_facts }
-import ../findings { biggest_cuts, report }
+import ../findings { biggest_cuts, cut_lines, report }
+import ../kinds { kind_title }
 import ../session
 import ../text/sizes { percent, percent_text, size_text }
-import ./cut_button { CutButton }
+import ./cut_button { BundleButton, CutButton }
 
 pub view Outcome() {
   <aside class="panel outcome" tabindex="-1" aria-label="Your experiment">
@@ -69,6 +71,8 @@ view Freed() {
 }
 
 view Cuts() {
+  live lines = cut_lines(session.cuts, session.all_bundles)
+
   <section class="cuts">
     <header>
       <h2 class="caption">"Your cuts ({session.cuts.size.with_commas()})"</h2>
@@ -83,8 +87,13 @@ view Cuts() {
       </button>
     </header>
     <ul>
-      for id in session.cuts.keys() row_height 46 {
-        <Row link={reference_facts(session.experiment, id)}/>
+      for line in @lines key line row_height 46 {
+        match line {
+          :reference(id) => <Row link={reference_facts(session.experiment, id)}/>
+          :bundle(field) => <BundleRow
+            bundle={bundle_facts(session.experiment, field, session.all_bundles[field])}
+          />
+        }
       }
     </ul>
   </section>
@@ -93,7 +102,7 @@ view Cuts() {
 action copy_report() {
   skip if running
 
-  if await Clipboard.write(report(session.experiment)) {
+  if await Clipboard.write(report(session.experiment, session.all_bundles)) {
     toasts.show("Your cuts were copied.", kind: :success)
   } else {
     toasts.show("This browser wouldn’t copy them.", kind: :error)
@@ -123,5 +132,21 @@ view Row(link: ReferenceFacts) {
       <span class="clipped">{link.to.name}</span>
     </button>
     <CutButton link={link}/>
+  </li>
+}
+
+view BundleRow(bundle: BundleFacts) {
+  held = kind_title(bundle.field.to)
+
+  <li class="of-kind">
+    <button
+      class="plain ends name"
+      aria-label="Center type {held}"
+      on.click={session.center(:kind(bundle.field.to))}
+    >
+      <small class="clipped">"{kind_title(bundle.field.from)} →"</small>
+      <span class="clipped">{held}</span>
+    </button>
+    <BundleButton bundle={bundle}/>
   </li>
 }

@@ -1,5 +1,6 @@
 import test_tabs { css, open_tab }
-import ../driver { chain_names, control, freed, heading }
+import ../driver { center_type, chain_names, control, freed, heading, open_pasted }
+import ../leaks
 
 with test_tabs
 
@@ -65,4 +66,28 @@ test "the cuts can be copied for a bug report" {
     - nextSlide → lightbox (self)
 
     """
+}
+
+test "a wholly cut bundle takes one line, until one of its cuts is restored alone" {
+  set_time_limit(120s)
+  tab = open_pasted(leaks.many_views(11))
+  center_type(tab, "View")
+  tab.click("Cut Bus → View (listener), 11 references")
+  tab.click(control(".suggestions", "Cut app → bus"))
+  expect tab.is_visible("Your cuts (12)")
+  expect tab.texts(css(".cuts :is(.ends > *, .count)"))
+    == ["Bus →", "View", "11 of 11 cut", "app →", "bus"]
+  tab.click("Copy as text")
+  expect tab.copied() == """
+    Cutting these would free 20 B in 1 object:
+    - Bus → View (listener), 11 references
+    - app → bus
+
+    """
+  tab.click(control(".cuts", "Restore Bus → View (listener), 11 references"))
+  expect tab.is_visible("Your cuts (1)")
+  tab.click("Undo")
+  tab.click(control(".members", "Center v7"))
+  tab.click(control(".holders", "Restore bus → v7 (listener)"))
+  expect tab.is_visible("Your cuts (11)") and tab.count(css(".cuts .count")) == 0
 }
