@@ -13,6 +13,9 @@ pub data Block { key object: ObjectId, row: Int, start: Int, bytes: Int }
 pub data Zone { key fate: Fate, start: Int, bytes: Int }
 pub data MapLayout { bytes: Int = 0, zones: List<Zone> = [], blocks: List<Block> = [] }
 
+// Several objects that have no blocks of their own, drawn as one.
+pub data Strip { row: Int = 0, start: Int = 0, bytes: Int = 0, objects: Int = 0 }
+
 // A living object's block is as wide as what it retains now, and any other's as what it did before
 // the cuts.
 pub spec fn are_to_scale(experiment: Experiment, blocks: [Block]) -> Bool {
@@ -81,6 +84,32 @@ pub fn map_of_kind(experiment: Experiment, retained: Selection) -> MapLayout {
   map.add_zone(:alive, retained.bytes, side_by_side(experiment, tops, 0, 0))
   map.add_lower_rows(experiment, wide)
   map
+}
+
+// A leak's objects are mostly too thin for blocks, so marking only blocks would show nothing. Each
+// goes in the room that's left under its nearest owner that has a block, unless that's marked too.
+pub fn MapLayout.strips(self, experiment: Experiment, marked: Selection) -> List<Strip> {
+  // The first strip is in the top row, and each object has the place of the one that's under it.
+  var strips: List<Strip> = [Strip {}], places = List.filled(experiment.snapshot.objects.size, 0)
+  for block in @blocks {
+    places[block.object] = strips.size
+    strips.push(Strip { row: block.row + 1, start: block.start })
+  }
+
+  for object in experiment.now.trace.order {
+    place = if experiment.now.owners[object] is some(owner) { places[owner] } else { 0 }
+    if places[object] > 0 {
+      strips[place].start += experiment.now.retained[object]
+      continue
+    }
+
+    places[object] = place
+    if not marked.has(object) or (place > 0 and marked.has(@blocks[place - 1].object)) { continue }
+    strips[place].bytes += experiment.snapshot.objects[object].bytes
+    strips[place].objects += 1
+  }
+
+  strips.filter(strip => strip.bytes > 0)
 }
 
 // Freed objects keep the shape that they had before the cuts, since all that one retained is freed

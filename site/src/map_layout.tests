@@ -1,4 +1,7 @@
+import random
+import ./heap/loss { retained_by_kind }
 import ./heap/model { Arrow, Few, heap_of, strong }
+import ./leaks { experiment_on }
 
 test "what's freed moves to its own zone, and keeps its shape" {
   snapshot = heap_of(strong([(0, 1), (0, 2), (0, 3), (3, 4), (3, 5)])).snapshot
@@ -30,4 +33,32 @@ test "each block leaves exactly its own bytes uncovered" (arrows: List<Arrow>, o
   }
 
   expect uncovered == [1, 2, 4, 8, 16, 32, 64]
+}
+
+test "marked blocks and strips cover just a type's bytes, and nothing in a row overlaps" (
+  seed: u64,
+) {
+  var text = "o0 1 App root\n", rng = random.new(seed)
+  for id in 1..60 {
+    text.add("o{id} {if rng.below(8) == 0 { 400 } else { 1 }} Kind{id % 5}\n")
+    text.add("o{id - 1 - rng.below(min(id, 12))} -> o{id}\n")
+    if id % 6 == 0 { text.add("o{rng.below(id)} -> o{id}\n") }
+  }
+
+  cut = experiment_on(text).with_cuts([20])
+  retained = retained_by_kind(cut.now.trace, "Kind0")
+  for map in [whole_map(cut), map_of_kind(cut, retained)] {
+    strips = map.strips(cut, retained).map(it => (it.row, it.start, it.bytes))
+    var is_covered = List.filled(Size(map.bytes), false)
+    marked =
+      map.blocks.filter(it => retained.has(it.object)).map(it => (it.row, it.start, it.bytes))
+    for piece in marked + strips { is_covered[piece.1..piece.1 + piece.2].fill(true) }
+    expect is_covered.count(it => it) == retained.bytes
+
+    pieces = (map.blocks.map(it => (it.row, it.start, it.bytes)) + strips).sorted()
+    for at in 1..pieces.size {
+      (row, start, bytes) = pieces[at - 1]
+      expect pieces[at].0 > row or pieces[at].1 >= start + bytes
+    }
+  }
 }

@@ -3,6 +3,8 @@ import extra/undo
 import ./bundles { Cuttable, find_bundles }
 import ./findings { freed_by }
 import ./heap/experiment { Experiment }
+import ./heap/loss { lost_to }
+import ./heap/selection { Selection }
 import ./heap/snapshot { ObjectId, ReferenceId, Snapshot }
 import ./samples/samples { Sample }
 import ./source { Source }
@@ -38,6 +40,13 @@ pub live can_redo = @cut_history.can_redo()
 // The object that would be freed, with all that it retains, by the cut that's being aimed at.
 pub live at_stake: ObjectId? = if @aimed_at is some(:reference(id)) {
   freed_by(@experiment, id)
+} else {
+  none
+}
+
+// All that would be freed by the bundle that's being aimed at.
+pub live all_at_stake: Selection? = if @aimed_at is some(:bundle(field)) {
+  lost_to(@experiment.now.trace, @all_bundles[field])
 } else {
   none
 }

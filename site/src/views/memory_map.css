@@ -43,6 +43,7 @@ p { margin: 0; color: var(--muted-foreground); font-size: 13px; }
   line-height: 26px;
 }
 
+.strip { min-width: 4px; }
 .block span { padding-left: 0.4rem; white-space: nowrap; }
 .block .name { font-weight: 600; }
 .block:hover { filter: brightness(0.94); }

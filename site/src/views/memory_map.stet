@@ -3,7 +3,7 @@ import ../facts { object_facts }
 import ../heap/experiment { Fate }
 import ../heap/loss { retained_by_kind }
 import ../heap/selection { Selection }
-import ../map_layout { Block, map_inside, map_of_kind, whole_map }
+import ../map_layout { Block, Strip, map_inside, map_of_kind, whole_map }
 import ../session
 import ../text/sizes { percent, size_text }
 import ./object_card { standing }
@@ -36,13 +36,22 @@ pub view MemoryMap() {
     whole_map(session.experiment)
   }
 
-  live rows = (@map.blocks.map(block => block.row).max() else 0) + 2
+  live retained_strips = @retained.map(marked => @map.strips(session.experiment, marked)) else []
+  live staked_strips =
+    session.all_at_stake.map(marked => @map.strips(session.experiment, marked)) else []
+
+  // A type has a spare row for strips, so that a preview doesn't change the map's height.
+  live rows = (@map.blocks.map(block => block.row).max() else 0)
+    + if @retained is none { 2 } else { 3 }
 
   <section class="panel map" tabindex="-1">
     <header>
       <hgroup>
         <h2 class="caption">"Where the memory is"</h2>
-        <p>"A block is as wide as what it retains. Very thin or deep ones are left out."</p>
+        <p>
+          "A block is as wide as what it retains. Very thin or deep ones are left out"
+          if @retained is none { "." } else { ", or merged if this type retains them." }
+        </p>
       </hgroup>
       <div class="segmented" role="group" aria-label="Zoom">
         <button class="small" aria-pressed={not @is_zoomed} on.click={@is_zoomed = false}>
@@ -68,6 +77,8 @@ pub view MemoryMap() {
         </div>
       }
       for block in @map.blocks { <BlockButton block={block} whole={@map.bytes}/> }
+      <Strips strips={@retained_strips} whole={@map.bytes} is_at_stake={false}/>
+      <Strips strips={@staked_strips} whole={@map.bytes} is_at_stake={true}/>
     </div>
   </section>
 }
@@ -82,12 +93,15 @@ view BlockButton(block: Block, whole: Int) {
       (object.kind == kind and object.fate is :alive, @retained?.has(object.id) == true)
   }
 
+  is_at_stake = (session.at_stake is some(top) and now.retains(top, object.id))
+    or session.all_at_stake?.has(object.id) == true
+
   <button
     class="plain block is-{object.fate.name}"
     class.is-root={object.is_root}
     class.is-centered={is_centered}
     class.is-retained={is_retained}
-    class.at-stake={session.at_stake is some(top) and now.retains(top, object.id)}
+    class.at-stake={is_at_stake}
     style.left="{percent(block.start, whole)}%"
     style.width="{percent(block.bytes, whole)}%"
     style.top="{(block.row + 1) * row_pixels}px"
@@ -101,4 +115,23 @@ view BlockButton(block: Block, whole: Int) {
       <span class="size">{size_text(block.bytes)}</span>
     }
   </button>
+}
+
+view Strips(strips: List<Strip>, whole: Int, is_at_stake: Bool) {
+  for at, strip in strips key at {
+    objects = strip.objects.with_noun("object", "objects")
+    <div
+      class="block strip is-retained"
+      class.at-stake={is_at_stake}
+      style.left="{percent(strip.start, whole)}%"
+      style.width="{percent(strip.bytes, whole)}%"
+      style.top="{(strip.row + 1) * row_pixels}px"
+      data-tip="{objects}: {size_text(strip.bytes)} in all"
+    >
+      if percent(strip.bytes, whole) >= least_labeled_share {
+        <span class="clipped">{objects}</span>
+        <span class="size">{size_text(strip.bytes)}</span>
+      }
+    </div>
+  }
 }

@@ -1,5 +1,6 @@
 import test_tabs { css, open_tab, role, wait }
-import ../driver { center_type, control, freed, heading }
+import ../driver { center_type, control, freed, heading, open_pasted }
+import ../leaks
 
 with test_tabs
 
@@ -92,4 +93,26 @@ test "the map tints what the centered type retains, and zooms to just that" {
   // No one closure retains the lightbox, but two do between them.
   center_type(tab, "closure")
   expect tab.texts(css(".is-retained .name"))[0] == "lightbox"
+}
+
+test "the pointer or the focus on a bundle marks what it would free, and cuts nothing" {
+  set_time_limit(120s)
+  tab = open_pasted(leaks.views)
+  center_type(tab, "View")
+  tab.hover("Cut closure → View (this), 3 references")
+  expect tab.texts(css(".at-stake .name")) == ["v3"] and freed(tab) == "0 B"
+  tab.hover(css("h1"))
+  expect tab.count(css(".at-stake")) == 0
+  tab.focus("Cut View → Theme (style), 2 references")
+  expect tab.texts(css(".at-stake .name")) == ["theme"]
+}
+
+test "objects that are too thin for blocks are marked together" {
+  set_time_limit(120s)
+  tab = open_pasted(leaks.many_views(310))
+  expect tab.count(css(".strip")) == 0
+  center_type(tab, "View")
+  expect tab.texts(css(".strip span")) == ["620 objects", "2.9 MB"]
+  tab.hover("Cut View → Detached, 310 references")
+  expect tab.texts(css(".at-stake span")) == ["310 objects", "2.8 MB"]
 }
