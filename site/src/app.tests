@@ -1,5 +1,5 @@
 import test_tabs { css, open_tab, role, wait }
-import ./driver { chain_names, control, freed, heading, open_pasted }
+import ./driver { chain_names, choose, control, figures, freed, heading, open_pasted }
 
 with test_tabs
 
@@ -11,6 +11,22 @@ test "the page opens at the gallery's leak, with its shortest chain" {
   tab.click(control(".chain", "Center window"))
   expect heading(tab) == "window is a root"
   expect tab.count(css(".chain")) == 0
+}
+
+test "the stock ticker opens at its leaking type, which two bundles free" {
+  set_time_limit(120s)
+  tab = open_tab("/")
+  choose(tab, "Stock ticker")
+  expect heading(tab) == "Why are QuoteRow objects still alive?"
+  expect figures(tab) == "Alive 400 Own size 480.0 kB Retains 13.8 MB Freed 0 Garbage 0"
+  expect tab.texts(css(".holders .effect"))
+    == ["frees nothing", "frees nothing", "weak", "loops back"]
+  tab.click("Cut closure → QuoteRow (this), 400 references")
+  tab.click("Cut RowCache → QuoteRow ([]), 400 references")
+  tab.reload()
+  expect freed(tab) == "13.8 MB" and heading(tab) == "No QuoteRow objects would be left"
+  tab.click("Help")
+  expect ["Type", "Bundle", "Free them all"].all(term => tab.texts(css(".terms dt")).has(term))
 }
 
 test "an object is found by its type, and Back returns from it" {
@@ -80,7 +96,9 @@ test "Tab reaches everything that has a tooltip, apart from the map's blocks" {
   tab = open_tab("/")
   tab.click("Free it with 2 cuts")
   tab.click(control(".chain", "Center listeners"))
-  tab.click(role(:tab, each("Objects", "References")))
+  listing = each("Objects", "References", "Types")
+  tab.click(role(:tab, listing))
+  if listing == "Types" { tab.click(control(".tables", "Center type closure")) }
   expect tab.texts(css(`[data-tip]:not(button, [tabindex="0"])`)) == []
   expect tab.texts(css(`[data-tip][tabindex="-1"]:not(.block)`)) == []
 }
@@ -94,9 +112,19 @@ test "the page fits a narrow screen, even with long names" {
   expect not tab.overflows_horizontally(css("html"))
     and not tab.overflows_horizontally(css(".focus"))
   expect tab.is_visible("9 B would be freed")
+  tab.click(css(".hub .kind"))
+  expect not tab.overflows_horizontally(css("html"))
+    and not tab.overflows_horizontally(css(".focus"))
 }
 
 test "the page survives random use" {
   set_time_limit(5m)
   open_tab("/").run_random_steps(80)
+}
+
+test "the page survives random use that starts at a type" {
+  set_time_limit(5m)
+  tab = open_tab("/")
+  choose(tab, "Stock ticker")
+  tab.run_random_steps(60)
 }

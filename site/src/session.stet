@@ -20,7 +20,7 @@ pub var pasted = ""
 pub var times_opened = 0
 
 var uncut = Experiment(Sample.gallery.snapshot())
-pub var centered = Subject.object(Sample.gallery.suspect_id())
+pub var centered = Sample.gallery.subject()
 var trail = undo.History<Subject>.new()
 pub var cuts = Set<ReferenceId>()
 var cut_history = undo.History<Set<ReferenceId>>.new()
@@ -95,7 +95,7 @@ fn open(from: Source, snapshot: Frozen<Snapshot>) {
   @origin = from
   @times_opened += 1
   @uncut = Experiment(snapshot)
-  @centered = :object(from.suspect(@uncut.before))
+  @centered = from.suspect(@uncut.before)
   @trail.clear()
   @cut_history.clear()
   @aimed_at = none

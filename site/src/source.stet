@@ -1,8 +1,8 @@
 // Where the open snapshot came from.
 import json { Json }
 import ./heap/analysis { Analysis }
-import ./heap/snapshot { ObjectId }
 import ./samples/samples { Sample }
+import ./subject { Subject }
 
 pub type Source = sample(Sample) | pasted
 pub Source is Json
@@ -11,11 +11,12 @@ pub fn Source.title(self) -> Text {
   if self is :sample(sample) { sample.title } else { "Your snapshot" }
 }
 
-// The object to center first. In a pasted snapshot, that's the one that retains the most without
+// What to center first. In a pasted snapshot, that's the object that retains the most without
 // being a root, since there's no question why a root is alive.
-pub fn Source.suspect(self, analysis: Analysis) -> ObjectId {
-  if self is :sample(sample) { return sample.suspect_id() }
+pub fn Source.suspect(self, analysis: Analysis) -> Subject {
+  if self is :sample(sample) { return sample.subject() }
   objects = analysis.trace.heap.snapshot.objects
-  analysis.trace.order.max_by(id => (not objects[id].is_root, analysis.retained[id]))
+  largest = analysis.trace.order.max_by(id => (not objects[id].is_root, analysis.retained[id]))
     else panic("the reader refuses a snapshot that has no root")
+  :object(largest)
 }

@@ -2,5 +2,6 @@ import ../heap/experiment { Experiment }
 import ../heap/plan { fewest_cuts }
 
 test "each sample reads, and has a suspect that takes two cuts to free" (sample: Sample) {
-  expect fewest_cuts(Experiment(sample.snapshot()).now.trace, [sample.suspect_id()]).size == 2
+  snapshot = sample.snapshot()
+  expect fewest_cuts(Experiment(snapshot).now.trace, sample.subject().objects(snapshot)).size == 2
 }

@@ -10,7 +10,9 @@ pub view Help() {
   if not @is_open { return }
   <dialog.Dialog class="help" aria-label="How to read this page" on.close={@is_open = false}>
     <h2>"How to read this page"</h2>
-    <p>"Press any object to center it. Press any reference to cut it, and again to restore it."</p>
+    <p>
+      "Press any object or type to center it. Press any reference or bundle to cut it, and again to restore it."
+    </p>
     <dl class="terms">
       <dt>"Root"</dt>
       <dd>"An object that always stays alive, such as a global or a running timer."</dd>
@@ -24,9 +26,24 @@ pub view Help() {
       <dd>"It was alive in the snapshot, and wouldn’t be after your cuts."</dd>
       <dt>"Garbage"</dt>
       <dd>"It was unreachable already, so it never counts as freed."</dd>
+      <dt>"Type"</dt>
+      <dd>
+        "A leak is often many small objects of one type. A type retains its living members, and all that’s reachable only through them, taken together. "
+        "Center one from the Types table, the finder or the centered object."
+      </dd>
+      <dt>"Bundle"</dt>
+      <dd>
+        "All the references from one type to another that share a label, where [0], [1] and so on count as []. Weak ones bundle apart. "
+        "Cutting a bundle is like clearing that field in your code."
+      </dd>
+      <dt>"Free them all"</dt>
+      <dd>
+        "Makes the fewest cuts that free every member of the centered type, apart from roots."
+      </dd>
       <dt>"The map"</dt>
       <dd>
-        "Each block lies under the nearest object that retains it. What several roots share is in the top row."
+        "Each block lies under the nearest object that retains it. What several roots share is in the top row. "
+        "What the centered object or type retains is tinted."
       </dd>
     </dl>
     <shortcuts.Sheet commands={commands.all}/>

@@ -119,17 +119,15 @@ view BlockButton(block: Block, whole: Int) {
 
 view Strips(strips: List<Strip>, whole: Int, is_at_stake: Bool) {
   for at, strip in strips key at {
-    objects = strip.objects.with_noun("object", "objects")
     <div
       class="block strip is-retained"
       class.at-stake={is_at_stake}
       style.left="{percent(strip.start, whole)}%"
       style.width="{percent(strip.bytes, whole)}%"
       style.top="{(strip.row + 1) * row_pixels}px"
-      data-tip="{objects}: {size_text(strip.bytes)} in all"
     >
       if percent(strip.bytes, whole) >= least_labeled_share {
-        <span class="clipped">{objects}</span>
+        <span class="clipped">{strip.objects.with_noun("object", "objects")}</span>
         <span class="size">{size_text(strip.bytes)}</span>
       }
     </div>
