@@ -138,14 +138,15 @@ pub fn BundleFacts.title(self) -> Text {
   "{arrow}, {@count.with_noun(noun, "{noun}s")}"
 }
 
-// How many references there are, and how many of them are cut.
+// How many references there are, and how many are cut if that's only some.
 pub fn BundleFacts.tally(self) -> Text {
-  if @cut == 0 { return @count.with_noun("reference", "references") }
+  if @cut == 0 or @cut == @count { return @count.with_noun("reference", "references") }
   "{@cut.with_commas()} of {@count.with_commas()} cut"
 }
 
 pub fn BundleFacts.effect(self) -> Text {
   match @grip() {
+    :cut => "all cut"
     :looped if @idle > 0 => "loops back or dead"
     :strong if @cut > 0 => "{effect_text(:strong, @saving)} more"
     grip => effect_text(grip, @saving)

@@ -49,7 +49,7 @@ test "a bundle says so if its references all loop back, or have dead holders, or
   expect ranked(text, cuts: [2])
     == ["A → Z, 2 references: frees 4 B more", "Z → A, 2 references: loops back or dead"]
   expect ranked(text, cuts: [2, 3])
-    == ["A → Z, 2 references: cut", "Z → A, 2 references: dead holder"]
+    == ["A → Z, 2 references: all cut", "Z → A, 2 references: dead holder"]
 }
 
 test "each bundle's facts are the model's" (

@@ -129,7 +129,7 @@ test "a bundle frees what it promised, in one step that outlasts a reload" {
   expect freed(tab) == "40 B"
   expect figures(tab) == "Alive 2 Own size 80 B Retains 180 B Freed 1 Garbage 1"
   expect bundle_texts(tab, ".holders")[..2]
-    == ["Cache, [], 2 references, frees 180 B", "closure, this, 3 of 3 cut, cut"]
+    == ["Cache, [], 2 references, frees 180 B", "closure, this, 3 references, all cut"]
   tab.click("Cut Cache → View ([]), 2 references")
   expect freed(tab) == "220 B" and tab.count(css("#verdict .primary")) == 0
   expect figures(tab) == "Alive 0 Own size 0 B Freed 3 Garbage 1"

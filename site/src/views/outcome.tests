@@ -76,7 +76,7 @@ test "a wholly cut bundle takes one line, until one of its cuts is restored alon
   tab.click(control(".suggestions", "Cut app → bus"))
   expect tab.is_visible("Your cuts (12)")
   expect tab.texts(css(".cuts :is(.ends > *, .count)"))
-    == ["Bus →", "View", "11 of 11 cut", "app →", "bus"]
+    == ["Bus →", "View", "11 references", "app →", "bus"]
   tab.click("Copy as text")
   expect tab.copied() == """
     Cutting these would free 20 B in 1 object:
