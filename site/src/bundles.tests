@@ -75,3 +75,17 @@ test "each bundle's facts are the model's" (
     if grips.all(grip => grip == grips[0]) { expect bundle.grip().name == grips[0] }
   }
 }
+
+// A search of the whole heap for each would take billions of steps.
+test "two maps with the same keys make a great many bundles, which are ranked in time" {
+  set_time_limit(120s)
+  count = 40_000
+  var text = "left 1 Map root\nright 1 Map root\n"
+  for id in 1..=count {
+    text.add("v{id} {id} View\nleft -> v{id} key{id}\nright -> v{id} key{id}\n")
+  }
+
+  start = experiment_on(text)
+  expect ranked_bundles(start, find_bundles(start.snapshot), _ => true).map(it => it.saving else 0)
+    == List.filled_by(count, at => count - at)
+}

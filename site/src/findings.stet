@@ -7,7 +7,7 @@ import ./heap/snapshot { ObjectId, ReferenceId }
 import ./text/sizes { size_text }
 
 const max_suggestions = 4
-const max_listed_from_bundle = 10
+pub const max_listed_from_bundle = 10
 
 // The cuts that would each free the most, skipping any whose objects are all freed by one above it.
 pub fn biggest_cuts(experiment: Experiment) -> List<ReferenceFacts> {

@@ -3,7 +3,7 @@ import icons { Icon }
 import widgets/toasts
 import ../bundles { BundleFacts, bundle_facts }
 import ../facts { ReferenceFacts, reference_facts }
-import ../findings { biggest_cuts, cut_lines, report }
+import ../findings { biggest_cuts, cut_lines, max_listed_from_bundle, report }
 import ../kinds { kind_title }
 import ../session
 import ../text/sizes { percent, percent_text, size_text }
@@ -71,7 +71,12 @@ view Freed() {
 }
 
 view Cuts() {
-  live lines = cut_lines(session.cuts, session.all_bundles)
+  // A few cuts can't make a large bundle, so they needn't wait for the bundles to be found.
+  live lines = if session.cuts.size > max_listed_from_bundle {
+    cut_lines(session.cuts, session.all_bundles)
+  } else {
+    cut_lines(session.cuts, Map())
+  }
 
   <section class="cuts">
     <header>

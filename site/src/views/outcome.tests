@@ -1,5 +1,5 @@
 import test_tabs { css, open_tab }
-import ../driver { center_type, chain_names, control, freed, heading, open_pasted }
+import ../driver { center_type, chain_names, control, figures, freed, heading, open_pasted }
 import ../leaks
 
 with test_tabs
@@ -90,4 +90,28 @@ test "a wholly cut bundle takes one line, until one of its cuts is restored alon
   tab.click(control(".members", "Center v7"))
   tab.click(control(".holders", "Restore bus → v7 (listener)"))
   expect tab.is_visible("Your cuts (11)") and tab.count(css(".cuts .count")) == 0
+}
+
+test "two bundles of 5,000 free the leak between them, and take two lines" {
+  set_time_limit(5m)
+  tab = open_tab("/")
+  tab.add_file("leak.txt", "text/plain", leaks.many_views(5000).bytes)
+  tab.click("Paste your own")
+  tab.drop_files("Objects and references", ["leak.txt"])
+  center_type(tab, "View")
+  expect figures(tab) == "Alive 5,000 Own size 1.0 MB Retains 46.0 MB Freed 0 Garbage 0"
+  expect tab.texts(css(".holders .object .name")) == ["Bus", "Cache", "Detached"]
+  expect tab.texts(css(".holders .count")) == List.filled(3, "5,000 references")
+  expect tab.texts(css(".holders .effect")) == ["frees nothing", "frees nothing", "loops back"]
+  tab.click("Cut Bus → View (listener), 5,000 references")
+  expect tab.texts(css(".holders .effect")) == ["frees 46.0 MB", "all cut", "loops back"]
+  tab.click("Cut Cache → View ([]), 5,000 references")
+  expect tab.texts(css(".cuts .ends small")) == ["Bus →", "Cache →"]
+  tab.click("Copy as text")
+  expect tab.copied() == """
+    Cutting these would free 46.0 MB in 10,000 objects:
+    - Bus → View (listener), 5,000 references
+    - Cache → View ([]), 5,000 references
+
+    """
 }
