@@ -2,9 +2,9 @@
 // its figures with the model's. The sizes are small enough to be shown to the byte.
 import random
 import test_tabs { BrowserTab, css, role }
-import ./driver { chain_names, control, freed, heading, open_pasted }
+import ./driver { center_type, chain_names, control, figures, freed, heading, open_pasted }
 import ./heap/heap { Heap }
-import ./heap/model { Arrow, Few, heap_of, object_count }
+import ./heap/model { Arrow, Few, Kind, heap_of, object_count }
 
 with test_tabs
 
@@ -35,8 +35,32 @@ test "the page shows the model's figures through cuts, undos and reloads" {
   }
 }
 
+test "a centered type shows the model's figures, as its bundles are pressed and undone" {
+  set_time_limit(5m)
+  var rng = random.new(each(1..=3))
+  var expected = Expected { heap: random_heap(edit rng, kinds: [0, 1, 2, 1, 0, 2, 1]) }
+  tab = open_pasted(listing(expected.heap.snapshot, is_bundled: true))
+  for kind in model.kind_names {
+    center_type(tab, title_of(kind))
+    for _ in 0..3 {
+      pressed = rng.below(tab.count(css(".holders li")))
+      ids = shown_bundles(tab, expected.heap, kind, ".holders")[pressed]
+      tab.click(css(".holders li:nth-child({pressed + 1}) .cutter"))
+      made = expected.heap.cuts.keys()
+      was_cut = ids.all(id => made.has(id))
+      expected.change_cuts(if was_cut { made.filter(id => not ids.has(id)) } else { made + ids })
+      check_type(tab, expected.heap, kind)
+    }
+
+    for step in [Step.undo, :restore_all] {
+      expected.take_step(tab, step, edit rng)
+      check_type(tab, expected.heap, kind)
+    }
+  }
+}
+
 // Most objects hang from an earlier one. Object 6 is only held weakly, so it's garbage.
-fn random_heap(edit rng: random.Rng) -> Heap {
+fn random_heap(edit rng: random.Rng, kinds: [Kind] = []) -> Heap {
   var arrows = List<Arrow>()
   for to in 1..object_count {
     arrows.push(Arrow {
@@ -52,18 +76,21 @@ fn random_heap(edit rng: random.Rng) -> Heap {
     })
   }
 
-  heap_of(arrows)
+  heap_of(arrows, kinds: kinds)
 }
 
-// Each reference is labeled with its id.
-fn listing(snapshot: Snapshot) -> Text {
+// Each reference is labeled with its id, in brackets if they're to make bundles.
+fn listing(snapshot: Snapshot, is_bundled: Bool = false) -> Text {
   var text = ""
   for object in snapshot.objects {
-    text.add("{object.name} {object.bytes} {if object.is_root { "root" } else { "" }}\n")
+    text.add(
+      "{object.name} {object.bytes} {object.kind} {if object.is_root { "root" } else { "" }}\n"
+    )
   }
 
   for id, it in snapshot.references {
-    text.add("o{it.from} -> o{it.to} {id} {if it.is_weak { "weak" } else { "" }}\n")
+    label = if is_bundled { "[{id}]" } else { "{id}" }
+    text.add("o{it.from} -> o{it.to} {label} {if it.is_weak { "weak" } else { "" }}\n")
   }
 
   text
@@ -71,7 +98,8 @@ fn listing(snapshot: Snapshot) -> Text {
 
 // The references that a panel shows, in order.
 fn shown_ids(tab: BrowserTab, panel: Str) -> List<ReferenceId> {
-  tab.texts(css("{panel} .cutter .name")).map(label => Size(label.to_int() else panic("not an id")))
+  tab.texts(css("{panel} .cutter .name"))
+    .map(label => Size(label.replace("[", "").replace("]", "").to_int() else panic("not an id")))
 }
 
 fn Expected.take_step(edit self, tab: BrowserTab, step: Step, edit rng: random.Rng) {
@@ -160,8 +188,8 @@ fn check_verdict(tab: BrowserTab, now: Heap, object: Few) {
     else => if object == 0 { "o0 is a root" } else { "Why is o{object} still alive?" }
   }
 
-  figures = [some(1 << object), model.retained_size(now, object)].filter_map(it => it)
-  expect tab.texts(css(".hub dd")) == figures.map(bytes => "{bytes} B")
+  sizes = [some(1 << object), model.retained_size(now, object)].filter_map(it => it)
+  expect tab.texts(css(".hub dd")) == sizes.map(bytes => "{bytes} B")
   fewest = model.fewest_by_trying(now, object) else 0
   expect tab.texts(css("#verdict .primary")).join("")
     == if fewest == 0 { "" } else { "Free it with {fewest.with_noun("cut", "cuts")}" }
@@ -198,6 +226,60 @@ fn check_chain(tab: BrowserTab, now: Heap, object: Few) {
   }
 
   check_effects(tab, now, ".chain")
+}
+
+fn check_type(tab: BrowserTab, now: Heap, kind: Str) {
+  check_totals(tab, now)
+  expect shown_ids(tab, ".cuts") == now.cuts.keys()
+
+  fates = List.filled_by(object_count, id => {
+    if now.snapshot.objects[id].kind == kind { model.fate(now, id) } else { "" }
+  })
+
+  counts = ["alive", "freed", "garbage"].map(fate => fates.count(it => it == fate))
+  own = model.bytes_where(now, id => fates[id] == "alive")
+  retained = model.kind_retained_size(now, kind)
+  retains = retained.map(bytes => "Retains {bytes} B ") else ""
+  expect figures(tab)
+    == "Alive {counts[0]} Own size {own} B {retains}Freed {counts[1]} Garbage {counts[2]}"
+  marked = List.filled_by(
+    object_count,
+    id => tab.count(css(`.is-retained[aria-label="Center o` + "{id}\"]")),
+  )
+  expect model.bytes_where(now, id => marked[id] > 0) == (retained else 0)
+
+  var listed = 0
+  for panel in [".holders", ".holdings"] {
+    effects = tab.texts(css("{panel} .effect"))
+    for at, ids in shown_bundles(tab, now, kind, panel) {
+      expect effects[at].words().list().get(1)?.to_int() == model.joint_saving(now, ids)
+      listed += ids.size
+    }
+  }
+
+  expect listed
+    == now.snapshot.references.count(it => (fates[it.from] == "") != (fates[it.to] == ""))
+}
+
+fn title_of(kind: Str) -> Text {
+  if kind == "" { "(no type)" } else { kind }
+}
+
+// The references in each bundle that a panel shows.
+fn shown_bundles(tab: BrowserTab, now: Heap, kind: Str, panel: Str) -> List<List<ReferenceId>> {
+  (objects, references) = (now.snapshot.objects, now.snapshot.references)
+  var found = List<List<ReferenceId>>()
+  for at, other in tab.texts(css("{panel} .object .name")) {
+    is_weak = tab.count(css("{panel} li:nth-child({at + 1}) [aria-label*=weak]")) > 0
+    ends = if panel == ".holders" { "{other} {title_of(kind)}" } else { "{title_of(kind)} {other}" }
+    found.push(List.filled_by(references.size, id => Size(id)).filter(id => {
+      it = references[id]
+      it.is_weak == is_weak
+        and ends == "{title_of(objects[it.from].kind)} {title_of(objects[it.to].kind)}"
+    }))
+  }
+
+  found
 }
 
 fn check_effects(tab: BrowserTab, now: Heap, panel: Str) {
