@@ -39,12 +39,10 @@ pub fn biggest_cuts(experiment: Experiment) -> List<ReferenceFacts> {
 }
 
 // Of two cuts that each free their target, whether `outer` frees all that `inner` does.
-fn covers(experiment: Experiment, outer: ReferenceId, inner: ReferenceId) -> Bool {
-  require outer < experiment.snapshot.references.size
-    and inner < experiment.snapshot.references.size
-
-  references = experiment.snapshot.references
-  experiment.now.retains(references[outer].to, references[inner].to)
+spec fn covers(experiment: Experiment, outer: ReferenceId, inner: ReferenceId) -> Bool {
+  above = experiment.snapshot.references.get(outer) else return false
+  below = experiment.snapshot.references.get(inner) else return false
+  experiment.now.trace.heap.retains(above.to, below.to)
 }
 
 // The places of the largest savings, leaving out those of no bytes and those that are covered.
@@ -61,19 +59,45 @@ fn largest(experiment: Experiment, savings: [Int]) -> List<ReferenceId> {
       or (result.size == max_suggestions and every other in result { savings[other] >= bytes })
   }
 
+  ids = largest_first(savings)
+  references = experiment.snapshot.references
+  var chosen = List<ReferenceId>()
+  for at, id in ids {
+    invariant every other in chosen {
+      other < savings.size
+        and savings[other] > 0
+        and every later in at..ids.size { savings[other] >= savings[ids[later]] }
+    }
+
+    invariant every done in 0..at {
+      any other in chosen { covers(experiment, other, ids[done]) }
+    }
+
+    if chosen.size == max_suggestions { break }
+    if chosen.any(above => experiment.now.retains(references[above].to, references[id].to)) {
+      continue
+    }
+
+    chosen.push(id)
+  }
+
+  chosen
+}
+
+fn largest_first(savings: [Int]) -> List<ReferenceId> {
+  claim every id in result { id < savings.size and savings[id] > 0 }
+  claim every id, bytes in savings { bytes <= 0 or result.has(id) }
+  claim every later in 0..result.size {
+    every earlier in 0..later { savings[result[earlier]] >= savings[result[later]] }
+  }
+
   var ids = List<ReferenceId>()
   for id, bytes in savings {
     if bytes > 0 { ids.push(id) }
   }
 
   ids.sort_by(id => -savings[id])
-  var chosen = List<ReferenceId>()
-  for id in ids {
-    if chosen.size == max_suggestions { break }
-    if not chosen.any(above => covers(experiment, above, id)) { chosen.push(id) }
-  }
-
-  chosen
+  ids
 }
 
 // The object that cutting a reference would free, with all that it retains.

@@ -69,7 +69,7 @@ pub spec fn Heap.outlives_kind(self, object: Int, kind: Str) -> Bool {
 
 pub spec fn Heap.avoids_kind(self, links: [ReferenceId], object: Int, kind: Str) -> Bool {
   not @is_member(object, kind) and every id in links {
-    id < @snapshot.references.size and not @is_member(@snapshot.references[id].from, kind)
+    if @snapshot.references.get(id) is some(reference) { not @is_member(reference.from, kind) }
   }
 }
 
@@ -97,6 +97,13 @@ pub spec fn Heap.freed_among(self, after: Heap, ids: [Int]) -> Int {
 pub spec fn Heap.becomes(self, after: Heap, cut: ReferenceId) -> Bool {
   identical(after.snapshot, @snapshot)
     and every id: ReferenceId { after.cuts.has(id) == (@cuts.has(id) or id == cut) }
+}
+
+// Whether `object` has a chain that uses none of these references.
+pub spec fn Heap.survives(self, object: Int, cuts: [ReferenceId]) -> Bool {
+  any chain: Chain {
+    @is_chain(chain.links, object, nothing) and every id in chain.links { not cuts.has(id) }
+  }
 }
 
 // Whether `after` is this heap with just these references cut too.

@@ -23,7 +23,10 @@ pub fn fewest_cuts(trace: Trace, objects: [ObjectId]) -> List<ReferenceId> {
 
   snapshot = trace.heap.snapshot
   targets = objects.filter(id => trace.is_alive(id) and not snapshot.objects[id].is_root)
-  if targets.is_empty() { return [] }
+  if targets.is_empty() {
+    proof closed_group_is_freed(trace, List.filled(snapshot.objects.size, false), [], objects)
+    return []
+  }
 
   // The flow runs backward, from an extra node that feeds the targets to one that the roots drain
   // into.
