@@ -4,7 +4,7 @@ import ./facts { Grip, arrow_text, effect_text }
 import ./heap/experiment { Experiment }
 import ./heap/heap { Heap }
 import ./heap/loss { lost_to }
-import ./heap/snapshot { ReferenceId, Snapshot }
+import ./heap/snapshot { ReferenceId, Snapshot, is_rising }
 import ./kinds { kind_title }
 
 // What a bundle's references have in common. `from` and `to` are kinds.
@@ -35,7 +35,7 @@ fn is_index(label: Str) -> Bool {
 // They're in the order of their first references.
 pub fn find_bundles(snapshot: Snapshot) -> Bundles {
   claim every field, ids in result {
-    field.from != field.to and not ids.is_empty() and every id in ids {
+    field.from != field.to and not ids.is_empty() and is_rising(ids) and every id in ids {
       id < snapshot.references.size and field_of(snapshot, id) == field
     }
   }

@@ -36,6 +36,7 @@ pub fn kind_facts(experiment: Experiment, kind: Str) -> KindFacts {
   spec ids = experiment.snapshot.members(kind)
   claim result.name == kind
   claim result.alive == ids.count(id => experiment.has_fate(id, :alive))
+  claim result.roots == ids.count(id => experiment.snapshot.objects.get(id)?.is_root == true)
   claim result.freed == ids.count(id => experiment.has_fate(id, :freed))
   claim result.garbage == ids.count(id => experiment.has_fate(id, :garbage))
   claim result.bytes == ids.sum(id => now.bytes_if(id, now.is_alive(id)))

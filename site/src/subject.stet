@@ -1,5 +1,8 @@
 // What the page can center: one object, or all those of a type.
-import ./heap/snapshot { ObjectId, Snapshot }
+import ./heap/heap { Heap }
+import ./heap/plan { fewest_cuts }
+import ./heap/snapshot { ObjectId, ReferenceId, Snapshot }
+import ./heap/trace { Trace }
 
 pub type Subject = object(ObjectId) | kind(Text)
 
@@ -10,9 +13,20 @@ pub fn Subject.is_in(self, snapshot: Snapshot) -> Bool {
   }
 }
 
-pub fn Subject.objects(self, snapshot: Snapshot) -> List<ObjectId> {
+pub fn Subject.cuts_to_free(self, trace: Trace) -> List<ReferenceId> {
+  claim if self is :object(id) { trace.heap.are_freed_by([id], result) }
+
+  // After "Free them all", the only members alive are roots.
+  claim every after: Heap {
+    if self is :kind(kind) and trace.heap.becomes_by(after, result) {
+      every id, object in trace.heap.snapshot.objects {
+        if object.kind == kind and after.is_alive(id) { object.is_root }
+      }
+    }
+  }
+
   match self {
-    :object(id) => [id]
-    :kind(kind) => snapshot.members(kind)
+    :object(id) => fewest_cuts(trace, [id])
+    :kind(kind) => fewest_cuts(trace, trace.heap.snapshot.members(kind))
   }
 }

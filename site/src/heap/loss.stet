@@ -23,6 +23,17 @@ pub fn lost_to(trace: Trace, cuts: [ReferenceId]) -> Selection {
     loss_is_freed(trace.heap, after, cuts, result)
   }
 
+  // This says it again without chains. No root is lost, and nor is anything that's still held.
+  spec snapshot = trace.heap.snapshot
+  claim every id, object in snapshot.objects { not (object.is_root and result.has(id)) }
+  claim every id, reference in snapshot.references {
+    if result.has(reference.to)
+        and trace.rank_of(reference.from) >= 0
+        and not result.has(reference.from) {
+      reference.is_weak or trace.heap.cuts.has(id) or cuts.has(id)
+    }
+  }
+
   (broken, ways_in) = break_chains(trace, cuts)
   lost = rescue(trace, cuts, broken, ways_in)
   proof sealed_is_lost(trace, cuts, lost)

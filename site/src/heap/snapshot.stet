@@ -39,7 +39,7 @@ pub type Snapshot {
     is_rising(ids) and every id in ids { id < @objects.size and @objects[id].kind == kind }
   }
 
-spec fn is_rising(ids: [Size]) -> Bool {
+pub spec fn is_rising(ids: [Size]) -> Bool {
   opaque
   every at in 1..ids.size { ids[at - 1] < ids[at] }
 }
@@ -74,6 +74,8 @@ pub fn Snapshot.members(self, kind: Str) -> List<ObjectId> {
   claim every id: ObjectId {
     result.has(id) == (id < @objects.size and @objects[id].kind == kind)
   }
+
+  claim is_rising(result)
 
   @kinds.get(kind) else []
 }

@@ -1,7 +1,6 @@
 // The panel that answers the page's question for the centered object or type.
 import icons { Icon }
 import ../facts { ObjectFacts, object_facts }
-import ../heap/plan { fewest_cuts }
 import ../kinds { KindFacts, kind_facts }
 import ../session
 import ./chain { Chain }
@@ -16,8 +15,7 @@ pub view Focus() {
     :kind(kind) => :kind(kind_facts(session.experiment, kind))
   }
 
-  live needed_cuts =
-    fewest_cuts(session.experiment.now.trace, session.centered.objects(session.experiment.snapshot))
+  live needed_cuts = session.centered.cuts_to_free(session.experiment.now.trace)
 
   is_kind = @centered is :kind(_)
 
