@@ -57,7 +57,6 @@ proof fn unbroken_survives(trace: Trace, cuts: [ReferenceId], lost: Selection, o
   claim trace.heap.survives(object, cuts)
 
   if trace.visits[object]?.via is some(id) {
-    prove not is_unnoticed(trace, cuts, lost, id)
     unbroken_survives(trace, cuts, lost, trace.heap.snapshot.references[id].from)
     held_survives(trace.heap, cuts, id)
   } else {
@@ -85,7 +84,6 @@ proof fn uncut_chain_stays_outside(
   if links.last() is some(last) {
     from = trace.heap.snapshot.references[last].from
     uncut_chain_stays_outside(trace, cuts, lost, links[..links.size - 1], from)
-    prove not is_way_in(trace, cuts, lost, last)
   }
 }
 
