@@ -117,6 +117,13 @@ test "the page fits a narrow screen, even with long names" {
     and not tab.overflows_horizontally(css(".focus"))
 }
 
+test "the help opens at its top on a phone" {
+  tab = open_tab("/")
+  tab.resize(360, 700)
+  tab.click("Help")
+  expect tab.bounding_box(css(".help h2")).y >= 0.0
+}
+
 test "the page survives random use" {
   set_time_limit(5m)
   open_tab("/").run_random_steps(80)

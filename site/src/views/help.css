@@ -1,4 +1,5 @@
 .help { width: min(40rem, 100vw - 1.5rem); max-width: none; }
+h2 { outline: none; }
 
 .terms {
   display: grid;

@@ -9,7 +9,8 @@ pub fn show_help() { @is_open = true }
 pub view Help() {
   if not @is_open { return }
   <dialog.Dialog class="help" aria-label="How to read this page" on.close={@is_open = false}>
-    <h2>"How to read this page"</h2>
+    // Otherwise the focus would start at Close, and scroll a small screen to the end.
+    <h2 tabindex="-1" autofocus>"How to read this page"</h2>
     <p>
       "Press any object or type to center it. Press any reference or bundle to cut it, and again to restore it."
     </p>

@@ -16,3 +16,8 @@ ol {
 }
 
 li { display: grid; grid-template-columns: minmax(0, 1fr); margin: 0; }
+
+/* This keeps the pager to one line on a phone. */
+@media (max-width: 400px) {
+  .members :global(nav) { column-gap: 0; }
+}

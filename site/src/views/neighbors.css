@@ -53,7 +53,8 @@ li { display: flex; align-items: center; height: 52px; margin: 0; }
 .end-object, .label { display: grid; grid-template-columns: minmax(0, 1fr); min-width: 0; }
 .end-object { flex: 4 1 7rem; max-width: 14rem; }
 .label { flex: 1 0 7.75rem; max-width: 10rem; }
-.of-kind .label { flex-basis: 10rem; max-width: 12rem; }
+.of-kind .end-object { flex-basis: 9rem; }
+.of-kind .label { flex-basis: 9.75rem; max-width: 12rem; }
 
 li, path { --wire: var(--input); --line: solid; }
 .in-chain { --wire: var(--primary-text); }

@@ -26,11 +26,10 @@ pub view KindCard(kind: KindFacts) {
   <button
     class="plain object is-{kind.fate().name}"
     aria-label="Center type {kind.title}"
+    data-tip="{kind.title}: {kind_standing(kind)}"
     on.click={session.center(:kind(kind.name))}
   >
-    <span class="title">
-      <Icon name={icons.layers}/><span class="name clipped">{kind.title}</span>
-    </span>
+    <span class="title"><span class="name clipped">{kind.title}</span></span>
     <small class="clipped">{kind_standing(kind)}</small>
   </button>
 }
