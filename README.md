@@ -11,13 +11,17 @@ browser. It's written in Stet, whose pages are experimental, and has only been t
 
 ## Using it
 
-Open one of three made-up leaky apps, or paste a snapshot of your own.
+Open one of four made-up leaky apps, or paste a snapshot of your own.
 
 - **Press an object** to center it. You see what holds it, what it holds, and its shortest chain from
   a root.
 - **Press a reference** to cut it, and again to restore it. Each says beforehand what it would free,
   and pointing at it marks that on the memory map.
 - **Press "Free it"** to make the fewest cuts that free the centered object.
+- **Press a type** to center it, in the Types table, in the finder or under the centered object's name.
+  You see its figures, its members, and the *bundles* of references that hold it and that it holds.
+- **Press a bundle** to cut all its references, as clearing that field in your code would.
+- **Press "Free them all"** to make the fewest cuts that free the centered type's members.
 - **Press ?** for what the words mean, and for the shortcuts.
 
 A snapshot has a line for each object and for each reference, in any order.
@@ -111,6 +115,13 @@ defined in [heap.stet](site/src/heap/heap.stet).
   which covers rules 1 and 3. It counts as freed exactly when it had such a chain and no longer has,
   and as garbage exactly when it never had one (`Experiment.fate`).
 - Every object's retained size is as rule 2 says (`Analysis`).
+- A type retains exactly the living objects that have no chain apart from its members, and each one's
+  bytes count once, which is rule 4 (`retained_by_kind`).
+- A bundle promises exactly the bytes that cutting its references would free, and its preview has
+  exactly those objects. None of them is a root, or is still held strongly by anything alive. That's
+  rule 5 (`bundle_facts`, `lost_to`).
+- After the cuts of "Free them all", the only members alive are roots, which is rule 6
+  (`Subject.cuts_to_free`).
 
 **The figures that the views are given**
 
@@ -126,14 +137,21 @@ defined in [heap.stet](site/src/heap/heap.stet).
   `holdings_of`).
 - The alive, freed and garbage totals have the right numbers of objects and bytes, and add up to the
   whole snapshot (`Experiment.total`, `totals_add_up`).
-- The cuts of "Free it" free any living object that isn't a root. None of them is weak, is cut already
-  or has a dead holder (`fewest_cuts`).
+- The cuts of "Free it" free any living object that isn't a root. None of them, or of those of
+  "Free them all", is weak, is cut already or has a dead holder. There are none exactly when there's
+  nothing to free (`fewest_cuts`).
+- A type has the right numbers of living, root, freed and garbage members, and its living members' own
+  bytes. It has a retained size exactly when one is alive (`kind_facts`).
+- Each reference between two types is in one bundle, once, with just those that have the same types,
+  label and weakness (`find_bundles`). Working those out for a reference, as when `[17]` becomes `[]`,
+  is only tested. A bundle has the right numbers of references and of cuts (`bundle_facts`).
 - The preview of a cut has exactly the objects that it would free (`freed_by`).
-- Each suggested cut frees some bytes, and as many as it says. None is listed twice, and one that frees
-  any bytes is only left out for four others that each free as many (`biggest_cuts`).
+- Each suggested cut frees some bytes, and as many as it says. None has all its objects freed by one
+  above it. One that frees any bytes is only left out for one that frees all its objects, or for four
+  others that each free as many bytes (`biggest_cuts`).
 - Each block on the map has the right size, as has the whole that it's a share of. The whole map has a
-  zone of the right size for each state that has any bytes (`whole_map`, `map_inside`). Which blocks
-  appear, and where anything goes, is only tested.
+  zone of the right size for each state that has any bytes (`whole_map`, `map_inside`,
+  `map_of_kind`). Which blocks appear, the strips, and where anything goes, are only tested.
 
 **From lines to a snapshot**
 
@@ -146,10 +164,10 @@ other claims are about calls that return. None says that a call is quick, or tha
 
 ## What's checked on every call
 
-That "Free it" makes the *fewest* cuts, and so the number of routes in the headline. A library finds
-the cuts, and nothing is proved about its answer. So the page counts a separate route for each cut,
-and panics if it can't. It's proved that no fewer cuts would do when that check passes
-(`count_routes`). That it does pass is only tested.
+That "Free it" and "Free them all" make the *fewest* cuts, and so the number of routes in the
+headline. A library finds the cuts, and nothing is proved about its answer. So the page counts a
+separate route for each cut, and panics if it can't. It's proved that no fewer cuts would do when that
+check passes (`count_routes`). That it does pass is only tested.
 
 ## What's only tested
 
@@ -160,16 +178,22 @@ and panics if it can't. It's proved that no fewer cuts would do when that check 
   number are only tested too.
 - **All of the page itself:** that it passes on the right cuts and draws the right figure in the right
   place, and undo, search and saving. Besides the examples, [session.tests](site/src/session.tests)
-  plays four random sessions, and compares the page with a slow model after every step.
+  plays seven random sessions, and compares the page with a slow model after every step.
   [keeping.tests](site/src/keeping.tests) plays three more, and checks that no text or cut is lost.
 - Rounding sizes for display, the counts under the snapshot's title, the copied report, the order of
-  each list, and which of several smallest sets "Free it" chooses.
+  each list, and which of several smallest sets "Free it" and "Free them all" choose.
+- Which bundles each side of a type lists, whether a bundle loops back or has dead holders, and which
+  cuts share a line.
 
-With 20,000 objects and up to 60,000 references, a cut took about half a second on a small test
-machine, and that much text took several seconds to appear in the editor. Finding owners can take
-quadratic time. The worst shape that's known is a long list whose nodes each point 100 back, which
-took 10 seconds for 80,000 nodes in a native build. The page isn't meant for a full dump of millions
-of objects.
+With 20,000 objects of 300 types and up to 60,000 references, a cut took 0.1 to 0.4 seconds on a small
+test machine. With a type of thousands of members centered, it took 0.3 to 0.6, even for a bundle of
+5,000. That much text took several seconds to appear in the editor.
+
+Long lists are slower. Each type in the table and each of the centered type's bundles takes a pass over
+the objects whose shortest chains go through it, so one list of 20,000 that mixes 300 types took up to
+1.5 seconds. Finding owners can take quadratic time. The worst shape that's known is a long list whose
+nodes each point 100 back, which took 10 seconds for 80,000 nodes in a native build. The page isn't
+meant for a full dump of millions of objects.
 
 ## The code
 
@@ -180,7 +204,7 @@ In site/src:
 | heap/ | The rules, with their lemmas in heap/proofs/ |
 | text/ | Reading snapshots, and reading and writing sizes |
 | samples/ | The made-up apps, in the same format that people paste |
-| facts, findings, map_layout, search, source | Plain functions that work out what to show |
+| facts, kinds, bundles, findings, map_layout, search, source, subject | Plain functions that work out what to show |
 | session, saving, commands | The page's state, and its shortcuts |
 | views/ | The markup, with a style sheet for each file |
 
