@@ -185,8 +185,8 @@ check passes (`count_routes`). That it does pass is only tested.
 - Which bundles each side of a type lists, whether a bundle loops back or has dead holders, and which
   cuts share a line.
 
-With 20,000 objects of 300 types and up to 60,000 references, a cut took 0.1 to 0.4 seconds on a small
-test machine. With a type of thousands of members centered, it took 0.3 to 0.6, even for a bundle of
+With 20,000 objects of 300 types and up to 60,000 references, a cut took 0.1 to 0.5 seconds on a small
+test machine. With a type of thousands of members centered, it took 0.3 to 0.8, even for a bundle of
 5,000. That much text took several seconds to appear in the editor.
 
 Long lists are slower. Each type in the table and each of the centered type's bundles takes a pass over
