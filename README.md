@@ -9,6 +9,11 @@ browser. It's written in Stet, whose pages are experimental, and has only been t
     stet prove          # proves the claims
     stet release        # writes the site to site/dist
 
+## An open question
+
+If needed references alone keep some of a type's members alive, should the page offer to free the
+others? Today it doesn't, since a "Free them all" that left those alive would break rule 6.
+
 ## Using it
 
 Open one of four made-up leaky apps, or paste a snapshot of your own.
@@ -46,12 +51,17 @@ A snapshot has a line for each object and for each reference, in any order.
    counted twice.
 5. A bundle frees exactly what it promised, and nothing that still has a strong route from a root.
 6. After "Free them all", the only members alive are roots.
+7. The page never chooses or suggests a cut of a needed reference.
+8. A mark changes no size, and nothing about what is alive, freed or garbage.
 
 Where SPEC.md is silent, the page does this:
 
 - What's unreachable before any cut is *garbage*, and never counts as freed. A freed or garbage
   object shows its own size, and no retained size. On the map, a freed block keeps the size that it
   had before the cuts.
+- In the map's Freed and Garbage zones, the objects that no block covers are one strip, which fills the
+  rest of the zone. A block covers all that it retained. The strip gives their number and size, in a
+  tooltip too, and there's none if they have no bytes.
 - Retained sizes, chains and savings all take the cuts so far into account.
 - Two references between the same objects are two routes, and are cut separately.
 - A snapshot is refused whole if a line has a mistake, a name is repeated or unknown, it has no root,
@@ -66,12 +76,12 @@ Where SPEC.md is silent, the page does this:
   separates thousands, so `0,500kB` is refused.
 - A type that looks like a size or a unit goes in quotes. `photo 2 4MB` and `photo 2 megabytes` are
   refused, and `photo 2 M` is two megabytes.
-- The snapshot, the cuts, the centered object or type and the editor's text outlast a reload. Closing
-  the tab loses them, without asking. If they don't fit in the browser's storage, the page says so,
-  and a reload goes back to the last session that did.
-- Each snapshot keeps its cuts while another is open. Cuts don't follow their references into an
-  edited snapshot: exploring it drops them, and the editor says so first. It asks before a file
-  replaces text that was typed or pasted.
+- The snapshot, the cuts, the marks, the centered object or type and the editor's text outlast a
+  reload. Closing the tab loses them, without asking. If they don't fit in the browser's storage, the
+  page says so, and a reload goes back to the last session that did.
+- Each snapshot keeps its cuts and marks while another is open. They don't follow their references
+  into an edited snapshot: exploring it drops them, and the editor says so first. It asks before a
+  file replaces text that was typed or pasted.
 - "Biggest single cuts" lists up to four, with equal ones in the snapshot's order. It skips a cut if
   one above it frees all its objects.
 
@@ -103,6 +113,19 @@ Where SPEC.md is silent, the page does this:
 - In "Your cuts" and the report, a wholly cut bundle of more than ten references takes one line, where
   its first cut would be, however the cuts were made. One of them can be restored alone from either of
   its objects, or from the table of references.
+
+**Needed references**
+
+- Any one reference can be marked as needed, even a weak or a cut one, but a bundle can't. The marks
+  are listed under "Your cuts", in the order that they were made. The copied report leaves them out.
+- "Free it" and "Free them all" take the fewest further cuts among the other references.
+- If uncut needed references alone lead strongly from a root to the centered object, or to any member
+  that isn't a root, no other cuts can free it. Then there's no button, and the page says why.
+- The number of separate routes in the headline ignores the marks, so the button may take more cuts.
+- "Biggest single cuts" passes over a needed reference, which then hides no cut that lies inside it.
+- A needed reference can still be cut by hand, alone or with its bundle, and says what that would free.
+- Marking neither cuts nor restores, and isn't a step of undo. Undo, redo and "Restore all" leave the
+  marks alone, so undo or redo may bring back a cut whose reference has been marked since.
 
 ## What's proved
 
