@@ -2,7 +2,7 @@
 
 main {
   display: grid;
-  grid-template-columns: minmax(0, 1fr) 19rem;
+  grid-template-columns: minmax(0, 1fr) 21rem;
   gap: 0.75rem;
   align-items: start;
 }

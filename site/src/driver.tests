@@ -1,6 +1,7 @@
 // Steps that the page tests share. An object or a reference may be drawn in several panels at once,
 // so each step says which panel it means.
 import test_tabs { BrowserTab, css, open_tab, role }
+import ./leaks
 
 pub fn control(panel: Str, label: Str) -> Text { css("{panel} [aria-label=\"{label}\"]") }
 
@@ -26,4 +27,20 @@ pub fn figures(tab: BrowserTab) -> Text { tab.texts(css(".hub dl > *")).join(" "
 pub fn center_type(tab: BrowserTab, title: Str) {
   tab.click(role(:tab, "Types"))
   tab.click(control(".tables", "Center type {title}"))
+}
+
+pub fn open_views() -> BrowserTab {
+  tab = open_pasted(leaks.views)
+  center_type(tab, "View")
+  tab
+}
+
+pub fn mark(tab: BrowserTab, title: Str) {
+  tab.click(role(:tab, "References"))
+  tab.click(control(".tables", "Mark {title} as needed"))
+}
+
+// The lines of the cuts, the needed references or the suggestions.
+pub fn listed(tab: BrowserTab, panel: Str) -> List<Text> {
+  tab.texts(css("{panel} .ends > *")).chunks(2).map(ends => ends.join(" "))
 }

@@ -1,4 +1,4 @@
-// The page's state: which snapshot is open, what's centered, and what's been cut.
+// The page's state: which snapshot is open, what's centered, and what's been cut or marked.
 import extra/undo
 import ./bundles { Cuttable, find_bundles }
 import ./findings { freed_by }
@@ -28,10 +28,15 @@ var cut_history = undo.History<Set<ReferenceId>>.new()
 // The cuts of the snapshots that aren't open.
 pub var other_cuts = Map<Source, List<ReferenceId>>()
 
+// The references that are marked as needed in each snapshot, in the order that they were marked.
+pub var marks = Map<Source, List<ReferenceId>>()
+
 // The reference or bundle whose button has the pointer or the focus.
 pub var aimed_at: Cuttable? = none
 
+// Every size and state comes from the experiment, which knows nothing of the marks.
 pub live experiment = @uncut.with_cuts(@cuts.keys())
+pub live needed: Set<ReferenceId> = Set.of(@marks.get(@origin) else [])
 pub live all_bundles = find_bundles(@uncut.snapshot)
 pub live can_go_back = @trail.can_undo()
 pub live can_undo = @cut_history.can_undo()
@@ -66,8 +71,9 @@ pub fn has_cuts(source: Source) -> Bool {
 pub fn open_text(text: Text) -> Bool {
   :accepted(snapshot) = read_snapshot(text) else return false
   if text != @pasted {
-    // A cut is known by its place, so in edited text it might fall on another reference.
+    // A cut or a mark is known by its place, so in edited text it might fall on another reference.
     if @origin is :pasted { @cuts.clear() } else { _ = @other_cuts.swap_remove(:pasted) }
+    _ = @marks.swap_remove(:pasted)
     @pasted = text
   } else if @origin is :pasted {
     return true
@@ -121,6 +127,11 @@ pub fn toggle_cut(target: Cuttable) {
   }
 
   if ids.all(id => @cuts.has(id)) { set_cuts(@cuts.difference(Set.of(ids))) } else { cut_all(ids) }
+}
+
+pub fn toggle_mark(id: ReferenceId) {
+  edit ids = @marks.get_or_insert(@origin, [])
+  if ids.has(id) { ids.retain(other => other != id) } else { ids.push(id) }
 }
 
 pub fn cut_all(ids: [ReferenceId]) { set_cuts(@cuts.union(Set.of(ids))) }

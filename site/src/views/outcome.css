@@ -37,8 +37,8 @@ ul { max-height: 14.5rem; margin: 0 -4px; padding: 0 4px; overflow-y: auto; list
 
 li {
   display: grid;
-  grid-template-columns: minmax(0, 1fr) 7.75rem;
-  gap: 0.5rem;
+  grid-template-columns: minmax(0, 1fr) 7.75rem auto;
+  gap: 0.375rem;
   align-items: center;
   height: 46px;
   margin: 0;

@@ -1,4 +1,4 @@
-// What the cuts would free, the list of them, and which to try next.
+// What the cuts would free, the lists of them and of the needed references, and which to try next.
 import icons { Icon }
 import widgets/toasts
 import ../bundles { BundleFacts, bundle_facts }
@@ -8,11 +8,13 @@ import ../kinds { kind_title }
 import ../session
 import ../text/sizes { percent, percent_text, size_text }
 import ./cut_button { BundleButton, CutButton }
+import ./mark_button { MarkButton }
 
 pub view Outcome() {
   <aside class="panel outcome" tabindex="-1" aria-label="Your experiment">
     <Freed/>
     if not session.cuts.is_empty() { <Cuts/> }
+    if not session.needed.is_empty() { <Needed/> }
     <Suggestions/>
   </aside>
 }
@@ -114,6 +116,17 @@ action copy_report() {
   }
 }
 
+view Needed() {
+  <section class="needed">
+    <header><h2 class="caption">"Needed ({session.needed.size.with_commas()})"</h2></header>
+    <ul>
+      for id in session.needed.keys() key id row_height 46 {
+        <Row link={reference_facts(session.experiment, id)}/>
+      }
+    </ul>
+  </section>
+}
+
 view Suggestions() {
   live links = biggest_cuts(session.experiment)
 
@@ -137,6 +150,7 @@ view Row(link: ReferenceFacts) {
       <span class="clipped">{link.to.name}</span>
     </button>
     <CutButton link={link}/>
+    <MarkButton link={link}/>
   </li>
 }
 

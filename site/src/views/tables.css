@@ -14,7 +14,7 @@
 }
 
 .name:hover { color: var(--primary-text); }
-.reference { display: grid; grid-template-columns: 9rem; }
+.reference { display: grid; grid-template-columns: 9rem max-content; gap: 0.375rem; align-items: center; }
 
 .bar {
   display: inline-flex;

@@ -9,6 +9,7 @@ import ../session
 import ../subject { Subject }
 import ../text/sizes { percent, size_text }
 import ./cut_button { CutButton }
+import ./mark_button { MarkButton }
 
 table Listing | title: Str {
   objects     | "Objects"
@@ -111,7 +112,7 @@ view References() {
       match field {
         "from.name" => <Name text={link.from.name} subject={:object(link.from.id)}/>
         "to.name" => <Name text={link.to.name} subject={:object(link.to.id)}/>
-        "grip" => <div class="reference"><CutButton link={link}/></div>
+        "grip" => <div class="reference"><CutButton link={link}/><MarkButton link={link}/></div>
         else => "{link.saving.map(size_text) else "–"}"
       }
     }
