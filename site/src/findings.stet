@@ -9,8 +9,10 @@ import ./text/sizes { size_text }
 const max_suggestions = 4
 pub const max_listed_from_bundle = 10
 
-// The cuts that would each free the most, skipping any whose objects are all freed by one above it.
-pub fn biggest_cuts(experiment: Experiment) -> List<ReferenceFacts> {
+// The cuts that would each free the most, skipping needed references, and any whose objects are all
+// freed by one above it.
+pub fn biggest_cuts(experiment: Experiment, needed: Set<ReferenceId>) -> List<ReferenceFacts> {
+  claim every link in result { not needed.has(link.id) }
   claim every link in result { link.is_true_of(experiment) and (link.saving else 0) > 0 }
   claim every later in 0..result.size {
     every earlier in 0..later {
@@ -19,16 +21,20 @@ pub fn biggest_cuts(experiment: Experiment) -> List<ReferenceFacts> {
     }
   }
 
-  // A cut that frees any bytes is only left out for one that frees all its objects, or if the list
-  // is full of others that free as many bytes.
+  // Any other cut that frees some bytes is only left out for one that frees all its objects, or if
+  // the list is full of others that free as many bytes.
   claim every id in 0..experiment.snapshot.references.size {
     bytes = experiment.now.saving(id)
     bytes <= 0
+      or needed.has(id)
       or (any link in result { covers(experiment, link.id, id) })
       or (result.size == max_suggestions and every link in result { (link.saving else 0) >= bytes })
   }
 
-  savings = List.filled_by(experiment.snapshot.references.size, id => experiment.now.saving(id))
+  savings = List.filled_by(experiment.snapshot.references.size, id => {
+    if needed.has(id) { 0 } else { experiment.now.saving(id) }
+  })
+
   chosen = largest(experiment, savings)
   links = chosen.map(id => reference_facts(experiment, id))
   prove every at, link in links {

@@ -38,6 +38,10 @@ pub fn heap_of(arrows: [Arrow], other_root: Few = 0, kinds: [Kind] = []) -> Heap
 
 pub fn strong(pairs: [(Few, Few)]) -> List<Arrow> { pairs.map(((from, to)) => Arrow { from, to }) }
 
+pub fn marked(marks: [Bool]) -> Set<Size> {
+  Set.of(List.filled_by(marks.size, id => Size(id)).filter(id => marks[id]))
+}
+
 // How many references each object is from a root, once `removed` is taken out of the heap.
 pub fn distances(heap: Heap, removed: Int? = none) -> List<Int?> {
   distances_without(heap, id => id == removed)

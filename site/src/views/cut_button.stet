@@ -11,7 +11,7 @@ pub view CutButton(link: ReferenceFacts) {
     label={link.label}
     grip={link.grip}
     frees={link.saving is not none}
-    tip={advice(link)}
+    tip={advice(link, session.needed.has(link.id))}
   >
     <small class="effect clipped">{link.effect()}</small>
   </Cutter>
@@ -71,8 +71,9 @@ view Aim(target: Cuttable) {
   }
 }
 
-fn advice(link: ReferenceFacts) -> Text {
+fn advice(link: ReferenceFacts, is_needed: Bool) -> Text {
   match link.grip {
+    :strong if is_needed => "You marked this as needed."
     :strong if link.saving is not none => "Cut this to free {link.to.name} and all that it retains."
     :strong if link.to.is_root => "{link.to.name} is a root, so it stays alive without this."
     :strong => "{link.to.name} has another strong route, so it stays alive without this."

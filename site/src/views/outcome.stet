@@ -128,7 +128,7 @@ view Needed() {
 }
 
 view Suggestions() {
-  live links = biggest_cuts(session.experiment)
+  live links = biggest_cuts(session.experiment, session.needed)
 
   if @links.is_empty() { return }
   <section class="suggestions">

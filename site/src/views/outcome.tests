@@ -1,5 +1,7 @@
 import test_tabs { css, open_tab }
-import ../driver { center_type, chain_names, control, figures, freed, heading, open_pasted }
+import ../driver {
+  center_type, chain_names, control, figures, freed, heading, listed, open_pasted, open_views,
+}
 import ../leaks
 
 with test_tabs
@@ -54,6 +56,17 @@ test "the biggest cuts are worked out again once one route is gone" {
   tab.click(control(".holders", "Cut nextSlide → lightbox (self)"))
   expect tab.texts(effects) == ["frees 23.6 MB", "frees 4.4 MB", "frees 900.0 kB", "frees 90.0 kB"]
   expect tab.texts(names) == ["listeners", "dunes.pixels", "analytics", "banner"]
+}
+
+test "a needed reference isn't suggested, in the list or in its tooltip" {
+  set_time_limit(120s)
+  tab = open_views()
+  tab.click(control(".suggestions", "Mark app → bus as needed"))
+  expect listed(tab, ".suggestions") == ["bus → c3", "app → cache", "bus → c1", "bus → c2"]
+  expect tab.texts(css(".suggestions .effect"))
+    == ["frees 45 B", "frees 30 B", "frees 5 B", "frees 5 B"]
+  expect figures(tab) == "Alive 3 Own size 120 B Retains 220 B Freed 0 Garbage 1"
+  expect tab.attribute(css(".needed .cutter"), "data-tip") == "You marked this as needed."
 }
 
 test "the cuts can be copied for a bug report" {
