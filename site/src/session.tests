@@ -118,7 +118,7 @@ fn Expected.take_step(edit self, tab: BrowserTab, step: Step, edit rng: random.R
       expect tab.texts(css("[role=option] small")) == [standing(@heap, @centered)]
       tab.press("enter")
     }
-    :free => if model.fewest_by_trying(@heap, @centered) is some(fewest) and fewest > 0 {
+    :free => if model.fewest_by_trying(@heap, @centered, Set()) is some(fewest) and fewest > 0 {
       tab.click("Free it with {fewest.with_noun("cut", "cuts")}")
       added = shown_ids(tab, ".cuts").filter(id => not @heap.cuts.has(id))
       @change_cuts(@heap.cuts.keys() + added)
@@ -190,7 +190,7 @@ fn check_verdict(tab: BrowserTab, now: Heap, object: Few) {
 
   sizes = [some(1 << object), model.retained_size(now, object)].filter_map(it => it)
   expect tab.texts(css(".hub dd")) == sizes.map(bytes => "{bytes} B")
-  fewest = model.fewest_by_trying(now, object) else 0
+  fewest = model.fewest_by_trying(now, object, Set()) else 0
   expect tab.texts(css("#verdict .primary")).join("")
     == if fewest == 0 { "" } else { "Free it with {fewest.with_noun("cut", "cuts")}" }
 }

@@ -1,6 +1,6 @@
 // What the page can center: one object, or all those of a type.
 import ./heap/heap { Heap }
-import ./heap/plan { fewest_cuts }
+import ./heap/plan { Plan, fewest_cuts }
 import ./heap/snapshot { ObjectId, ReferenceId, Snapshot }
 import ./heap/trace { Trace }
 
@@ -13,12 +13,13 @@ pub fn Subject.is_in(self, snapshot: Snapshot) -> Bool {
   }
 }
 
-pub fn Subject.cuts_to_free(self, trace: Trace) -> List<ReferenceId> {
-  claim if self is :object(id) { trace.heap.are_freed_by([id], result) }
+pub fn Subject.cuts_to_free(self, trace: Trace, needed: Set<ReferenceId>) -> Plan {
+  claim every id in result.cuts() { not needed.has(id) }
+  claim if self is :object(id) and result is :cut(ids) { trace.heap.are_freed_by([id], ids) }
 
   // After "Free them all", the only members alive are roots.
   claim every after: Heap {
-    if self is :kind(kind) and trace.heap.becomes_by(after, result) {
+    if self is :kind(kind) and result is :cut(ids) and trace.heap.becomes_by(after, ids) {
       every id, object in trace.heap.snapshot.objects {
         if object.kind == kind and after.is_alive(id) { object.is_root }
       }
@@ -26,7 +27,7 @@ pub fn Subject.cuts_to_free(self, trace: Trace) -> List<ReferenceId> {
   }
 
   match self {
-    :object(id) => fewest_cuts(trace, [id])
-    :kind(kind) => fewest_cuts(trace, trace.heap.snapshot.members(kind))
+    :object(id) => fewest_cuts(trace, [id], needed)
+    :kind(kind) => fewest_cuts(trace, trace.heap.snapshot.members(kind), needed)
   }
 }

@@ -117,6 +117,18 @@ pub spec fn Heap.can_become(self, after: Heap) -> Bool {
   identical(after.snapshot, @snapshot) and every id in @cuts { after.cuts.has(id) }
 }
 
+// Whether `after` is this heap with any further cuts, none of them of a needed reference.
+pub spec fn Heap.spares(self, after: Heap, needed: Set<ReferenceId>) -> Bool {
+  @can_become(after) and every id in needed { after.cuts.has(id) == @cuts.has(id) }
+}
+
+// Whether `object` stays alive whatever is cut, so long as the needed references are spared.
+pub spec fn Heap.is_pinned(self, object: Int, needed: Set<ReferenceId>) -> Bool {
+  every after: Heap {
+    if @spares(after, needed) { after.is_alive(object) }
+  }
+}
+
 // Whether the only ones alive are roots once these references are cut too, whatever else is cut
 // with them.
 pub spec fn Heap.are_freed_by(self, objects: [ObjectId], cuts: [ReferenceId]) -> Bool {
@@ -138,11 +150,11 @@ pub spec fn Heap.keeps_only_roots(self, objects: [ObjectId]) -> Bool {
   }
 }
 
-// Whether every way to free all these objects, apart from roots, takes at least `count` further
-// cuts.
-pub spec fn Heap.needs_cuts(self, objects: [ObjectId], count: Int) -> Bool {
+// Whether it takes at least `count` further cuts to free all these objects, apart from roots, while
+// sparing the needed references.
+pub spec fn Heap.takes_cuts(self, objects: [ObjectId], needed: Set<ReferenceId>, count: Int) -> Bool {
   every after: Heap {
-    if @can_become(after) and after.keeps_only_roots(objects) {
+    if @spares(after, needed) and after.keeps_only_roots(objects) {
       @further_cuts(after, @snapshot.references.size) >= count
     }
   }

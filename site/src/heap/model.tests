@@ -117,7 +117,8 @@ pub fn grip(heap: Heap, id: Size) -> Text {
 }
 
 // Tries every way to put the objects on the roots' side or the target's, and counts what crosses.
-pub fn fewest_by_trying(heap: Heap, target: Few) -> Int? {
+// A way doesn't count if a needed reference crosses.
+pub fn fewest_by_trying(heap: Heap, target: Few, needed: Set<Size>) -> Int? {
   var counts = List<Int>()
   for sides in 0..1 << object_count {
     near = List.filled_by(object_count, id => sides & (1 << id) != 0)
@@ -125,13 +126,13 @@ pub fn fewest_by_trying(heap: Heap, target: Few) -> Int? {
       continue
     }
 
-    var crossing = 0
+    var crossing = List<Size>()
     for id, reference in heap.snapshot.references {
       if reference.is_weak or heap.cuts.has(id) { continue }
-      if near[reference.to] and not near[reference.from] { crossing += 1 }
+      if near[reference.to] and not near[reference.from] { crossing.push(id) }
     }
 
-    counts.push(crossing)
+    if not crossing.any(id => needed.has(id)) { counts.push(crossing.size) }
   }
 
   counts.min()

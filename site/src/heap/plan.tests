@@ -1,20 +1,28 @@
 import random
-import ./model { Arrow, Few, heap_of, object_count, strong }
+import ./model { Arrow, Few, Strength, heap_of, object_count, strong }
 import ./snapshot { Object, Reference, Snapshot }
 
 test "one cut further up beats two at the object" {
-  expect fewest_cuts(Trace(heap_of(strong([(0, 1), (1, 2), (1, 3), (2, 4), (3, 4)]))), [4]) == [0]
+  expect fewest_cuts(Trace(heap_of(strong([(0, 1), (1, 2), (1, 3), (2, 4), (3, 4)]))), [4], Set())
+    == :cut([0])
 }
 
 test "of equal cuts, the nearest is chosen" {
-  expect fewest_cuts(Trace(heap_of(strong([(0, 1), (1, 2), (2, 3)]))), [3]) == [2]
+  expect fewest_cuts(Trace(heap_of(strong([(0, 1), (1, 2), (2, 3)]))), [3], Set()) == :cut([2])
+}
+
+test "a needed reference only pins an object while it's strong and uncut" {
+  strength = each(Strength.strong, :weak, :cut)
+  heap = heap_of([Arrow { from: 0, to: 1, strength }, Arrow { from: 0, to: 1 }])
+  expect fewest_cuts(Trace(heap), [0, 1], Set.of([0]))
+    == if strength is :strong { :pinned(1) } else { :cut([1]) }
 }
 
 test "the cuts free the object, and no fewer would" (arrows: List<Arrow>, other_root: Few) {
   heap = heap_of(arrows, other_root: other_root)
   for target in 0..object_count {
-    cuts = fewest_cuts(Trace(heap), [target])
-    expect cuts.size == (model.fewest_by_trying(heap, target) else 0)
+    cuts = fewest_cuts(Trace(heap), [target], Set()).cuts()
+    expect cuts.size == (model.fewest_by_trying(heap, target, Set()) else 0)
     var after = copy heap
     after.cuts.extend(cuts)
     expect (model.distances(after)[target] is none) != heap.snapshot.objects[target].is_root
@@ -26,7 +34,7 @@ test "no other cuts that are as few take less else with the object" (
   target: Few,
 ) {
   heap = heap_of(arrows)
-  cuts = fewest_cuts(Trace(heap), [target])
+  cuts = fewest_cuts(Trace(heap), [target], Set()).cuts()
   var chosen = copy heap
   chosen.cuts.extend(cuts)
   for picks in 0..1 << arrows.size {
@@ -45,17 +53,23 @@ test "the cuts for several objects leave only roots, are the fewest, and take th
   holders: [Few; 5],
   objects: List<Few>,
   other_root: Few,
+  marks: [Bool; 9],
 ) {
   // Most objects hang from an earlier one, so that there's something to free.
   tree = List.filled_by(holders.size, at => Arrow { from: holders[at] % (at + 1), to: at + 1 })
   heap = heap_of(tree + arrows, other_root: other_root)
-  ids = List.filled_by(heap.snapshot.references.size, id => Size(id))
-  costs = List.filled_by(1 << ids.size, picks => {
+  needed = if each(false, true) { model.marked(marks) } else { Set() }
+  ids = List
+    .filled_by(heap.snapshot.references.size, id => Size(id))
+    .filter(id => not needed.has(id))
+  costs = List.filled_by(1 << marks.size, picks => {
     cost(heap, objects, ids.filter(id => picks & (1 << id) != 0))
   })
 
-  cuts = fewest_cuts(Trace(heap), objects.map(id => Size(id)))
-  expect cost(heap, objects, cuts) == costs.filter_map(it => it).min()
+  least = costs.filter_map(it => it).min()
+  found = fewest_cuts(Trace(heap), objects.map(id => Size(id)), needed)
+  expect cost(heap, objects, found.cuts()) == least and found.cuts().all(id => ids.has(id))
+  expect (found is :pinned(_)) == (least is none)
 }
 
 // How many cuts there are and what they free, if they leave none of the objects alive but roots.
@@ -82,7 +96,17 @@ test "the check on the answer passes in large, tangled heaps" (seed: u64) {
 
   var after = Heap { snapshot: Frozen.of(tangle), cuts: Set.of([1, 2, 3]) }
   targets = List.filled_by(each(1, 9), at => Size(size - 1 - at))
-  after.cuts.extend(fewest_cuts(Trace(after), targets))
-  distances = model.distances(after)
-  expect targets.all(id => distances[id] is none)
+  percent_needed = each(0, 10, 30)
+  marks = after.snapshot.references.map(_ => rng.below(100) < percent_needed)
+  match fewest_cuts(Trace(after), targets, model.marked(marks)) {
+    :cut(ids) => {
+      after.cuts.extend(ids)
+      distances = model.distances(after)
+      expect targets.all(id => distances[id] is none)
+    }
+    :pinned(object) => {
+      after.cuts.add_all(model.marked(marks.map(is_needed => not is_needed)))
+      expect targets.has(object) and model.distances(after)[object] is not none
+    }
+  }
 }

@@ -16,7 +16,7 @@ header {
 
 hgroup { flex: 1 1 18rem; min-width: 0; }
 h2 { margin: 0; font-size: 1.45rem; letter-spacing: -0.015em; overflow-wrap: anywhere; }
-p { margin: 0.125rem 0 0; color: var(--muted-foreground); }
+p { margin: 0.125rem 0 0; color: var(--muted-foreground); overflow-wrap: anywhere; }
 
 .name { color: var(--primary-text); }
 .is-root { color: var(--root); }

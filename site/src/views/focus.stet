@@ -1,6 +1,7 @@
 // The panel that answers the page's question for the centered object or type.
 import icons { Icon }
 import ../facts { ObjectFacts, object_facts }
+import ../heap/plan { Plan, fewest_cuts }
 import ../kinds { KindFacts, kind_facts }
 import ../session
 import ./chain { Chain }
@@ -15,7 +16,7 @@ pub view Focus() {
     :kind(kind) => :kind(kind_facts(session.experiment, kind))
   }
 
-  live needed_cuts = session.centered.cuts_to_free(session.experiment.now.trace)
+  live plan = session.centered.cuts_to_free(session.experiment.now.trace, session.needed)
 
   is_kind = @centered is :kind(_)
 
@@ -37,19 +38,19 @@ pub view Focus() {
       }
       <hgroup aria-live="polite">
         match @centered {
-          :object(object) => <Verdict object={object} routes={@needed_cuts.size}/>
-          :kind(kind) => <KindVerdict kind={kind}/>
+          :object(object) => <Verdict object={object} plan={@plan}/>
+          :kind(kind) => <KindVerdict kind={kind} plan={@plan}/>
         }
       </hgroup>
-      if not @needed_cuts.is_empty() {
+      if @plan is :cut(ids) and not ids.is_empty() {
         <button
           class="primary"
           data-tip="Makes the fewest cuts that free {if is_kind { "every member that isn’t a root" } else { "it" }}."
-          on.click={session.cut_all(@needed_cuts)}
+          on.click={session.cut_all(@plan.cuts())}
         >
           <Icon name={icons.scissors}/>
           "Free {if is_kind { "them all" } else { "it" }} "
-          "with {@needed_cuts.size.with_noun("cut", "cuts")}"
+          "with {ids.size.with_noun("cut", "cuts")}"
         </button>
       }
     </header>
@@ -68,8 +69,15 @@ pub view Focus() {
   </section>
 }
 
-// By Menger's theorem, it takes as many cuts as there are `routes` that share no reference.
-view Verdict(object: ObjectFacts, routes: Int) {
+view Verdict(object: ObjectFacts, plan: Plan) {
+  // By Menger's theorem, with no marks it takes as many cuts as there are routes that share no
+  // reference.
+  live routes = if session.needed.is_empty() {
+    plan.cuts().size
+  } else {
+    fewest_cuts(session.experiment.now.trace, [object.id], Set()).cuts().size
+  }
+
   match object.fate {
     :alive if object.is_root => {
       <h2><span class="name is-root">{object.name}</span>" is a root"</h2>
@@ -77,11 +85,17 @@ view Verdict(object: ObjectFacts, routes: Int) {
     }
     :alive => {
       <h2>"Why is "<span class="name">{object.name}</span>" still alive?"</h2>
-      if routes == 1 {
+      if plan is :pinned(_) {
+        <p>"Needed references alone hold it from a root, so no other cuts can free it."</p>
+      } else if @routes == 1 and plan.cuts().size > 1 {
+        <p>
+          "A root holds it through the chain below, and it takes several cuts to spare what’s needed."
+        </p>
+      } else if @routes == 1 {
         <p>"A root holds it through the chain below, and the right cut would free it."</p>
       } else {
         <p>
-          "{routes.with_commas()} separate routes lead to it from the roots, so no single cut frees it."
+          "{@routes.with_commas()} separate routes lead to it from the roots, so no single cut frees it."
         </p>
       }
     }
@@ -96,7 +110,7 @@ view Verdict(object: ObjectFacts, routes: Int) {
   }
 }
 
-view KindVerdict(kind: KindFacts) {
+view KindVerdict(kind: KindFacts, plan: Plan) {
   match kind.fate() {
     :alive => {
       <h2>"Why are "<span class="name">{kind.title}</span>" objects still alive?"</h2>
@@ -106,6 +120,12 @@ view KindVerdict(kind: KindFacts) {
           " {kind.roots.with_noun("member is a root", "members are roots")} and will stay."
         }
       </p>
+      if plan is :pinned(id) {
+        <p>
+          "Needed references alone hold {session.experiment.snapshot.objects[id].name} from a root, "
+          "so no other cuts can free them all."
+        </p>
+      }
     }
     :freed => {
       <h2>"No "<span class="name is-freed">{kind.title}</span>" objects would be left"</h2>

@@ -9,9 +9,9 @@ spec fn dead_endings(after: Heap, endings: [Int], end: Int) -> Int {
 }
 
 // Whatever is cut, no more routes end among the dead than there are cuts.
-spec fn are_endings_cut(heap: Heap, endings: [Int], done: Int) -> Bool {
+spec fn are_endings_cut(heap: Heap, needed: Set<ReferenceId>, endings: [Int], done: Int) -> Bool {
   endings.size == heap.snapshot.objects.size and every after: Heap {
-    if heap.can_become(after) {
+    if heap.spares(after, needed) {
       dead_endings(after, endings, endings.size) <= heap.further_cuts(after, done)
     }
   }
@@ -42,27 +42,31 @@ proof fn one_ending_changes(
   }
 }
 
-// A reference only takes a route from the living to the dead if it's been cut.
+// A reference only takes a route from the living to the dead if it's been cut, and then it
+// isn't needed, so it takes no more than one.
 proof fn one_more_used(
   heap: Heap,
+  needed: Set<ReferenceId>,
   id: ReferenceId,
+  routes: Int,
   earlier: [Int],
   halfway: [Int],
   endings: [Int],
 ) {
-  require heap.holds(id) and are_endings_cut(heap, earlier, id)
-  require differs_by(earlier, halfway, heap.snapshot.references[id].from, -1)
-  require differs_by(halfway, endings, heap.snapshot.references[id].to, 1)
-  claim are_endings_cut(heap, endings, id + 1)
+  require heap.holds(id) and are_endings_cut(heap, needed, earlier, id)
+  require routes >= 0 and (routes <= 1 or needed.has(id))
+  require differs_by(earlier, halfway, heap.snapshot.references[id].from, -routes)
+  require differs_by(halfway, endings, heap.snapshot.references[id].to, routes)
+  claim are_endings_cut(heap, needed, endings, id + 1)
 
   reference = heap.snapshot.references[id]
   prove every after: Heap {
-    if heap.can_become(after) {
+    if heap.spares(after, needed) {
       dead_endings(after, endings, endings.size) <= heap.further_cuts(after, id + 1)
     }
   } by {
-    one_ending_changes(after, earlier, halfway, reference.from, -1, endings.size)
-    one_ending_changes(after, halfway, endings, reference.to, 1, endings.size)
+    one_ending_changes(after, earlier, halfway, reference.from, -routes, endings.size)
+    one_ending_changes(after, halfway, endings, reference.to, routes, endings.size)
     if after.holds(id) { held_is_alive(after, id, nothing) }
   }
 }
@@ -70,13 +74,14 @@ proof fn one_more_used(
 // Once the objects are freed, at least `routes` end at the dead among the first `end` objects.
 spec fn are_among_dead_endings(
   heap: Heap,
+  needed: Set<ReferenceId>,
   endings: [Int],
   objects: [ObjectId],
   routes: Int,
   end: Int,
 ) -> Bool {
   every after: Heap {
-    if heap.can_become(after) and after.keeps_only_roots(objects) {
+    if heap.spares(after, needed) and after.keeps_only_roots(objects) {
       routes <= dead_endings(after, endings, end)
     }
   }
