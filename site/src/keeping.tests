@@ -1,5 +1,5 @@
-// Nothing that someone has typed or cut is lost, unless she asks for that. This mixes the steps
-// that make something with all those that move on, and looks for her work after each.
+// Nothing that someone has typed, cut or marked is lost, unless she asks for that. This mixes the
+// steps that make something with all those that move on, and looks for her work after each.
 import random
 import test_tabs { BrowserTab, css }
 import ./driver { choose, open_pasted }
@@ -8,27 +8,31 @@ with test_tabs
 
 const field = "Objects and references"
 const own = "Your snapshot"
-const listing = "app 1 root\na 2\nb 4\nc 8\nd 16\napp -> a\napp -> b\napp -> c\napp -> d"
 
-type Step = cut | write | explore | drop_file | open_sample | open_own | reload
+const listing: Text =
+  "app 1 root" + List.filled_by(6, at => "\no{at} {2 << at}\napp -> o{at}").join("")
 
-// `cuts` has the objects that are cut off, under each snapshot's title.
+type Step = cut | mark | write | explore | drop_file | open_sample | open_own | reload
+
+// `cuts` and `marks` have their references' targets, under each snapshot's title.
 type Work {
   title: Text = own,
   explored: Text = listing,
   draft: Text = listing,
   cuts: Map<Text, List<Text>> = Map(),
+  marks: Map<Text, List<Text>> = Map(),
 }
 
-test "text and cuts outlast whatever else is done" {
+test "text, cuts and marks outlast whatever else is done" {
   set_time_limit(5m)
   var rng = random.new(each(1..=3)), steps: List<Step> = Step.all[..] + Step.all, work = Work {}
   rng.shuffle(edit steps)
   tab = open_pasted(listing)
   tab.add_file("other.txt", "text/plain", "other 8 root".bytes)
-  for step in [Step.cut] + steps {
+  for step in [Step.cut, :mark] + steps {
     work.take_step(tab, step)
     expect cut_off(tab) == (work.cuts.get(work.title) else [])
+    expect tab.texts(css(".needed .ends span")) == (work.marks.get(work.title) else [])
     tab.click("Edit your own")
     expect tab.value(field) == work.draft
     tab.click("Close")
@@ -43,6 +47,10 @@ fn Work.take_step(edit self, tab: BrowserTab, step: Step) {
       @cuts.get_or_insert(@title, []).push(tab.texts(css(".suggestions .ends span"))[0])
       tab.click(css(".suggestions li:first-child .cutter"))
     }
+    :mark => {
+      @marks.get_or_insert(@title, []).push(tab.texts(css(".suggestions .ends span"))[0])
+      tab.click(css(".suggestions li:first-child .marker"))
+    }
     :write => {
       @draft.add("\n# more")
       tab.click("Edit your own")
@@ -51,10 +59,16 @@ fn Work.take_step(edit self, tab: BrowserTab, step: Step) {
     }
     :explore => {
       tab.click("Edit your own")
-      drops_cuts = @draft != @explored and @cuts.has(own)
-      expect tab.is_visible("Exploring this will drop the cuts in your snapshot.") == drops_cuts
+      var dropped = List<Text>()
+      if @draft != @explored {
+        if @cuts.swap_remove(own) is not none { dropped.push("cuts") }
+        if @marks.swap_remove(own) is not none { dropped.push("marks") }
+      }
+
+      warning = "Exploring this will drop the {dropped.join(" and ")} in your snapshot."
+      expect tab.texts(css(".editor p[role=status]")).join("")
+        == if dropped.is_empty() { "" } else { warning }
       tab.click("Explore")
-      if drops_cuts { _ = @cuts.swap_remove(own) }
       (@title, @explored) = (own, @draft)
     }
     :drop_file => {

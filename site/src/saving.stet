@@ -6,7 +6,7 @@ import ./source { Source }
 import ./subject { Subject }
 import ./views/editor
 
-// The cuts are saved in one value with their snapshot, so they can't be applied to another.
+// Cuts and marks are saved in one value with their snapshot, so they can't be applied to another.
 // `centered` is an object, and only counts if there's no `centered_kind`.
 data Saved {
   origin: Source = :sample(:gallery),
@@ -15,6 +15,7 @@ data Saved {
   centered: Size = 0,
   other_cuts: List<(Source, List<Size>)> = [],
   centered_kind: Text? = none,
+  marks: List<(Source, List<Size>)> = [],
 }
 
 Saved is Json
@@ -27,20 +28,23 @@ live draft_slot = storage.slot<Text>("draft", "", area: :session)
 var has_resumed = false
 
 task keep_saved {
-  restart on session.times_opened, session.cuts, session.centered, editor.draft
+  restart on session.times_opened, session.cuts, session.needed, session.centered, editor.draft
 
   if not @has_resumed {
     @has_resumed = true
     editor.resume(@draft_slot.value)
     saved = @slot.found else return
     cuts = Map.of(saved.other_cuts + [(saved.origin, saved.cuts)], entry => entry)
+    marks = Map.of(saved.marks, entry => entry)
     centered: Subject = if saved.centered_kind is some(kind) {
       :kind(kind)
     } else {
       :object(saved.centered)
     }
 
-    if not session.resume(saved.origin, saved.pasted, cuts, centered) { editor.show_problems() }
+    if not session.resume(saved.origin, saved.pasted, cuts, marks, centered) {
+      editor.show_problems()
+    }
   } else {
     @draft_slot.set("")  // The session has first call on the room.
     @slot.set(Saved {
@@ -50,6 +54,7 @@ task keep_saved {
       centered: if session.centered is :object(id) { id } else { 0 },
       centered_kind: if session.centered is :kind(kind) { kind } else { none },
       other_cuts: session.other_cuts.map((origin, ids) => (origin, ids)),
+      marks: session.marks.map((origin, ids) => (origin, ids)),
     })
 
     if editor.draft != session.pasted { @draft_slot.set(editor.draft) }

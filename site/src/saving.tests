@@ -1,5 +1,6 @@
 import test_tabs { css, open_tab, role }
-import ./driver { choose, control, freed, heading, open_pasted }
+import ./driver { center_type, choose, control, freed, heading, listed, open_pasted, open_views }
+import ./leaks
 
 with test_tabs
 
@@ -38,6 +39,36 @@ test "a session that was saved before types could be centered still opens" {
   expect heading(tab) == "c would be freed" and freed(tab) == "4 B"
 }
 
+test "a session that was saved before there were marks still opens" {
+  tab = open_tab("/")
+  tab.store(
+    :session,
+    "session",
+    `{"origin":"pasted","pasted":"a 1 root\nb 2 Leak\na -> b","cuts":[0],"centered":0,"other_cuts":[],"centered_kind":"Leak"}`,
+  )
+  tab.reload()
+  expect heading(tab) == "No Leak objects would be left" and listed(tab, ".needed") == []
+}
+
+test "a mark outlasts a reload and another snapshot, but not an edit" {
+  set_time_limit(120s)
+  tab = open_views()
+  tab.click(control(".suggestions", "Mark app → cache as needed"))
+  tab.reload()
+  choose(tab, "Stock ticker")
+  expect listed(tab, ".needed") == []
+  choose(tab, "Your snapshot")
+  center_type(tab, "View")
+  expect listed(tab, ".needed") == ["app → cache"] and tab.is_visible("Free them all with 3 cuts")
+  tab.click("Edit your own")
+  tab.type("Objects and references", leaks.views + "\nextra 1")
+  expect tab.is_visible("Exploring this will drop the marks in your snapshot.")
+  tab.click("Explore")
+  expect listed(tab, ".needed") == []
+  tab.reload()
+  expect listed(tab, ".needed") == [] and tab.count(control(".tables", "Center extra")) == 1
+}
+
 test "a reload keeps what's been typed and not yet explored" {
   set_time_limit(120s)
   tab = open_pasted("half typed")
@@ -70,6 +101,7 @@ test "two tabs keep separate experiments" {
 test "saved ids that don't fit their snapshot are dropped" {
   saved = each(
     Saved { cuts: [900], centered: 900 },
+    Saved { marks: [(:sample(:gallery), [900])], centered: 900 },
     Saved { centered_kind: "lightbox" },
     Saved { origin: :pasted, pasted: "no snapshot", cuts: [2], centered: 1 },
   )
@@ -77,6 +109,7 @@ test "saved ids that don't fit their snapshot are dropped" {
   tab.store(:session, "session", json.encode(saved))
   tab.reload()
   expect heading(tab) == "Why is lightbox still alive?" and not tab.is_visible("Restore all")
+  expect tab.texts(css(".outcome h2")) == ["Would be freed", "Biggest single cuts"]
 }
 
 test "a saved snapshot that this version refuses is shown with its mistake, however it's opened" {

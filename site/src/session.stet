@@ -67,6 +67,8 @@ pub fn has_cuts(source: Source) -> Bool {
   if source == @origin { not @cuts.is_empty() } else { @other_cuts.has(source) }
 }
 
+pub fn has_marks(source: Source) -> Bool { @marks.get(source) is some(ids) and not ids.is_empty() }
+
 // Returns false, and changes nothing, if the text has a mistake.
 pub fn open_text(text: Text) -> Bool {
   :accepted(snapshot) = read_snapshot(text) else return false
@@ -87,10 +89,12 @@ pub fn resume(
   from: Source,
   text: Text,
   saved_cuts: Map<Source, List<ReferenceId>>,
+  saved_marks: Map<Source, List<ReferenceId>>,
   subject: Subject,
 ) -> Bool {
   @pasted = text
   @other_cuts = saved_cuts.filter((_, ids) => not ids.is_empty())
+  @marks = saved_marks
   if not switch_to(from) { return false }
   if subject.is_in(@uncut.snapshot) { @centered = subject }
   true
@@ -109,6 +113,7 @@ fn open(from: Source, snapshot: Frozen<Snapshot>) {
   // They may have been saved by another version of the page, so those that don't fit are dropped.
   kept = @other_cuts.swap_remove(from) else []
   @cuts = Set.of(kept.filter(id => id < snapshot.references.size))
+  if edit @marks.get(from) is some(ids) { ids.retain(id => id < snapshot.references.size) }
 }
 
 pub fn aim_at(target: Cuttable?) { @aimed_at = target }

@@ -28,7 +28,18 @@ live problems: List<Problem> = if @was_refused and read_snapshot(@draft) is :ref
   []
 }
 
-live would_drop_cuts = @draft != session.pasted and session.has_cuts(:pasted)
+table work_title(has_cuts: Bool, has_marks: Bool) -> Text? {
+  true  | true  => "cuts and marks"
+  true  | false => "cuts"
+  false | true  => "marks"
+  false | false => none
+}
+
+live would_drop: Text? = if @draft == session.pasted {
+  none
+} else {
+  work_title(session.has_cuts(:pasted), session.has_marks(:pasted))
+}
 
 pub fn show_editor() {
   if @draft.is_blank() { @draft = session.pasted }
@@ -63,7 +74,7 @@ fn use_file() {
   // The field draws a lone CR as the end of a line, so it has to be read as one.
   @draft = text.replace("\r\n", "\n").replace("\r", "\n")
   @loaded_text = @draft
-  if @is_open and not @would_drop_cuts { explore() }
+  if @is_open and @would_drop is none { explore() }
 }
 
 pub view Editor() {
@@ -83,8 +94,8 @@ pub view Editor() {
       <Format/>
     </div>
     <Problems/>
-    if @would_drop_cuts {
-      <p role="status">"Exploring this will drop the cuts in your snapshot."</p>
+    if @would_drop is some(work) {
+      <p role="status">"Exploring this will drop the {work} in your snapshot."</p>
     }
     <FileQuestion/>
     <footer>

@@ -106,18 +106,20 @@ test "a file doesn't replace what's been typed without asking" {
   expect heading(tab) == "app is a root"
 }
 
-test "a second file doesn't drop the first one's cuts without saying so" {
+test "a second file doesn't drop the first one's cuts or marks without saying so" {
   set_time_limit(120s)
   tab = open_tab("/")
   tab.add_file("first.txt", "text/plain", "app 1 root\ncache 20\napp -> cache".bytes)
   tab.add_file("second.txt", "text/plain", "app 8 root".bytes)
   tab.click("Paste your own")
   tab.drop_files(field, ["first.txt"])
-  tab.click("Free it with 1 cut")
+  (button, work, bytes) =
+    each(("Free it with 1 cut", "cuts", "20 B"), ("Mark app → cache as needed", "marks", "0 B"))
+  tab.click(button)
   tab.click("Edit your own")
   tab.drop_files(field, ["second.txt"])
-  expect tab.is_visible("Exploring this will drop the cuts in your snapshot.")
-  expect tab.value(field) == "app 8 root" and freed(tab) == "20 B"
+  expect tab.is_visible("Exploring this will drop the {work} in your snapshot.")
+  expect tab.value(field) == "app 8 root" and freed(tab) == bytes
 }
 
 test "a file's lines are the ones that the editor shows, however they end" {
