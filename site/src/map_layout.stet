@@ -112,6 +112,33 @@ pub fn MapLayout.strips(self, experiment: Experiment, marked: Selection) -> List
   strips.filter(strip => strip.bytes > 0)
 }
 
+// The objects in a freed or garbage zone that no block covers. They fill the rest of its top row.
+pub fn MapLayout.rest_of(self, experiment: Experiment, zone: Zone) -> Strip? {
+  if zone.fate is :alive { return none }
+  tops = @blocks.filter(block => block.row == 0 and experiment.fate(block.object) == zone.fate)
+  covered_bytes = tops.sum(block => block.bytes)
+  if covered_bytes == zone.bytes { return none }
+
+  var is_covered = List.filled(experiment.snapshot.objects.size, false)
+  for block in tops { is_covered[block.object] = true }
+
+  // In this order, an owner comes before all that it retained.
+  for object in experiment.before.trace.order {
+    if experiment.before.owners[object] is some(owner) and is_covered[owner] {
+      is_covered[object] = true
+    }
+  }
+
+  var rest = Strip { start: zone.start + covered_bytes }
+  for id, object in experiment.snapshot.objects {
+    if is_covered[id] or experiment.fate(id) != zone.fate { continue }
+    rest.bytes += object.bytes
+    rest.objects += 1
+  }
+
+  rest
+}
+
 // Freed objects keep the shape that they had before the cuts, since all that one retained is freed
 // with it.
 fn owner_of(experiment: Experiment, object: ObjectId) -> ObjectId? {

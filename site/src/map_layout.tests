@@ -62,3 +62,31 @@ test "marked blocks and strips cover just a type's bytes, and nothing in a row o
     }
   }
 }
+
+test "a dead zone's strip has just what no block retained, and fills the rest of the zone" (
+  seed: u64,
+) {
+  var text = "o0 1 root\n", rng = random.new(seed)
+  for id in 1..30 {
+    text.add("o{id} {if rng.below(6) == 0 { 2000 } else { rng.below(3) }}\n")
+    text.add("o{rng.below(id)} -> o{id} {if rng.below(12) == 0 { "weak" } else { "" }}\n")
+    if id % 4 == 0 { text.add("o{rng.below(30)} -> o{id}\n") }
+  }
+
+  cut = experiment_on(text).with_cuts(List.filled_by(6, _ => Size(rng.below(30))))
+  map = whole_map(cut)
+  covered = map.blocks.flat_map(block => {
+    cut.snapshot.object_ids().filter(id => {
+      cut.fate(block.object) is not :alive
+        and model.retains(cut.before.trace.heap, block.object, id)
+    })
+  })
+
+  for zone in map.zones {
+    left = cut.snapshot.object_ids().filter(id => cut.fate(id) == zone.fate and not covered.has(id))
+    bytes = model.bytes_where(cut.now.trace.heap, id => left.has(Size(id)))
+    strip = Strip { start: zone.start + zone.bytes - bytes, bytes, objects: left.size }
+    expect map.rest_of(cut, zone)
+      == if zone.fate is :alive or bytes == 0 { none } else { some(strip) }
+  }
+}

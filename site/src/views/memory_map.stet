@@ -40,6 +40,10 @@ pub view MemoryMap() {
   live staked_strips =
     session.all_at_stake.map(marked => @map.strips(session.experiment, marked)) else []
 
+  live rests = @map.zones.filter_map(zone => {
+    @map.rest_of(session.experiment, zone).map(strip => (zone.fate, strip))
+  })
+
   // A type has a spare row for strips, so that a preview doesn't change the map's height.
   live rows = (@map.blocks.map(block => block.row).max() else 0)
     + if @retained is none { 2 } else { 3 }
@@ -49,8 +53,7 @@ pub view MemoryMap() {
       <hgroup>
         <h2 class="caption">"Where the memory is"</h2>
         <p>
-          "A block is as wide as what it retains. Very thin or deep ones are left out"
-          if @retained is none { "." } else { ", or merged if this type retains them." }
+          "A block is as wide as what it retains. Very thin or deep ones are left out, or merged into strips."
         </p>
       </hgroup>
       <div class="segmented" role="group" aria-label="Zoom">
@@ -76,6 +79,7 @@ pub view MemoryMap() {
           {words}
         </div>
       }
+      for (fate, strip) in @rests key fate { <Rest strip={strip} fate={fate} whole={@map.bytes}/> }
       for block in @map.blocks { <BlockButton block={block} whole={@map.bytes}/> }
       <Strips strips={@retained_strips} whole={@map.bytes} is_at_stake={false}/>
       <Strips strips={@staked_strips} whole={@map.bytes} is_at_stake={true}/>
@@ -126,10 +130,27 @@ view Strips(strips: List<Strip>, whole: Int, is_at_stake: Bool) {
       style.width="{percent(strip.bytes, whole)}%"
       style.top="{(strip.row + 1) * row_pixels}px"
     >
-      if percent(strip.bytes, whole) >= least_labeled_share {
-        <span class="clipped">{strip.objects.with_noun("object", "objects")}</span>
-        <span class="size">{size_text(strip.bytes)}</span>
-      }
+      <StripLabel strip={strip} whole={whole}/>
     </div>
   }
+}
+
+// It may be too narrow for its label, so a tooltip has the figures too.
+view Rest(strip: Strip, fate: Fate, whole: Int) {
+  <div
+    class="block strip is-{fate.name}"
+    style.left="{percent(strip.start, whole)}%"
+    style.width="{percent(strip.bytes, whole)}%"
+    style.top="{row_pixels}px"
+    tabindex="0"
+    data-tip="{strip.objects.with_noun("small object", "small objects")}: {fate.name}, {size_text(strip.bytes)}"
+  >
+    <StripLabel strip={strip} whole={whole}/>
+  </div>
+}
+
+view StripLabel(strip: Strip, whole: Int) {
+  if percent(strip.bytes, whole) < least_labeled_share { return }
+  <span class="clipped">{strip.objects.with_noun("object", "objects")}</span>
+  <span class="size">{size_text(strip.bytes)}</span>
 }

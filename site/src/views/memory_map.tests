@@ -1,5 +1,5 @@
 import test_tabs { css, open_tab, role, wait }
-import ../driver { center_type, control, freed, heading, open_pasted }
+import ../driver { center_type, choose, control, freed, heading, open_pasted }
 import ../leaks
 
 with test_tabs
@@ -115,4 +115,28 @@ test "objects that are too thin for blocks are marked together" {
   expect tab.texts(css(".strip span")) == ["620 objects", "2.9 MB"]
   tab.hover("Cut View → Detached, 310 references")
   expect tab.texts(css(".at-stake span")) == ["310 objects", "2.8 MB"]
+}
+
+test "the ticker's freed rows are one strip, which fills the zone beside the glyphs" {
+  set_time_limit(120s)
+  tab = open_tab("/")
+  choose(tab, "Stock ticker")
+  tab.click("Cut closure → QuoteRow (this), 400 references")
+  tab.click("Cut RowCache → QuoteRow ([]), 400 references")
+  expect tab.texts(css(".block.is-freed .name")) == ["glyphs"]
+  expect tab.texts(css(".strip.is-freed span")) == ["800 objects", "12.9 MB"]
+  zone = tab.bounding_box(css(".zone.is-freed"))
+  glyphs = tab.bounding_box(control(".map", "Center glyphs"))
+  strip = tab.bounding_box(css(".strip.is-freed"))
+  expect strip.y == glyphs.y and (strip.x - glyphs.x - glyphs.width).abs() < 0.1
+  expect (strip.x + strip.width - zone.x - zone.width).abs() < 0.1
+}
+
+test "thin garbage is one strip, whose tooltip has its figures, and which a zoom leaves out" {
+  set_time_limit(120s)
+  tab = open_pasted("app 9000 root\nlost 800\ncrumb 2\nspeck 1")
+  expect tab.attribute(css(".strip.is-garbage"), "data-tip") == "2 small objects: garbage, 3 B"
+  tab.click(control(".map", "Center lost"))
+  tab.click("Zoom to centered")
+  expect tab.texts(css(".zone")) == ["Garbage 800 B"] and tab.count(css(".strip")) == 0
 }
