@@ -17,7 +17,7 @@ main {
 }
 
 /* In one column, the outcome goes straight after the references that are cut. */
-@media (max-width: 1140px) {
+@media (max-width: 1172px) {
   main { grid-template-columns: minmax(0, 1fr); }
   .main-column, .side-column { display: contents; }
   main :global(.about) { order: -3; }

@@ -26,7 +26,9 @@ test "the stock ticker opens at its leaking type, which two bundles free" {
   tab.reload()
   expect freed(tab) == "13.8 MB" and heading(tab) == "No QuoteRow objects would be left"
   tab.click("Help")
-  expect ["Type", "Bundle", "Free them all"].all(term => tab.texts(css(".terms dt")).has(term))
+  expect ["Type", "Bundle", "Free them all", "Needed"].all(
+    term => tab.texts(css(".terms dt")).has(term)
+  )
 }
 
 test "an object is found by its type, and Back returns from it" {
@@ -113,6 +115,11 @@ test "the page fits a narrow screen, even with long names" {
     and not tab.overflows_horizontally(css(".focus"))
   expect tab.is_visible("9 B would be freed")
   tab.click(css(".hub .kind"))
+  expect not tab.overflows_horizontally(css("html"))
+    and not tab.overflows_horizontally(css(".focus"))
+  tab.click(css(".cuts .marker"))
+  tab.click("Restore all")
+  expect tab.has_text(css("#verdict"), "alone hold {name}")
   expect not tab.overflows_horizontally(css("html"))
     and not tab.overflows_horizontally(css(".focus"))
 }

@@ -41,10 +41,17 @@ pub view Help() {
       <dd>
         "Makes the fewest cuts that free every member of the centered type, apart from roots."
       </dd>
+      <dt>"Needed"</dt>
+      <dd>
+        "A reference that your app can’t do without. Press its pin to mark or unmark it, in Your cuts, Biggest single cuts or the References table. "
+        "The page then never chooses or suggests that cut, though you can still make it yourself. "
+        "A mark changes no size, and undo leaves it alone."
+      </dd>
       <dt>"The map"</dt>
       <dd>
         "Each block lies under the nearest object that retains it. What several roots share is in the top row. "
-        "What the centered object or type retains is tinted."
+        "What the centered object or type retains is tinted. "
+        "Freed or garbage objects that no block covers are drawn as one strip."
       </dd>
     </dl>
     <shortcuts.Sheet commands={commands.all}/>

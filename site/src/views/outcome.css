@@ -73,6 +73,6 @@ li.of-kind { grid-template-columns: minmax(0, 1fr) 9.5rem; height: 52px; }
   pointer-events: none;
 }
 
-@media (min-width: 1141px) {
+@media (min-width: 1173px) {
   .tally { display: none; }
 }
