@@ -44,7 +44,7 @@ li {
   margin: 0;
 }
 
-li.of-kind { grid-template-columns: minmax(0, 1fr) 9.5rem; height: 52px; }
+li.of-kind { grid-template-columns: minmax(0, 1fr) 9.75rem; height: 52px; }
 
 .ends {
   display: grid;
