@@ -8,12 +8,18 @@ import ./heap/model { Arrow, Few, Kind, heap_of, object_count }
 
 with test_tabs
 
-type Step = toggle | center | free | restore_all | undo | redo | reload
+type Step = toggle | mark | center | free | restore_all | undo | redo | reload
 
 // What the page should be showing, with the heaps that Undo and Redo lead to.
-type Expected { heap: Heap, centered: Few = 0, past: List<Heap> = [], future: List<Heap> = [] }
+type Expected {
+  heap: Heap,
+  centered: Few = 0,
+  marks: List<ReferenceId> = [],
+  past: List<Heap> = [],
+  future: List<Heap> = [],
+}
 
-test "the page shows the model's figures through cuts, undos and reloads" {
+test "the page shows the model's figures through cuts, marks, undos and reloads" {
   set_time_limit(5m)
   var rng = random.new(each(1..=4))
   var expected = Expected { heap: random_heap(edit rng) }
@@ -21,7 +27,7 @@ test "the page shows the model's figures through cuts, undos and reloads" {
   tab.click(role(:tab, "References"))
 
   var steps: List<Step> =
-    Step.all + [:toggle, :toggle, :toggle, :center, :center, :free, :undo, :redo]
+    Step.all + [:toggle, :toggle, :toggle, :mark, :mark, :center, :center, :free, :undo, :redo]
   rng.shuffle(edit steps)
 
   // A shuffled redo seldom has anything to redo, so each session opens with one that does.
@@ -29,7 +35,8 @@ test "the page shows the model's figures through cuts, undos and reloads" {
     expected.take_step(tab, step, edit rng)
     check_totals(tab, expected.heap)
     check_map_and_table(tab, expected.heap)
-    check_verdict(tab, expected.heap, expected.centered)
+    check_marks(tab, expected.marks)
+    check_verdict(tab, expected.heap, expected.centered, expected.marks)
     check_neighbors(tab, expected.heap, expected.centered)
     check_chain(tab, expected.heap, expected.centered)
   }
@@ -112,17 +119,26 @@ fn Expected.take_step(edit self, tab: BrowserTab, step: Step, edit rng: random.R
         if was_cut { @heap.cuts.keys().filter(it => it != id) } else { @heap.cuts.keys() + [id] }
       )
     }
+    :mark => {
+      // A mark matters most on the centered object's chain.
+      ids = shown_ids(tab, ".chain") + [Size(rng.below(@heap.snapshot.references.size))]
+      id = ids[rng.below(ids.size)]
+      tab.click(css(`.tables .marker[aria-label*="(` + "{id})\"]"))
+      if @marks.find(id) is some(at) { _ = @marks.remove(at) } else { @marks.push(id) }
+    }
     :center => {
       @centered = Few(rng.below(object_count))
       tab.type("Find an object", "o{@centered}")
       expect tab.texts(css("[role=option] small")) == [standing(@heap, @centered)]
       tab.press("enter")
     }
-    :free => if model.fewest_by_trying(@heap, @centered, Set()) is some(fewest) and fewest > 0 {
+    :free => if model.fewest_by_trying(@heap, @centered, Set.of(@marks)) is some(fewest)
+        and fewest > 0 {
       tab.click("Free it with {fewest.with_noun("cut", "cuts")}")
       added = shown_ids(tab, ".cuts").filter(id => not @heap.cuts.has(id))
       @change_cuts(@heap.cuts.keys() + added)
       expect added.size == fewest and model.fate(@heap, @centered) == "freed"
+      expect not added.any(id => @marks.has(id))
     }
     :restore_all => if not @heap.cuts.is_empty() {
       tab.click("Restore all")
@@ -176,12 +192,17 @@ fn check_map_and_table(tab: BrowserTab, now: Heap) {
       == "o{id}: {standing(now, id)}, own size {1 << id} B"
   }
 
-  for panel in [".tables", ".cuts", ".suggestions"] { check_effects(tab, now, panel) }
+  for panel in [".tables", ".cuts", ".needed", ".suggestions"] { check_effects(tab, now, panel) }
   expect shown_ids(tab, ".tables").size == now.snapshot.references.size
   expect shown_ids(tab, ".cuts") == now.cuts.keys()
 }
 
-fn check_verdict(tab: BrowserTab, now: Heap, object: Few) {
+fn check_marks(tab: BrowserTab, marks: [ReferenceId]) {
+  expect shown_ids(tab, ".needed") == marks
+  expect not shown_ids(tab, ".suggestions").any(id => marks.has(id))
+}
+
+fn check_verdict(tab: BrowserTab, now: Heap, object: Few, marks: [ReferenceId]) {
   expect heading(tab) == match model.fate(now, object) {
     "freed" => "o{object} would be freed"
     "garbage" => "o{object} is already garbage"
@@ -190,7 +211,7 @@ fn check_verdict(tab: BrowserTab, now: Heap, object: Few) {
 
   sizes = [some(1 << object), model.retained_size(now, object)].filter_map(it => it)
   expect tab.texts(css(".hub dd")) == sizes.map(bytes => "{bytes} B")
-  fewest = model.fewest_by_trying(now, object, Set()) else 0
+  fewest = model.fewest_by_trying(now, object, Set.of(marks)) else 0
   expect tab.texts(css("#verdict .primary")).join("")
     == if fewest == 0 { "" } else { "Free it with {fewest.with_noun("cut", "cuts")}" }
 }
