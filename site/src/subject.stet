@@ -26,6 +26,14 @@ pub fn Subject.cuts_to_free(self, trace: Trace, needed: Set<ReferenceId>) -> Pla
     }
   }
 
+  // The button is only withheld for one of its own objects, which no other cuts could free.
+  claim if result is :pinned(object) {
+    trace.heap.is_pinned(object, needed) and match self {
+      :object(id) => object == id
+      :kind(kind) => trace.heap.is_member(object, kind)
+    }
+  }
+
   match self {
     :object(id) => fewest_cuts(trace, [id], needed)
     :kind(kind) => fewest_cuts(trace, trace.heap.snapshot.members(kind), needed)

@@ -152,7 +152,12 @@ pub spec fn Heap.keeps_only_roots(self, objects: [ObjectId]) -> Bool {
 
 // Whether it takes at least `count` further cuts to free all these objects, apart from roots, while
 // sparing the needed references.
-pub spec fn Heap.takes_cuts(self, objects: [ObjectId], needed: Set<ReferenceId>, count: Int) -> Bool {
+pub spec fn Heap.takes_cuts(
+  self,
+  objects: [ObjectId],
+  needed: Set<ReferenceId>,
+  count: Int,
+) -> Bool {
   every after: Heap {
     if @spares(after, needed) and after.keeps_only_roots(objects) {
       @further_cuts(after, @snapshot.references.size) >= count

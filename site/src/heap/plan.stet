@@ -95,7 +95,9 @@ fn find_pinned(
   if needed.is_empty() { return none }
   others = links.filter(id => not needed.has(id))
   lost = lost_to(trace, others)
-  targets.first_where(id => not lost.has(id))
+  survivor = try targets.first_where(id => not lost.has(id))
+  proof survivor_is_pinned(trace, others, needed, survivor)
+  survivor
 }
 
 // The live references into a group of objects that has no root. Cutting them frees all its members.

@@ -68,3 +68,51 @@ proof fn closed_group_is_freed(
     }
   }
 }
+
+// Whether `others` has every live reference that isn't needed.
+spec fn has_all_others(trace: Trace, others: [ReferenceId], needed: Set<ReferenceId>) -> Bool {
+  every id in 0..trace.heap.snapshot.references.size {
+    if trace.is_live_reference(id) { needed.has(id) or others.has(id) }
+  }
+}
+
+proof fn needed_chain_stays(
+  trace: Trace,
+  others: [ReferenceId],
+  needed: Set<ReferenceId>,
+  after: Heap,
+  links: [ReferenceId],
+  object: ObjectId,
+) {
+  require has_all_others(trace, others, needed) and trace.heap.spares(after, needed)
+  require trace.heap.is_chain(links, object, nothing) and every id in links { not others.has(id) }
+  decreases links.size
+  claim trace.rank_of(object) >= 0 and after.is_chain(links, object, nothing)
+
+  if links.last() is some(last) {
+    from = after.snapshot.references[last].from
+    needed_chain_stays(trace, others, needed, after, links[..links.size - 1], from)
+  }
+}
+
+proof fn survivor_is_pinned(
+  trace: Trace,
+  others: [ReferenceId],
+  needed: Set<ReferenceId>,
+  object: ObjectId,
+) {
+  require has_all_others(trace, others, needed) and trace.heap.survives(object, others)
+  claim trace.heap.is_pinned(object, needed)
+
+  prove every after: Heap {
+    every chain: Chain {
+      if trace.heap.spares(after, needed)
+          and trace.heap.is_chain(chain.links, object, nothing)
+          and (every id in chain.links { not others.has(id) }) {
+        after.is_alive(object)
+      }
+    }
+  } by {
+    needed_chain_stays(trace, others, needed, after, chain.links, object)
+  }
+}
