@@ -20,6 +20,7 @@ pub fn count_routes(
   // For each object, how many more routes arrive at it than leave it.
   var endings = List.filled(heap.snapshot.objects.size, 0)
   for id, reference in heap.snapshot.references {
+    // Each route so far that ends among the dead has taken a cut of its own.
     invariant are_endings_cut(heap, needed, endings, id)
 
     spec earlier = endings
