@@ -27,6 +27,8 @@ Open one of four made-up leaky apps, or paste a snapshot of your own.
   You see its figures, its members, and the *bundles* of references that hold it and that it holds.
 - **Press a bundle** to cut all its references, as clearing that field in your code would.
 - **Press "Free them all"** to make the fewest cuts that free the centered type's members.
+- **Press a reference's pin** to mark it as *needed*, in "Your cuts", "Biggest single cuts" or the
+  table of references. The page's advice then spares it. Press again to unmark it.
 - **Press ?** for what the words mean, and for the shortcuts.
 
 A snapshot has a line for each object and for each reference, in any order.
@@ -121,6 +123,8 @@ Where SPEC.md is silent, the page does this:
 - "Free it" and "Free them all" take the fewest further cuts among the other references.
 - If uncut needed references alone lead strongly from a root to the centered object, or to any member
   that isn't a root, no other cuts can free it. Then there's no button, and the page says why.
+- A mark protects a reference, and not its objects. The page may still choose a cut nearer to the root
+  that frees them.
 - The number of separate routes in the headline ignores the marks, so the button may take more cuts.
 - "Biggest single cuts" passes over a needed reference, which then hides no cut that lies inside it.
 - A needed reference can still be cut by hand, alone or with its bundle, and says what that would free.
@@ -129,7 +133,7 @@ Where SPEC.md is silent, the page does this:
 
 ## What's proved
 
-These hold for every snapshot and every set of cuts. What "alive", "chain" and "retains" mean is
+These hold for every snapshot, with any cuts and marks. What "alive", "chain" and "retains" mean is
 defined in [heap.stet](site/src/heap/heap.stet).
 
 **The rules**
@@ -145,6 +149,8 @@ defined in [heap.stet](site/src/heap/heap.stet).
   rule 5 (`bundle_facts`, `lost_to`).
 - After the cuts of "Free them all", the only members alive are roots, which is rule 6
   (`Subject.cuts_to_free`).
+- "Biggest single cuts" never has a needed reference (`biggest_cuts`). That's half of rule 7, and the
+  other half is checked on every call.
 
 **The figures that the views are given**
 
@@ -160,9 +166,10 @@ defined in [heap.stet](site/src/heap/heap.stet).
   `holdings_of`).
 - The alive, freed and garbage totals have the right numbers of objects and bytes, and add up to the
   whole snapshot (`Experiment.total`, `totals_add_up`).
-- The cuts of "Free it" free any living object that isn't a root. None of them, or of those of
-  "Free them all", is weak, is cut already or has a dead holder. There are none exactly when there's
-  nothing to free (`fewest_cuts`).
+- The cuts of "Free it" free the object. None of them, or of those of "Free them all", is weak, is cut
+  already or has a dead holder. There are none only when there's nothing to free, or when the object or
+  the member that's named can't be freed without cutting a needed reference (`fewest_cuts`,
+  `Subject.cuts_to_free`).
 - A type has the right numbers of living, root, freed and garbage members, and its living members' own
   bytes. It has a retained size exactly when one is alive (`kind_facts`).
 - Each reference between two types is in one bundle, once, with just those that have the same types,
@@ -170,8 +177,8 @@ defined in [heap.stet](site/src/heap/heap.stet).
   is only tested. A bundle has the right numbers of references and of cuts (`bundle_facts`).
 - The preview of a cut has exactly the objects that it would free (`freed_by`).
 - Each suggested cut frees some bytes, and as many as it says. None has all its objects freed by one
-  above it. One that frees any bytes is only left out for one that frees all its objects, or for four
-  others that each free as many bytes (`biggest_cuts`).
+  above it. One that frees any bytes is only left out if it's needed, for one that frees all its
+  objects, or for four others that each free as many bytes (`biggest_cuts`).
 - Each block on the map has the right size, as has the whole that it's a share of. The whole map has a
   zone of the right size for each state that has any bytes (`whole_map`, `map_inside`,
   `map_of_kind`). Which blocks appear, the strips, and where anything goes, are only tested.
@@ -190,7 +197,10 @@ other claims are about calls that return. None says that a call is quick, or tha
 That "Free it" and "Free them all" make the *fewest* cuts, and so the number of routes in the
 headline. A library finds the cuts, and nothing is proved about its answer. So the page counts a
 separate route for each cut, and panics if it can't. It's proved that no fewer cuts would do when that
-check passes (`count_routes`). That it does pass is only tested.
+check passes, unless one were of a needed reference (`count_routes`).
+
+That neither button cuts a needed reference is checked too, and it's proved that no such cut gets past
+the check (`Subject.cuts_to_free`). That these checks do pass is only tested.
 
 ## What's only tested
 
@@ -202,7 +212,10 @@ check passes (`count_routes`). That it does pass is only tested.
 - **All of the page itself:** that it passes on the right cuts and draws the right figure in the right
   place, and undo, search and saving. Besides the examples, [session.tests](site/src/session.tests)
   plays seven random sessions, and compares the page with a slow model after every step.
-  [keeping.tests](site/src/keeping.tests) plays three more, and checks that no text or cut is lost.
+  [keeping.tests](site/src/keeping.tests) plays three more, and checks that no text, cut or mark is
+  lost.
+- **Rule 8.** The proved functions for sizes and states are never given the marks. That marking leaves
+  the cuts alone is only tested.
 - Rounding sizes for display, the counts under the snapshot's title, the copied report, the order of
   each list, and which of several smallest sets "Free it" and "Free them all" choose.
 - Which bundles each side of a type lists, whether a bundle loops back or has dead holders, and which
@@ -210,7 +223,8 @@ check passes (`count_routes`). That it does pass is only tested.
 
 With 20,000 objects of 300 types and up to 60,000 references, a cut took 0.1 to 0.5 seconds on a small
 test machine. With a type of thousands of members centered, it took 0.3 to 0.8, even for a bundle of
-5,000. That much text took several seconds to appear in the editor.
+5,000. A mark took 0.1 to 0.4 seconds, and a cut with marks in place up to 0.6. That much text took
+several seconds to appear in the editor.
 
 Long lists are slower. Each type in the table and each of the centered type's bundles takes a pass over
 the objects whose shortest chains go through it, so one list of 20,000 that mixes 300 types took up to
