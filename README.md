@@ -136,29 +136,36 @@ Where SPEC.md is silent, the page does this:
 These hold for every snapshot, with any cuts and marks. What "alive", "chain" and "retains" mean is
 defined in [heap.stet](site/src/heap/heap.stet).
 
+The proofs cover the calculations, and two steps around them are only tested. One is reading each line
+of your text: its size, its type, and whether it says `root` or `weak`. A misread line gives wrong
+figures, and [REVIEWS.md](REVIEWS.md) has examples. The other is the page itself, which hands your cuts
+and marks to the calculations and draws their answers.
+
 **The rules**
 
 - An object counts as alive exactly when a chain of strong, uncut references leads to it from a root,
   which covers rules 1 and 3. It counts as freed exactly when it had such a chain and no longer has,
   and as garbage exactly when it never had one (`Experiment.fate`).
 - Every object's retained size is as rule 2 says (`Analysis`).
-- A type retains exactly the living objects that have no chain apart from its members, and each one's
-  bytes count once, which is rule 4 (`retained_by_kind`).
+- A type retains exactly its living members and all that's reachable only through them, with no byte
+  counted twice. That's rule 4 (`retained_by_kind`).
 - A bundle promises exactly the bytes that cutting its references would free, and its preview has
-  exactly those objects. None of them is a root, or is still held strongly by anything alive. That's
+  exactly those objects. None of them is a root, or would still have a strong route from one. That's
   rule 5 (`bundle_facts`, `lost_to`).
 - After the cuts of "Free them all", the only members alive are roots, which is rule 6
   (`Subject.cuts_to_free`).
-- "Biggest single cuts" never has a needed reference (`biggest_cuts`). That's half of rule 7, and the
-  other half is checked on every call.
+- "Biggest single cuts" never lists a needed reference (`biggest_cuts`). That's the proved part of
+  rule 7. For the two "Free" buttons, the rule is checked on every call, and for a reference's tooltip
+  it's only tested. It doesn't cover bundles, which are ranked and described as if nothing were marked,
+  or a cut that undo or redo brings back.
 
-**The figures that the views are given**
+**The figures behind what you see**
 
 - An object has its own name, type and size, and its state and retained size are those after the cuts
   (`object_facts`).
 - A reference has its own ends and label, and is rightly classed as strong, weak, cut, looping back
   or having a dead holder. It promises exactly the bytes that cutting it would free, on top of the
-  cuts so far. One that promises nothing frees no object, and a weak one never promises anything
+  cuts so far. One that "frees nothing" frees no object, and a weak one never promises anything
   (`reference_facts`).
 - A living object's chain is real after the cuts, and none is shorter. A freed object's is a shortest
   one from before the cuts, and garbage has none. The figures along it follow the cuts (`chain_to`).
@@ -166,54 +173,59 @@ defined in [heap.stet](site/src/heap/heap.stet).
   `holdings_of`).
 - The alive, freed and garbage totals have the right numbers of objects and bytes, and add up to the
   whole snapshot (`Experiment.total`, `totals_add_up`).
-- The cuts of "Free it" free the object. None of them, or of those of "Free them all", is weak, is cut
-  already or has a dead holder. There are none only when there's nothing to free, or when the object or
-  the member that's named can't be freed without cutting a needed reference (`fewest_cuts`,
+- The cuts of "Free it" free the object. Neither "Free" button picks a reference that's weak, is cut
+  already or has a dead holder (`fewest_cuts`).
+- A "Free" button has no cuts to offer in just two cases: there's nothing to free, or the object, or one
+  of the type's members, can't be freed without cutting a needed reference (`fewest_cuts`,
   `Subject.cuts_to_free`).
 - A type has the right numbers of living, root, freed and garbage members, and its living members' own
   bytes. It has a retained size exactly when one is alive (`kind_facts`).
-- Each reference between two types is in one bundle, once, with just those that have the same types,
-  label and weakness (`find_bundles`). Working those out for a reference, as when `[17]` becomes `[]`,
-  is only tested. A bundle has the right numbers of references and of cuts (`bundle_facts`).
+- Each reference between two different types is in exactly one bundle, with all that match it and no
+  others (`find_bundles`). What counts as a match, such as `[17]` with `[]`, is only tested. A bundle
+  has the right numbers of references and of cuts (`bundle_facts`).
 - The preview of a cut has exactly the objects that it would free (`freed_by`).
-- Each suggested cut frees some bytes, and as many as it says. None has all its objects freed by one
-  above it. One that frees any bytes is only left out if it's needed, for one that frees all its
-  objects, or for four others that each free as many bytes (`biggest_cuts`).
-- Each block on the map has the right size, as has the whole that it's a share of. The whole map has a
-  zone of the right size for each state that has any bytes (`whole_map`, `map_inside`,
-  `map_of_kind`). Which blocks appear, the strips, and where anything goes, are only tested.
+- Each of the "Biggest single cuts" frees as many bytes as it says, and more than none. None is listed
+  under one that frees all its objects. A cut that frees some bytes is only left out if it's needed, if
+  a listed cut frees all its objects, or if the list is full of cuts that each free at least as much
+  (`biggest_cuts`).
+- Each block on the map stands for the right number of bytes, and so does the map as a whole. Unzoomed,
+  it has an Alive, a Freed and a Garbage zone of the right size, unless that's no bytes (`whole_map`,
+  `map_inside`, `map_of_kind`). Which blocks appear, where they go, and the strips with their figures
+  are only tested.
 
 **From lines to a snapshot**
 
 - Once each line has been read, the snapshot has exactly those objects and references, each between
-  the names given, and as weak or as strong as its line. It's refused for the reasons above, and for
-  no others (`assemble`). Reading a line's words and sizes is only tested.
+  the names given, and as weak or as strong as its line was read to be. It's refused exactly when a line
+  couldn't be read, a name is repeated or unknown, it has no root, or its sizes add up to too much
+  (`assemble`).
 
 Reading a snapshot, analyzing it after any cuts and finding a chain are proved to come to an end. The
 other claims are about calls that return. None says that a call is quick, or that it won't panic.
 
 ## What's checked on every call
 
-That "Free it" and "Free them all" make the *fewest* cuts, and so the number of routes in the
-headline. A library finds the cuts, and nothing is proved about its answer. So the page counts a
-separate route for each cut, and panics if it can't. It's proved that no fewer cuts would do when that
-check passes, unless one were of a needed reference (`count_routes`).
+A library finds the cuts for "Free it" and "Free them all", and nothing is proved about it. So the page
+checks two things about each answer, and panics rather than offer one that fails.
 
-That neither button cuts a needed reference is checked too, and it's proved that no such cut gets past
-the check (`Subject.cuts_to_free`). That these checks do pass is only tested.
+- None of the cuts is of a needed reference (`Subject.cuts_to_free`).
+- No fewer cuts would do, among the references that aren't needed (`count_routes`). The number of
+  routes in the headline gets the same check.
+
+It's proved that an answer which passes has both properties. That the answers do pass is only tested.
 
 ## What's only tested
 
 - **Reading the text into lines, words and sizes.** Generated snapshots are written out with types,
-  labels, quotes, units, comments and odd spaces, and have to read back the same. Lines with anything
-  stuck to a keyword or a unit have to be read in full or refused. The misspelled units and the words
-  such as `not` that it looks for are short English lists. The wording of a mistake and its line
-  number are only tested too.
-- **All of the page itself:** that it passes on the right cuts and draws the right figure in the right
-  place, and undo, search and saving. Besides the examples, [session.tests](site/src/session.tests)
-  plays seven random sessions, and compares the page with a slow model after every step.
-  [keeping.tests](site/src/keeping.tests) plays three more, and checks that no text, cut or mark is
-  lost.
+  labels, quotes, units, comments and odd spaces, and have to read back the same. A keyword or a unit
+  with punctuation stuck to it has to count, or else its line has to be refused. That lets a type such
+  as `Root[]` pass for the keyword. The reader knows misspelled units, and words such as `not`, only
+  from short English lists. The wording of a mistake and its line number are only tested too.
+- **All of the page itself:** that it passes on the right cuts and marks, and draws the right figure in
+  the right place, and undo, search and saving. Besides the examples,
+  [session.tests](site/src/session.tests) plays seven random sessions, and compares the page with a slow
+  model after every step. [keeping.tests](site/src/keeping.tests) plays three more, and checks that no
+  text, cut or mark is lost while there's room to save it.
 - **Rule 8.** The proved functions for sizes and states are never given the marks. That marking leaves
   the cuts alone is only tested.
 - Rounding sizes for display, the counts under the snapshot's title, the copied report, the order of
