@@ -72,3 +72,69 @@ All on the built page, in Chromium, with a throwaway driver and models of its ow
   by scrolling and by Tab, a 360 px screen, and the browser's real storage limit.
 
 Other browsers, a real phone and a screen reader weren't tried.
+
+## 2027-01-08, at 9942d77
+
+One new bug, in the editor. The code hasn't changed since the review above, so its two bugs are still
+open. This review looked at the keyboard, the map, the tables and the report, and found no wrong figure.
+
+### Bug
+
+**3. The editor traps the keyboard, so a pasted snapshot can't be explored without a pointer.**
+
+Press `e`, which the help lists as "Paste or edit a snapshot". Paste these lines, and try to reach
+"Explore" by keyboard.
+
+    app 10 root
+    x 5
+    app -> x
+
+- *Right:* some key leads from the text to the dialog's buttons. Pasting is SPEC.md's way in for a
+  developer's own snapshot, and the page offers a shortcut for it. The field's guide
+  (`stet doc code_view.CodeField`) gives the way out: "After Escape, Tab moves the focus."
+- *Seen:* each Tab adds two spaces to the text, and Shift+Tab leaves the focus where it is. Escape closes
+  the whole dialog, even with Tab straight after it. Opening it again puts the focus back in the text.
+  Ctrl+Enter, Ctrl+M, Ctrl+Tab and F6 don't help, and Shift+Escape closes it too. So "Explore" and "Load
+  a file" are out of reach, and someone who only has a keyboard can open nothing but the samples. The
+  text isn't lost.
+
+### For the owner to decide
+
+Each of these was seen, and may be deliberate.
+
+- **Once it's cut, a weak reference looks like a strong one.** With both `app -> x` and `app -> x weak`,
+  and `x` of 5 MB, cut the weak one. "Your cuts" says that `app → x` is cut, above a suggestion to cut
+  `app → x` for 5.0 MB. The copied report says that cutting `app → x` "would free 0 B", which would
+  mislead whoever reads it.
+- **Long names that start alike can't be told apart.** `com.example.app.ui.LoginActivity@1` and
+  `com.example.app.ui.GalleryActivity@1` are both cut short after `com.example.app`, in "Holds" and in
+  "Biggest single cuts", on a 1,400 px screen. Pointing at a name in the latter brings no tooltip. At
+  375 px, the table of references has room for only three letters of `chart13` under "Held", though it
+  fits at 360.
+- **The editor has no plain way back to the explored text.** Explore a snapshot, edit it, type over it
+  all by mistake and press Escape. The editor now opens with the mistake, even after a reload, and Ctrl+Z
+  does nothing. The text does come back if you empty the field, close it and open it again, but nothing
+  says so.
+- **Marking a suggestion by keyboard loses your place.** The focus goes to the whole panel, and Tab
+  starts again from its top.
+
+### What was tried
+
+All on the released page, in Chromium, with real key, mouse and touch events from a throwaway driver.
+
+- The map, in 954 states of 159 random snapshots, whole and zoomed to a type, with bundles cut and
+  previewed. The tints, the strips' widths and the dead zones' counts matched a brute-force model. No
+  blocks overlapped, and nothing left the map.
+- Every column of the three tables sorted both ways, filters, and a cut that empties the table from its
+  last page. The copied report, the order of cuts through undo and reload, 200 bundles in "Your cuts",
+  and a chain that a cut makes longer.
+- Shortcuts behind each dialog, dropped files and a dropped folder, typing by an input method, a NUL,
+  half a surrogate pair, and names such as `__proto__` and `<img src=x>`.
+- Blocked storage, leaving the page and coming back, a reload straight after a change, and a saved
+  session with its newer fields taken out.
+- Seven shapes of about 20,000 objects: an LRU cache, a deque, a skip list, React's fibers, a grid, a
+  history with shared values, and 10,000 roots. No step took 2 seconds. With one object holding 150,000,
+  the editor took 5 seconds to open, and the rest under 2.
+- Widths from 320 to 430 px for the table of references, and the editor on a phone held sideways.
+
+Other browsers, a real phone and a screen reader still haven't been tried.
