@@ -1,5 +1,6 @@
 import ./writer { written_snapshot }
 import ../heap/model { Arrow, Few, heap_of }
+import ../leaks { experiment_on }
 
 fn problem_lines(text: Str) -> List<Size?> {
   :refused(problems) = read_snapshot(text) else return []
@@ -49,4 +50,40 @@ test "one bad line anywhere refuses the whole snapshot, and is pointed out" (see
   at = place % (written.size + 1)
   written.insert(at, bad)
   expect problem_lines(written.join("\n")) == [at + 1]
+}
+
+fn with_type(ending: Str) -> Text {
+  "app 10 root\nlist 24 {ending}\nphoto 5MB\napp -> list\nlist -> photo"
+}
+
+fn with_label(ending: Str) -> Text { "app 10 root\nphoto 5MB\napp -> photo {ending}" }
+
+test "a type such as Root[] is refused, and so is a label such as weak[]" {
+  for kind in ["Root[]", "[]Root", "Root()", "[root", "(root]"] {
+    expect problem_lines(with_type(kind)) == [2]
+  }
+
+  for label in ["weak[]", "weak()"] { expect problem_lines(with_label(label)) == [3] }
+}
+
+test "Root[] is a type in quotes, or beside the keyword" {
+  (ending, kind, is_root) = each(
+    (`"Root[]"`, "Root[]", false),
+    ("Root[] root", "Root[]", true),
+    ("[root]", "", true),
+    ("(ROOT)", "", true),
+    ("Root", "", true),
+  )
+  start = experiment_on(with_type(ending))
+  expect start.snapshot.objects[1] == Object { name: "list", bytes: 24, kind, is_root }
+  expect start.with_cuts([0]).total(:freed).bytes == if is_root { 0 } else { 5_000_024 }
+}
+
+test "weak[] is a label in quotes" {
+  (ending, label, is_weak) =
+    each((`"weak[]"`, "weak[]", false), ("(weak)", "", true), ("[weak]", "", true))
+  start = experiment_on(with_label(ending))
+  expect start.snapshot.references == [Reference { from: 0, to: 1, label, is_weak }]
+  expect start.now.retained[0] == if is_weak { 10 } else { 5_000_010 }
+  expect start.fate(1) == if is_weak { :garbage } else { :alive }
 }
