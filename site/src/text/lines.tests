@@ -73,6 +73,36 @@ test "a keyword outside quotes is never ignored, whatever is stuck to it" (
   }
 }
 
+// With anything else round it, the word is refused, unless the keyword itself is there too.
+fn check_wrapped(before: Str, after: Str) {
+  is_keyword = [("", ""), ("(", ")"), ("[", "]")].any(pair => pair.0 == before and pair.1 == after)
+  for (start, keyword) in [("a -> b", "weak"), ("a 8", "Root")] {
+    expect is_marked("{start} {before}{keyword}{after}") == if is_keyword { true } else { none }
+  }
+
+  if is_keyword or before.contains("->") or after.contains("->") { return }
+  (kind, label) = ("{before}Root{after}", "{before}weak{after}")
+  expect read_line("a 8 {kind} root")
+    == :object(Object { name: "a", bytes: 8, kind, is_root: true })
+  expect read_line("a -> b {label} weak")
+    == :link(Link { from: "a", to: "b", label, is_weak: true })
+}
+
+test "a keyword counts alone or inside one matching pair, and with no other brackets" {
+  brackets: List<Text> = ["", "(", ")", "[", "]", "<", ">", "\{", "}"]
+  runs = brackets.flat_map(first => brackets.map(second => first + second))
+  for before in runs {
+    for after in runs { check_wrapped(before, after) }
+  }
+}
+
+test "a keyword counts with no other punctuation either" (
+  before: List<Printable>,
+  after: List<Printable>,
+) {
+  check_wrapped(punctuation(before), punctuation(after))
+}
+
 test "a keyword counts with an invisible character anywhere in it" {
   (start, keyword) = each(("a -> b", "weak"), ("a 8", "root"))
   unseen = each("\u{ad}", "\u{200d}", "\u{200e}", "\u{202c}", "\u{fe0f}")
