@@ -68,10 +68,13 @@ Where SPEC.md is silent, the page does this:
 - Two references between the same objects are two routes, and are cut separately.
 - A snapshot is refused whole if a line has a mistake, a name is repeated or unknown, it has no root,
   or it adds up to more than about 9 petabytes. Names are case-sensitive.
-- `root` and `weak` count in any case, and in brackets, but not in quotes. A line that leaves them in
-  doubt is refused, as with `weak;`, `entry(weak)` or `not weak`. So a label such as `weak_ptr` on a
-  strong reference goes in quotes. `isWeak`, `WeakRef` and `weakSelf` are just labels, and without
-  `weak` their reference is strong.
+- `root` and `weak` count in any case, as a word of their own or wholly inside one matching pair of
+  round or square brackets, as in `Root`, `(weak)` or `[root]`. They never count in quotes. So a type
+  that's just `Root` needs quotes, or its object is a root with no type.
+- A line that leaves them in doubt is refused, as with `Root[]`, `[]Root`, `weak()`, `[root`, `((root))`,
+  `weak;`, `entry(weak)` or `not weak`. So such a type or label goes in quotes, as does `weak_ptr`,
+  unless the keyword is there too: `list 24 Root[] root` is a root of the type `Root[]`. `isWeak`,
+  `WeakRef` and `weakSelf` are just labels, and without `weak` their reference is strong.
 - Only a `#` by itself starts a comment. `#old 8 root` is an object called `#old`.
 - Any kind of space separates words, except one of no width, which is dropped.
 - A kB is 1,000 bytes, and a KiB is 1,024. A fraction is rounded to the nearest byte. A comma only
@@ -217,10 +220,11 @@ It's proved that an answer which passes has both properties. That the answers do
 ## What's only tested
 
 - **Reading the text into lines, words and sizes.** Generated snapshots are written out with types,
-  labels, quotes, units, comments and odd spaces, and have to read back the same. A keyword or a unit
-  with punctuation stuck to it has to count, or else its line has to be refused. That lets a type such
-  as `Root[]` pass for the keyword. The reader knows misspelled units, and words such as `not`, only
-  from short English lists. The wording of a mistake and its line number are only tested too.
+  labels, quotes, units, comments and odd spaces, and have to read back the same. A keyword with
+  punctuation stuck to it has to count in one matching pair of brackets, and never otherwise. A unit
+  has to count, or else its line has to be refused. The reader knows misspelled units, and words such
+  as `not`, only from short English lists. The wording of a mistake and its line number are only tested
+  too.
 - **All of the page itself:** that it passes on the right cuts and marks, and draws the right figure in
   the right place, and undo, search and saving. Besides the examples,
   [session.tests](site/src/session.tests) plays seven random sessions, and compares the page with a slow

@@ -15,7 +15,6 @@ type Word { text: Str, is_quoted: Bool = false }
 
 const arrow = "->"
 const spaces = ascii_set(" \t")
-const brackets = ascii_set("()[]")
 const denials: List<Text> = ["not", "no", "non", "never", "false"]
 
 pub fn read_lines(text: Str) -> List<Line> {
@@ -53,7 +52,12 @@ fn Word.spelling(self) -> Text {
 }
 
 fn Word.is_keyword(self, keyword: Str) -> Bool {
-  not @is_quoted and @spelling().trim_chars(brackets) == keyword
+  not @is_quoted and unbracketed(@spelling()) == keyword
+}
+
+// Only one matching pair round the whole word comes off, since Root[] and []Root are types.
+fn unbracketed(word: Str) -> Str {
+  word.strip_prefix("(")?.strip_suffix(")") else word.strip_prefix("[")?.strip_suffix("]") else word
 }
 
 // Whether `wanted` is a whole run of its letters, as "weak" is in "entry(weak)" but not in "tweak".
