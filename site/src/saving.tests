@@ -87,6 +87,22 @@ test "a save that fails is reported, and leaves the last one that didn't" {
   expect freed(tab) == "23.6 MB"
 }
 
+test "text that outgrows the storage leaves the last text that fit" {
+  set_time_limit(5m)
+  typed = "app 10 root\nx 5\napp -> x"
+  tab = open_tab("/")
+  tab.click("Paste your own")
+  tab.type("Objects and references", typed)
+  tab.paste("Objects and references", "\n# {"x".repeat(997)}".repeat(5400))
+  expect tab.has_text(role(:alert), "couldn't be saved")
+  tab.click("Close")
+  tab.click("Free it with 2 cuts")
+  tab.reload()
+  expect freed(tab) == "23.6 MB"
+  tab.click("Paste your own")
+  expect tab.value("Objects and references") == typed
+}
+
 test "two tabs keep separate experiments" {
   set_time_limit(120s)
   first = open_pasted(listing)
