@@ -1,0 +1,128 @@
+// What a reload brings back when the browser's own storage is nearly full. Sizes are in thousands
+// of characters, beside which the rest of a saved session is too small to matter.
+import json
+import random
+import test_tabs { BrowserTab, css, open_tab, role, wait }
+import ./driver { heading }
+
+with test_tabs
+
+const field = "Objects and references"
+const quota = 5 * 1024 * 1024
+const room = 7
+
+// `recenter` goes from the one object to its type, or back.
+type Step = write(size: Int) | explore | recenter | reload
+
+// A text is known by its size. Centering the type makes the session one larger.
+data Work { explored: Int = 2, is_type_centered: Bool = false, draft: Int = 2 }
+
+fn Work.session_size(self) -> Int {
+  @explored + if @is_type_centered { 1 } else { 0 }
+}
+
+// Whether the text fits beside the session, which has a copy of the explored one.
+fn Work.fits(self, draft: Int) -> Bool { draft == @explored or @session_size() + draft <= room }
+
+fn text_of(size: Int) -> Text {
+  "app 1 {"T".repeat(1000)} root\n# {"x".repeat(1000 * (size - 1))}"
+}
+
+// `kept` is what a reload should bring back.
+type Expected { now: Work = Work {}, kept: Work = Work {} }
+
+test "the session comes first for the room, and the editor keeps the last text that fit" {
+  set_time_limit(5m)
+  var rng = random.new(each(1..=3))
+  var steps: List<Step> = [:explore, :explore, :recenter, :recenter, :recenter, :reload]
+  for size in [3, 4, 5, 7, 8] { steps.push(:write(size)) }
+  rng.shuffle(edit steps)
+  play(steps + [:reload])
+}
+
+test "a snapshot that's too large to save leaves the text that was" {
+  set_time_limit(120s)
+  play([:write(3), :write(8), :explore, :recenter, :reload])
+}
+
+test "a snapshot that needs all the room is saved after one that was too large" {
+  set_time_limit(120s)
+  play([:write(3), :write(8), :explore, :write(7), :explore, :reload])
+}
+
+test "text gives up its room to the session, and the page says so" {
+  set_time_limit(120s)
+  play([:write(5), :write(each(5, 8)), :recenter, :reload])
+}
+
+fn play(steps: [Step]) {
+  var expected = Expected {}
+  tab = open_tab("/")
+  tab.store(:session, "filler", "x".repeat(quota - 1000 * room - 500))
+  tab.click("Paste your own")
+  tab.paste(field, text_of(2))
+  tab.click("Explore")
+  for step in steps {
+    expected.take_step(tab, step)
+    wait(1s)  // A notice has to stay.
+    was_lost = expected.save()
+    expect tab.has_text(css("body"), "a reload will lose the editor’s text") == was_lost
+    if was_lost { tab.click(css(".toast button")) }
+    expect (tab.count(role(:alert), showing: "couldn't be saved") > 0)
+      == (expected.now != expected.kept)
+    expect saved_text(tab).size == text_of(expected.kept.draft).size
+  }
+}
+
+fn Expected.take_step(edit self, tab: BrowserTab, step: Step) {
+  match step {
+    :write(size) => {
+      tab.click("Edit your own")
+      tab.press_in(field, "ctrl+a")
+      tab.paste(field, text_of(size))
+      tab.press_in("Close", "enter")
+      @now.draft = size
+    }
+    :explore => {
+      tab.click("Edit your own")
+      tab.press_in("Explore", "enter")
+      if @now.draft != @now.explored { @now = Work { explored: @now.draft, draft: @now.draft } }
+    }
+    :recenter => {
+      tab.click(css(if @now.is_type_centered { ".members .object" } else { ".hub .kind" }))
+      @now.is_type_centered = not @now.is_type_centered
+    }
+    :reload => {
+      tab.reload()
+      @now = @kept
+      expect (heading(tab) != "app is a root") == @now.is_type_centered
+      tab.click("Edit your own")
+      expect tab.value(field) == text_of(@now.draft)
+      tab.click("Close")
+    }
+  }
+}
+
+// Returns true if the session takes the room of a text that was saved.
+fn Expected.save(edit self) -> Bool {
+  was_apart = @kept.draft != @kept.explored
+  if @now.session_size() <= room {
+    @kept = Work { ..@now, draft: if was_apart { @kept.draft } else { @now.explored } }
+  }
+
+  if @kept.fits(@now.draft) { @kept.draft = @now.draft }
+  if @kept.fits(@kept.draft) { return false }
+  @kept.draft = @kept.explored
+  true
+}
+
+// What the editor would have after a reload, which can't be tried without losing what's unsaved.
+fn saved_text(tab: BrowserTab) -> Text {
+  draft = json.decode<Text>(tab.stored(:session, "draft") else `""`)
+  if not draft.is_empty() { return draft }
+  json.decode<Explored>(tab.stored(:session, "session") else panic("nothing is saved")).pasted
+}
+
+data Explored { pasted: Text }
+
+Explored is json.Json
