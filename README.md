@@ -83,7 +83,9 @@ Where SPEC.md is silent, the page does this:
   refused, and `photo 2 M` is two megabytes.
 - The snapshot, the cuts, the marks, the centered object or type and the editor's text outlast a
   reload. Closing the tab loses them, without asking. If they don't fit in the browser's storage, the
-  page says so, and a reload goes back to the last session that did.
+  page says so, and a reload goes back to the last session that did, and to the last text that did.
+- The explored snapshot, with its cuts and marks, comes first for the room. If it takes the room of the
+  editor's saved text, the page says that a reload will lose that text. A save that fails erases nothing.
 - Each snapshot keeps its cuts and marks while another is open. They don't follow their references
   into an edited snapshot: exploring it drops them, and the editor says so first. It asks before a
   file replaces text that was typed or pasted.
@@ -229,7 +231,8 @@ It's proved that an answer which passes has both properties. That the answers do
   the right place, and undo, search and saving. Besides the examples,
   [session.tests](site/src/session.tests) plays seven random sessions, and compares the page with a slow
   model after every step. [keeping.tests](site/src/keeping.tests) plays three more, and checks that no
-  text, cut or mark is lost while there's room to save it.
+  text, cut or mark is lost while there's room to save it. [room.tests](site/src/room.tests) plays three
+  with the browser's storage nearly full, and checks what's kept and what the page says.
 - **Rule 8.** The proved functions for sizes and states are never given the marks. That marking leaves
   the cuts alone is only tested.
 - Rounding sizes for display, the counts under the snapshot's title, the copied report, the order of

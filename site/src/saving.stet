@@ -1,6 +1,7 @@
 // Keeps the session through a reload. Each tab has its own, so two tabs never overwrite each other.
 import json { Json }
 import storage
+import widgets/toasts
 import ./session
 import ./source { Source }
 import ./subject { Subject }
@@ -46,17 +47,36 @@ task keep_saved {
       editor.show_problems()
     }
   } else {
-    @draft_slot.set("")  // The session has first call on the room.
-    @slot.set(Saved {
-      origin: session.origin,
-      pasted: session.pasted,
-      cuts: session.cuts.keys(),
-      centered: if session.centered is :object(id) { id } else { 0 },
-      centered_kind: if session.centered is :kind(kind) { kind } else { none },
-      other_cuts: session.other_cuts.map((origin, ids) => (origin, ids)),
-      marks: session.marks.map((origin, ids) => (origin, ids)),
-    })
+    save()
+  }
+}
 
-    if editor.draft != session.pasted { @draft_slot.set(editor.draft) }
+fn save() {
+  last_draft = Storage.get(:session, "draft")
+  @draft_slot.set("")  // The session has first call on the room.
+  @slot.set(Saved {
+    origin: session.origin,
+    pasted: session.pasted,
+    cuts: session.cuts.keys(),
+    centered: if session.centered is :object(id) { id } else { 0 },
+    centered_kind: if session.centered is :kind(kind) { kind } else { none },
+    other_cuts: session.other_cuts.map((origin, ids) => (origin, ids)),
+    marks: session.marks.map((origin, ids) => (origin, ids)),
+  })
+
+  // A draft that's been explored is saved as part of the session.
+  is_explored = editor.draft == session.pasted
+  if not is_explored { @draft_slot.set(editor.draft) }
+  is_draft_saved = not if is_explored { @slot.has_failed } else { @draft_slot.has_failed }
+  if is_draft_saved { return }
+
+  // This goes round the slot, which would take it for a good save and withdraw its notice.
+  is_put_back = Storage.set(:session, "draft", last_draft)
+  if not is_put_back and not @slot.has_failed {
+    toasts.show(
+      "Your snapshot, cuts and marks need the room, so a reload will lose the editor’s text.",
+      kind: :error,
+      duration: 0s,
+    )
   }
 }
