@@ -139,3 +139,18 @@ test "a saved snapshot that this version refuses is shown with its mistake, howe
   expect tab.texts(css(".problems")).join("").starts_with(mistake)
   expect tab.value("Objects and references") == pasted
 }
+
+test "a saved snapshot that this version refuses costs no other snapshot its cuts" {
+  set_time_limit(120s)
+  tab = open_tab("/")
+  tab.click("Free it with 2 cuts")
+  var saved = json.decode<Saved>(tab.stored(:session, "session") else panic("nothing is saved"))
+  saved.other_cuts = [(saved.origin, saved.cuts)]
+  (saved.origin, saved.pasted, saved.cuts) = (:pasted, "app 10 root\nlist 24 Root[]", [])
+  tab.store(:session, "session", json.encode(saved))
+  for _ in 0..2 {
+    tab.reload()
+    tab.press("escape")
+    expect freed(tab) == "23.6 MB"
+  }
+}
