@@ -1,6 +1,7 @@
 import test_tabs { css, open_tab, role }
 import ./driver { center_type, choose, control, freed, heading, listed, open_pasted, open_views }
 import ./leaks
+import ./samples/samples { Sample }
 
 with test_tabs
 
@@ -152,5 +153,22 @@ test "a saved snapshot that this version refuses costs no other snapshot its cut
     tab.reload()
     tab.press("escape")
     expect freed(tab) == "23.6 MB"
+  }
+}
+
+test "every sample keeps its cuts through reloads, whichever snapshot was open" {
+  set_time_limit(120s)
+  origin: Source = each(:pasted, :sample(:chat))
+  pasted = each(listing, "no snapshot")
+  others = Sample.all.map(sample => Source.sample(sample)).filter(other => other != origin)
+  saved = Saved { origin, pasted, cuts: [0], other_cuts: others.map(other => (other, [0])) }
+  tab = open_tab("/")
+  tab.store(:session, "session", json.encode(saved))
+  tab.reload()
+  tab.reload()
+  tab.press("escape")
+  for sample in Sample.all {
+    choose(tab, sample.title)
+    expect tab.is_visible("Your cuts (1)")
   }
 }
