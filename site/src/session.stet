@@ -95,7 +95,11 @@ pub fn resume(
   @pasted = text
   @other_cuts = saved_cuts.filter((_, ids) => not ids.is_empty())
   @marks = saved_marks
-  if not switch_to(from) { return false }
+  if not switch_to(from) {
+    _ = switch_to(@origin)  // The sample that stays open has saved cuts of its own.
+    return false
+  }
+
   if subject.is_in(@uncut.snapshot) { @centered = subject }
   true
 }
