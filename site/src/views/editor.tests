@@ -134,3 +134,25 @@ test "a file's lines are the ones that the editor shows, however they end" {
   tab.drop_files(field, ["good.txt"])
   expect tab.is_visible("2 objects (1 root), 1 reference (0 weak)")
 }
+
+test "a snapshot is pasted and explored with no pointer" {
+  set_time_limit(120s)
+  text = "app 10 root\nx 5\napp -> x"
+  tab = open_tab("/")
+  tab.press("e")
+  expect tab.is_focused(field)
+  tab.paste(field, text)
+  for (key, stops) in [
+    ("tab", ["Load a file", "Close", "Explore"]),
+    ("shift+tab", ["Close", "Load a file", field]),
+  ] {
+    for stop in stops {
+      tab.press(key)
+      expect tab.is_focused(stop) and tab.value(field) == text
+    }
+  }
+
+  for _ in 0..3 { tab.press("tab") }
+  tab.press("enter")
+  expect heading(tab) == "Why is x still alive?"
+}
