@@ -89,6 +89,7 @@ Where SPEC.md is silent, the page does this:
 - Each snapshot keeps its cuts and marks while another is open. They don't follow their references
   into an edited snapshot: exploring it drops them, and the editor says so first. It asks before a
   file replaces text that was typed or pasted.
+- In the editor, Tab and Shift+Tab move the focus and type nothing. Escape closes it, and keeps the text.
 - "Biggest single cuts" lists up to four, with equal ones in the snapshot's order. It skips a cut if
   one above it frees all its objects.
 

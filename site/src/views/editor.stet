@@ -83,12 +83,14 @@ pub view Editor() {
     <h2>"Paste a snapshot"</h2>
     <div class="body">
       <uploads.DropZone class="drop" on.files={load_file(value)}>
+        // The field would indent at Tab, and its way out is Escape, which closes the dialog.
         <CodeField
           aria-label="Objects and references"
           autofocus
           placeholder={example}
           marks={marks(@draft, @problems)}
           value={edit @draft}
+          on.keydown={if event.key == "Tab" { event.stop_propagation() }}
         />
       </uploads.DropZone>
       <Format/>
