@@ -1,6 +1,7 @@
-import test_tabs { css, open_tab }
+import test_tabs { css, open_tab, role }
 import ../driver {
-  center_type, chain_names, control, figures, freed, heading, listed, open_pasted, open_views,
+  center_type, chain_names, choose, control, figures, freed, heading, listed, open_pasted,
+  open_views,
 }
 import ../leaks
 
@@ -77,6 +78,51 @@ test "the cuts can be copied for a bug report" {
     Cutting these would free 23.6 MB in 10 objects:
     - onResize → lightbox (this)
     - nextSlide → lightbox (self)
+
+    """
+}
+
+test "a cut weak reference is told from its strong twin, on the page and in the report" {
+  set_time_limit(120s)
+  tab = open_pasted("app 10 root\nx 5MB\napp -> x\napp -> x weak")
+  tab.click(role(:tab, "References"))
+  tab.click(css(".holders li:last-child .cutter"))
+  tab.click(css(".cuts .marker"))
+  for panel in [".cuts", ".holders", ".tables", ".needed"] {
+    expect tab.texts(css("{panel} .is-cut .effect")) == ["weak, cut"]
+    expect tab.name_of(css("{panel} .cutter.is-cut")) == "Restore app → x, weak"
+  }
+
+  tab.click(control(".suggestions", "Cut app → x"))
+  tab.click("Copy as text")
+  expect tab.copied() == """
+    Cutting these would free 5.0 MB in 1 object:
+    - app → x, weak
+    - app → x
+
+    """
+}
+
+test "weak comes after a label in the report, and a cut bundle says it too" {
+  set_time_limit(120s)
+  tab = open_tab("/")
+  tab.click(css(".holders .cutter", showing: "lastView"))
+  tab.click("Copy as text")
+  expect tab.copied() == """
+    Cutting these would free 0 B in 0 objects:
+    - analytics → lightbox (lastView), weak
+
+    """
+  choose(tab, "Stock ticker")
+  tab.click(css(".holders .cutter", showing: "target"))
+  for panel in [".cuts", ".holders"] {
+    expect tab.texts(css("{panel} .is-cut .effect")) == ["weak, all cut"]
+  }
+
+  tab.click("Copy as text")
+  expect tab.copied() == """
+    Cutting these would free 0 B in 0 objects:
+    - ResizeObserver → QuoteRow (target), 400 weak references
 
     """
 }
