@@ -113,7 +113,7 @@ fn Expected.take_step(edit self, tab: BrowserTab, step: Step, edit rng: random.R
   match step {
     :toggle => {
       id = Size(rng.below(@heap.snapshot.references.size))
-      tab.click(css(`.tables .cutter[aria-label$="(` + "{id})\"]"))
+      tab.click(css(`.tables .cutter[aria-label*="(` + "{id})\"]"))
       was_cut = @heap.cuts.has(id)
       @change_cuts(
         if was_cut { @heap.cuts.keys().filter(it => it != id) } else { @heap.cuts.keys() + [id] }
@@ -304,7 +304,14 @@ fn shown_bundles(tab: BrowserTab, now: Heap, kind: Str, panel: Str) -> List<List
 }
 
 fn check_effects(tab: BrowserTab, now: Heap, panel: Str) {
-  expect tab.texts(css("{panel} .effect")) == shown_ids(tab, panel).map(id => effect(now, id))
+  ids = shown_ids(tab, panel)
+  expect tab.texts(css("{panel} .effect")) == ids.map(id => effect(now, id))
+
+  // Just the weak ones say so to a screen reader and in a tooltip, and are drawn dashed.
+  weak = ids.filter(id => now.snapshot.references[id].is_weak)
+  for sign in ["[aria-label*=weak]", "[data-tip*=weak]", ".is-weak"] {
+    expect tab.texts(css("{panel} .cutter{sign} .name")) == weak.map(id => "{id}")
+  }
 }
 
 fn effect(now: Heap, id: ReferenceId) -> Text {
@@ -313,6 +320,7 @@ fn effect(now: Heap, id: ReferenceId) -> Text {
     "strong" => "frees nothing"
     "idle" => "dead holder"
     "looped" => "loops back"
+    "cut" if now.snapshot.references[id].is_weak => "weak, cut"
     other => other
   }
 }

@@ -52,6 +52,9 @@ test "a search for any state that the tables show finds just its rows" {
   tab.click(role(:tab, "References"))
   expect ["weak", "cut", "loops back", "dead holder"].map(word => found_by(tab, word))
     == ["app", "app", "shared", "left lost"]
+  _ = found_by(tab, "weak")
+  tab.click(css(".tables .cutter"))
+  expect ["weak", "cut", "weak cut"].map(words => found_by(tab, words)) == ["app", "app app", "app"]
 }
 
 fn found_by(tab: BrowserTab, search: Str) -> Text {
