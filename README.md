@@ -66,6 +66,9 @@ Where SPEC.md is silent, the page does this:
   tooltip too, and there's none if they have no bytes.
 - Retained sizes, chains and savings all take the cuts so far into account.
 - Two references between the same objects are two routes, and are cut separately.
+- A weak reference or bundle says that it's weak wherever it's shown, cut or not, and to a screen reader
+  too. In the copied report, a weak reference's line ends in `, weak`. Once it's cut, the table of
+  references files it under "Cut", and a search for `weak` still finds it.
 - A snapshot is refused whole if a line has a mistake, a name is repeated or unknown, it has no root,
   or it adds up to more than about 9 petabytes. Names are case-sensitive.
 - `root` and `weak` count in any case, as a word of their own or wholly inside one matching pair of
@@ -170,8 +173,9 @@ and marks to the calculations and draws their answers.
 - An object has its own name, type and size, and its state and retained size are those after the cuts
   (`object_facts`).
 - A reference has its own ends and label, and is rightly classed as strong, weak, cut, looping back
-  or having a dead holder. It promises exactly the bytes that cutting it would free, on top of the
-  cuts so far. One that "frees nothing" frees no object, and a weak one never promises anything
+  or having a dead holder. Cut or not, it counts as weak exactly when it is, though the words that say
+  so are only tested. It promises exactly the bytes that cutting it would free, on top of the cuts so
+  far. One that "frees nothing" frees no object, and a weak one never promises anything
   (`reference_facts`).
 - A living object's chain is real after the cuts, and none is shorter. A freed object's is a shortest
   one from before the cuts, and garbage has none. The figures along it follow the cuts (`chain_to`).

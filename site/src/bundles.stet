@@ -146,6 +146,7 @@ pub fn BundleFacts.tally(self) -> Text {
 
 pub fn BundleFacts.effect(self) -> Text {
   match @grip() {
+    :cut if @field.is_weak => "weak, all cut"
     :cut => "all cut"
     :looped if @idle > 0 => "loops back or dead"
     :strong if @cut > 0 => "{effect_text(:strong, @saving)} more"

@@ -27,12 +27,14 @@ pub table Grip | words: Str {
   looped       | "Loops back"
 }
 
-// `saving` is what cutting the reference would free, on top of the cuts that have been made.
+// `saving` is what cutting the reference would free, on top of the cuts that have been made. One
+// that `is_weak` stays so when its grip is `:cut`.
 pub data ReferenceFacts {
   key id: ReferenceId,
   from: ObjectFacts,
   to: ObjectFacts,
   label: Text,
+  is_weak: Bool,
   grip: Grip,
   saving: Int?,
 }
@@ -78,6 +80,7 @@ pub spec fn ReferenceFacts.is_true_of(self, experiment: Experiment) -> Bool {
     and @to.id == reference.to
     and @to.is_true_of(experiment)
     and @label == reference.label
+    and @is_weak == reference.is_weak
     and has_grip(experiment.now.trace.heap, @id, @grip)
     and has_saving(experiment.now.trace.heap, @id, @saving)
 }
@@ -118,6 +121,7 @@ pub fn reference_facts(experiment: Experiment, id: ReferenceId) -> ReferenceFact
     from: object_facts(experiment, reference.from),
     to: object_facts(experiment, reference.to),
     label: reference.label,
+    is_weak: reference.is_weak,
     grip: grip_of(experiment, id),
     saving: if experiment.now.is_last_hold(id) { experiment.now.saving(id) } else { none },
   }
@@ -156,8 +160,14 @@ pub fn chain_to(experiment: Experiment, object: ObjectId) -> List<ReferenceFacts
   links.map(id => reference_facts(experiment, id))
 }
 
-pub fn ReferenceFacts.title(self) -> Text { arrow_text(@from.name, @to.name, @label) }
-pub fn ReferenceFacts.effect(self) -> Text { effect_text(@grip, @saving) }
+pub fn ReferenceFacts.title(self) -> Text {
+  arrow = arrow_text(@from.name, @to.name, @label)
+  if @is_weak { "{arrow}, weak" } else { arrow }
+}
+
+pub fn ReferenceFacts.effect(self) -> Text {
+  if @is_weak and @grip is :cut { "weak, cut" } else { effect_text(@grip, @saving) }
+}
 
 pub fn arrow_text(from: Str, to: Str, label: Str) -> Text {
   if label.is_empty() { "{from} → {to}" } else { "{from} → {to} ({label})" }

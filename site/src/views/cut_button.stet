@@ -10,6 +10,7 @@ pub view CutButton(link: ReferenceFacts) {
     title={link.title()}
     label={link.label}
     grip={link.grip}
+    is_weak={link.is_weak}
     frees={link.saving is not none}
     tip={advice(link, session.needed.has(link.id))}
   >
@@ -23,6 +24,7 @@ pub view BundleButton(bundle: BundleFacts) {
     title={bundle.title()}
     label={bundle.field.label}
     grip={bundle.grip()}
+    is_weak={bundle.field.is_weak}
     frees={bundle.saving is not none}
     tip={bundle_advice(bundle)}
   >
@@ -36,6 +38,7 @@ view Cutter(
   title: Str,
   label: Str,
   grip: Grip,
+  is_weak: Bool,
   frees: Bool,
   tip: Str,
   children: view(),
@@ -44,6 +47,7 @@ view Cutter(
 
   <button
     class="plain cutter is-{grip.name}"
+    class.is-weak={is_weak}
     class.frees={frees}
     class.bundle={target is :bundle(_)}
     aria-label="{if is_cut { "Restore" } else { "Cut" }} {title}"
@@ -79,6 +83,7 @@ fn advice(link: ReferenceFacts, is_needed: Bool) -> Text {
     :strong => "{link.to.name} has another strong route, so it stays alive without this."
     :looped => "{link.to.name} retains {link.from.name}, and a cycle can’t keep itself alive."
     :weak => "A weak reference keeps nothing alive."
+    :cut if link.is_weak => "Restore this weak reference."
     :cut => "Restore this reference."
     :idle => "{link.from.name} isn’t alive, so this keeps nothing alive."
   }
@@ -92,6 +97,7 @@ fn bundle_advice(bundle: BundleFacts) -> Text {
     :looped =>
       "Each of these leads to what retains its holder, and a cycle can’t keep itself alive."
     :weak => "Weak references keep nothing alive."
+    :cut if bundle.field.is_weak => "Restore all of these weak references."
     :cut => "Restore all of these."
     :idle => "None of their holders is alive, so these keep nothing alive."
   }

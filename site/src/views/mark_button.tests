@@ -9,12 +9,12 @@ test "a reference is marked where it's listed, and unmarked there or beside the 
   tab = open_views()
   expect tab.count(css(".needed")) == 0
   tab.click(control(".suggestions", "Cut app → cache"))
-  mark(tab, "cache → v3 ([2])")
+  mark(tab, "cache → v3 ([2]), weak")
   tab.click(control(".suggestions", "Mark app → bus as needed"))
   tab.click(control(".cuts", "Mark app → cache as needed"))
   expect tab.is_visible("Needed (3)")
   expect listed(tab, ".needed") == ["cache → v3", "app → bus", "app → cache"]
-  tab.click(control(".needed", "Unmark cache → v3 ([2]) as needed"))
+  tab.click(control(".needed", "Unmark cache → v3 ([2]), weak as needed"))
   expect listed(tab, ".needed") == ["app → bus", "app → cache"]
   tab.click(control(".tables", "Unmark app → bus as needed"))
   tab.click(control(".cuts", "Unmark app → cache as needed"))
@@ -42,7 +42,7 @@ test "marking changes no figure, and is no step of undo" {
   tab.click(control(".suggestions", "Cut app → cache"))
   tab.click("Undo")
   before = all_figures(tab)
-  for title in ["app → bus", "app → cache", "cache → v4 ([3])"] { mark(tab, title) }
+  for title in ["app → bus", "app → cache", "cache → v4 ([3]), weak"] { mark(tab, title) }
   expect all_figures(tab) == before
   for (button, bytes) in [("Redo", "285 B"), ("Undo", "75 B"), ("Restore all", "0 B")] {
     tab.click(button)

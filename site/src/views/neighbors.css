@@ -59,10 +59,10 @@ li { display: flex; align-items: center; height: 52px; margin: 0; }
 li, path { --wire: var(--input); --line: solid; }
 .in-chain { --wire: var(--primary-text); }
 .is-idle, .is-looped { --wire: color-mix(in srgb, var(--input) 40%, var(--card)); }
-.is-weak { --line: dashed; }
 .is-cut { --wire: var(--cut); --line: dotted; }
-path.is-weak { stroke-dasharray: 5 4; }
+.is-weak { --line: dashed; }
 path.is-cut { stroke-dasharray: 2 4; }
+path.is-weak { stroke-dasharray: 5 4; }
 
 .wire { position: relative; flex: 1 0 1rem; border-top: 2px var(--line) var(--wire); }
 

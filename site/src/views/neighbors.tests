@@ -60,8 +60,9 @@ test "a label that's too long for its button is in the tooltip, for every kind o
 
 test "cutting a weak reference frees nothing" {
   tab = open_tab("/")
-  tab.click(control(".holders", "Cut analytics → lightbox (lastView)"))
+  tab.click(control(".holders", "Cut analytics → lightbox (lastView), weak"))
   expect freed(tab) == "0 B" and tab.is_visible("Free it with 2 cuts")
+  expect tab.count(css(".holders :is(li, path).is-weak.is-cut")) == 2
 }
 
 test "retained sizes follow the cuts" {

@@ -2,7 +2,7 @@
 import fields
 import extra/data_table { DataTable, FilterOption, column }
 import widgets/tabs
-import ../facts { Grip, ObjectFacts, object_facts, reference_facts }
+import ../facts { Grip, ObjectFacts, ReferenceFacts, object_facts, reference_facts }
 import ../heap/experiment { Fate }
 import ../kinds { all_kinds }
 import ../session
@@ -20,8 +20,10 @@ table Listing | title: Str {
 // A table searches and filters by its rows' fields, so they have to say what the cells do.
 type State = root | alive | freed | garbage
 data ObjectRow { object: ObjectFacts, state: State }
+data ReferenceRow { link: ReferenceFacts, weakness: Text }
 
 ObjectRow is fields.Fields
+ReferenceRow is fields.Fields
 
 table state_of(is_root: Bool, fate: Fate) -> State {
   true | _        => :root
@@ -90,29 +92,34 @@ view Objects() {
 }
 
 view References() {
-  live rows = List.filled_by(
-    session.experiment.snapshot.references.size,
-    id => reference_facts(session.experiment, id),
-  )
+  live rows = List.filled_by(session.experiment.snapshot.references.size, id => {
+    link = reference_facts(session.experiment, id)
+    ReferenceRow { weakness: if link.is_weak { "weak" } else { "" }, link }
+  })
+
   live columns = [
-    column("from.name", "Holder"),
-    column("to.name", "Held"),
+    column("link.from.name", "Holder"),
+    column("link.to.name", "Held"),
     column(
-      "grip",
+      "link.grip",
       "Reference",
       options: Grip.all.map(grip => FilterOption { value: grip.name, label: grip.words }),
-      also_shows: ["label"],
+      also_shows: ["link.label", "weakness"],
     ),
-    column("saving", "Would free", searchable: false),
+    column("link.saving", "Would free", searchable: false),
   ]
-  live table = data_table.table(@rows, row => "{row.id}", @columns, default_sort: "-saving")
+  live table =
+    data_table.table(@rows, row => "{row.link.id}", @columns, default_sort: "-link.saving")
 
   <DataTable table={@table} label="All references" empty="This snapshot has no references.">
-    view cell(link, field) {
+    view cell(row, field) {
+      link = row.link
       match field {
-        "from.name" => <Name text={link.from.name} subject={:object(link.from.id)}/>
-        "to.name" => <Name text={link.to.name} subject={:object(link.to.id)}/>
-        "grip" => <div class="reference"><CutButton link={link}/><MarkButton link={link}/></div>
+        "link.from.name" => <Name text={link.from.name} subject={:object(link.from.id)}/>
+        "link.to.name" => <Name text={link.to.name} subject={:object(link.to.id)}/>
+        "link.grip" => <div class="reference">
+          <CutButton link={link}/><MarkButton link={link}/>
+        </div>
         else => "{link.saving.map(size_text) else "–"}"
       }
     }
