@@ -96,6 +96,16 @@ Where SPEC.md is silent, the page does this:
 - "Biggest single cuts" lists up to four, with equal ones in the snapshot's order. It skips a cut if
   one above it frees all its objects.
 
+**Long names**
+
+- An object's or a type's name that doesn't fit keeps its end, as in `…LoginActivity@1`. That goes for
+  the cards, the chain, the members, the finder, the side lists and the tables. The headline and the
+  centered object or type wrap, and are always whole.
+- Pointing at a shortened name shows all of it in a tooltip. Reaching it by Tab, or by the arrow keys in
+  the finder, unfolds it where it is. A finger does neither, but can center it.
+- No shortening suits every name. Two that differ only near their start still look alike until they're
+  shown whole. The map's blocks and a reference's label keep their start, and have a tooltip too.
+
 **Types**
 
 - Types are case-sensitive. Objects without one form the group (no type). A type that's spelled that

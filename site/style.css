@@ -37,6 +37,7 @@ html, body { background: light-dark(#f3f3f8, #0e0e13); }
 
 .name { font-family: var(--font-names); }
 .clipped { min-width: 0; overflow: hidden; text-overflow: ellipsis; white-space: nowrap; }
+[role="tooltip"] { overflow-wrap: anywhere; }
 
 @media (max-width: 600px) {
   .panel { padding: 0.875rem; }

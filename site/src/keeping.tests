@@ -32,23 +32,23 @@ test "text, cuts and marks outlast whatever else is done" {
   for step in [Step.cut, :mark] + steps {
     work.take_step(tab, step)
     expect cut_off(tab) == (work.cuts.get(work.title) else [])
-    expect tab.texts(css(".needed .ends span")) == (work.marks.get(work.title) else [])
+    expect tab.texts(css(".needed .ends > span")) == (work.marks.get(work.title) else [])
     tab.click("Edit your own")
     expect tab.value(field) == work.draft
     tab.click("Close")
   }
 }
 
-fn cut_off(tab: BrowserTab) -> List<Text> { tab.texts(css(".cuts .ends span")) }
+fn cut_off(tab: BrowserTab) -> List<Text> { tab.texts(css(".cuts .ends > span")) }
 
 fn Work.take_step(edit self, tab: BrowserTab, step: Step) {
   match step {
     :cut => {
-      @cuts.get_or_insert(@title, []).push(tab.texts(css(".suggestions .ends span"))[0])
+      @cuts.get_or_insert(@title, []).push(tab.texts(css(".suggestions .ends > span"))[0])
       tab.click(css(".suggestions li:first-child .cutter"))
     }
     :mark => {
-      @marks.get_or_insert(@title, []).push(tab.texts(css(".suggestions .ends span"))[0])
+      @marks.get_or_insert(@title, []).push(tab.texts(css(".suggestions .ends > span"))[0])
       tab.click(css(".suggestions li:first-child .marker"))
     }
     :write => {

@@ -1,4 +1,5 @@
 .finder { display: grid; flex: 0 1 18rem; grid-template-columns: minmax(0, 1fr); }
+.finder :global([role="listbox"]) { grid-template-columns: minmax(0, 1fr); }
 .name, .kind { font-size: 13px; }
 small { white-space: nowrap; }
 

@@ -4,6 +4,7 @@ import ../kinds { kind_facts }
 import ../search { find }
 import ../session
 import ./object_card { kind_standing, standing }
+import ./short_name { ShortName }
 
 // A field that finds a type, or an object by its name or its type, and centers it.
 pub view Finder() {
@@ -29,13 +30,13 @@ pub view Finder() {
         match subject {
           :object(id) => {
             object = object_facts(session.experiment, id)
-            <span class="name clipped">{object.name}</span>
+            <ShortName class="name" text={object.name} data-tip={object.name}/>
             <small class="end">{standing(object)}</small>
           }
           :kind(name) => {
             kind = kind_facts(session.experiment, name)
             <span class="badge">"type"</span>
-            <span class="kind clipped">{kind.title}</span>
+            <ShortName class="kind" text={kind.title} data-tip={kind.title}/>
             <small class="end">{kind_standing(kind)}</small>
           }
         }

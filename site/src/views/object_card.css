@@ -7,7 +7,7 @@
   flex: 0 1 auto;
   min-width: 0;
   max-width: 14rem;
-  height: 42px;
+  min-height: 42px;
   padding: 0 0.625rem;
   border: 1px solid color-mix(in srgb, var(--input) 55%, transparent);
   border-radius: var(--radius);
@@ -25,3 +25,6 @@ small { color: var(--muted-foreground); font-size: 11px; }
 .is-freed { border-color: var(--success-mark); background: var(--freed-soft); color: var(--freed); }
 .is-garbage { border-style: dashed; background: var(--muted); color: var(--muted-foreground); }
 .object:hover { border-color: var(--primary); }
+
+/* An unfolded name may reach over the cards above and below. */
+.object:focus-visible { position: relative; z-index: 1; }

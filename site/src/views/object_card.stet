@@ -3,6 +3,7 @@ import ../facts { ObjectFacts }
 import ../kinds { KindFacts }
 import ../session
 import ../text/sizes { size_text }
+import ./short_name { ShortName }
 
 // A button that centers an object.
 pub view ObjectCard(object: ObjectFacts) {
@@ -11,11 +12,12 @@ pub view ObjectCard(object: ObjectFacts) {
     class.is-root={object.is_root}
     class.is-centered={session.centered == :object(object.id)}
     aria-label="Center {object.name}"
+    data-tip={object.name}
     on.click={session.center(:object(object.id))}
   >
     <span class="title">
       if object.is_root { <Icon name={icons.anchor}/> }
-      <span class="name clipped">{object.name}</span>
+      <ShortName class="name" text={object.name}/>
     </span>
     <small class="clipped">{standing(object)}</small>
   </button>
@@ -29,7 +31,7 @@ pub view KindCard(kind: KindFacts) {
     data-tip="{kind.title}: {kind_standing(kind)}"
     on.click={session.center(:kind(kind.name))}
   >
-    <span class="title"><span class="name clipped">{kind.title}</span></span>
+    <span class="title"><ShortName class="name" text={kind.title}/></span>
     <small class="clipped">{kind_standing(kind)}</small>
   </button>
 }

@@ -40,11 +40,11 @@ li {
   grid-template-columns: minmax(0, 1fr) 7.75rem auto;
   gap: 0.375rem;
   align-items: center;
-  height: 46px;
+  min-height: 46px;
   margin: 0;
 }
 
-li.of-kind { grid-template-columns: minmax(0, 1fr) 9.75rem; height: 52px; }
+li.of-kind { grid-template-columns: minmax(0, 1fr) 9.75rem; min-height: 52px; }
 
 .ends {
   display: grid;
@@ -56,7 +56,7 @@ li.of-kind { grid-template-columns: minmax(0, 1fr) 9.75rem; height: 52px; }
   text-align: start;
 }
 
-.ends small { color: var(--muted-foreground); font-size: 11px; font-weight: 400; }
+.ends small { display: flex; gap: 1ch; color: var(--muted-foreground); font-size: 11px; font-weight: 400; }
 .ends:hover { color: var(--primary-text); }
 
 .tally {
@@ -72,6 +72,9 @@ li.of-kind { grid-template-columns: minmax(0, 1fr) 9.75rem; height: 52px; }
   font-weight: 600;
   pointer-events: none;
 }
+
+/* So that it doesn't cover a name that Tab has just reached. */
+:global(html:has(.tally)) { scroll-padding-bottom: 4rem; }
 
 @media (min-width: 1173px) {
   .tally { display: none; }

@@ -9,6 +9,7 @@ import ../session
 import ../text/sizes { percent, percent_text, size_text }
 import ./cut_button { BundleButton, CutButton }
 import ./mark_button { MarkButton }
+import ./short_name { ShortName }
 
 pub view Outcome() {
   <aside class="panel outcome" tabindex="-1" aria-label="Your experiment">
@@ -141,14 +142,12 @@ view Suggestions() {
 
 view Row(link: ReferenceFacts) {
   <li>
-    <button
-      class="plain ends name"
+    <Ends
+      from={link.from.name}
+      to={link.to.name}
       aria-label="Center {link.to.name}"
       on.click={session.center(:object(link.to.id))}
-    >
-      <small class="clipped">"{link.from.name} →"</small>
-      <span class="clipped">{link.to.name}</span>
-    </button>
+    />
     <CutButton link={link}/>
     <MarkButton link={link}/>
   </li>
@@ -158,14 +157,19 @@ view BundleRow(bundle: BundleFacts) {
   held = kind_title(bundle.field.to)
 
   <li class="of-kind">
-    <button
-      class="plain ends name"
+    <Ends
+      from={kind_title(bundle.field.from)}
+      to={held}
       aria-label="Center type {held}"
       on.click={session.center(:kind(bundle.field.to))}
-    >
-      <small class="clipped">"{kind_title(bundle.field.from)} →"</small>
-      <span class="clipped">{held}</span>
-    </button>
+    />
     <BundleButton bundle={bundle}/>
   </li>
+}
+
+view Ends(from: Str, to: Str, ...button) {
+  <button class="plain ends name" data-tip="{from} → {to}" ...>
+    <small><ShortName text={from}/>" →"</small>
+    <ShortName text={to}/>
+  </button>
 }

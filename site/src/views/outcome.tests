@@ -51,7 +51,7 @@ test "cuts that were made together are undone together" {
 test "the biggest cuts are worked out again once one route is gone" {
   tab = open_tab("/")
   effects = css(".suggestions .effect")
-  names = css(".suggestions .ends span")
+  names = css(".suggestions .ends > span")
   expect tab.texts(effects) == ["frees 14.5 MB", "frees 5.1 MB", "frees 4.4 MB", "frees 3.9 MB"]
   expect tab.texts(names) == ["slides", "market.pixels", "dunes.pixels", "overlay"]
   tab.click(control(".holders", "Cut nextSlide → lightbox (self)"))

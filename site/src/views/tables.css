@@ -5,14 +5,9 @@
   padding-top: 0.5rem;
 }
 
-.name {
-  display: inline-grid;
-  grid-template-columns: minmax(0, auto);
-  max-width: 16rem;
-  font-size: 13px;
-  font-weight: 600;
-}
-
+.name, .kind { display: inline-grid; grid-template-columns: minmax(0, auto); }
+.name { max-width: 16rem; font-size: 13px; font-weight: 600; }
+.kind { max-width: max(16rem, 28vw); }
 .name:hover { color: var(--primary-text); }
 .reference { display: grid; grid-template-columns: 9rem max-content; gap: 0.375rem; align-items: center; }
 
@@ -28,3 +23,6 @@
 }
 
 .bar span { background: var(--primary); }
+
+/* On a phone a row is a card, in which the held object would get only what its buttons leave. */
+.tables :global(.held) { flex-basis: 100%; grid-column: 1 / -1; }

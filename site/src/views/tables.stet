@@ -10,6 +10,7 @@ import ../subject { Subject }
 import ../text/sizes { percent, size_text }
 import ./cut_button { CutButton }
 import ./mark_button { MarkButton }
+import ./short_name { ShortName }
 
 table Listing | title: Str {
   objects     | "Objects"
@@ -76,7 +77,7 @@ view Objects() {
     view cell(row, field) {
       match field {
         "object.name" => <Name text={row.object.name} subject={:object(row.object.id)}/>
-        "object.kind" => "{row.object.kind}"
+        "object.kind" => <Kind text={row.object.kind}/>
         "state" => <span
           class="badge"
           class.warning={row.state is :root}
@@ -99,7 +100,7 @@ view References() {
 
   live columns = [
     column("link.from.name", "Holder"),
-    column("link.to.name", "Held"),
+    column("link.to.name", "Held", cell_class: "held"),
     column(
       "link.grip",
       "Reference",
@@ -157,10 +158,16 @@ view Name(text: Str, subject: Subject) {
   <button
     class="plain name"
     aria-label={if subject is :kind(_) { "Center type {text}" } else { "Center {text}" }}
+    data-tip={text}
     on.click={session.center(subject)}
   >
-    <span class="clipped">{text}</span>
+    <ShortName text={text}/>
   </button>
+}
+
+view Kind(text: Str) {
+  if text.is_empty() { return }
+  <span class="kind" tabindex="0" data-tip={text}><ShortName text={text}/></span>
 }
 
 view Retained(bytes: Int?, whole: Int) {
