@@ -9,11 +9,6 @@ browser. It's written in Stet, whose pages are experimental, and has only been t
     stet prove          # proves the claims
     stet release        # writes the site to site/dist
 
-## An open question
-
-If needed references alone keep some of a type's members alive, should the page offer to free the
-others? Today it doesn't, since a "Free them all" that left those alive would break rule 6.
-
 ## Using it
 
 Open one of four made-up leaky apps, or paste a snapshot of your own.
@@ -141,7 +136,8 @@ Where SPEC.md is silent, the page does this:
   are listed under "Your cuts", in the order that they were made. The copied report leaves them out.
 - "Free it" and "Free them all" take the fewest further cuts among the other references.
 - If uncut needed references alone lead strongly from a root to the centered object, or to any member
-  that isn't a root, no other cuts can free it. Then there's no button, and the page says why.
+  that isn't a root, no other cuts can free it. Then there's no button, and the page says why. "Free
+  them all" is never partial, since leaving some members alive would break rule 6.
 - A mark protects a reference, and not its objects. The page may still choose a cut nearer to the root
   that frees them.
 - The number of separate routes in the headline ignores the marks, so the button may take more cuts.
@@ -157,8 +153,8 @@ defined in [heap.stet](site/src/heap/heap.stet).
 
 The proofs cover the calculations, and two steps around them are only tested. One is reading each line
 of your text: its size, its type, and whether it says `root` or `weak`. A misread line gives wrong
-figures, and [REVIEWS.md](REVIEWS.md) has examples. The other is the page itself, which hands your cuts
-and marks to the calculations and draws their answers.
+figures, as when `x 5 megs` is read as 5 bytes of the type `megs`. The other is the page itself, which
+hands your cuts and marks to the calculations and draws their answers.
 
 **The rules**
 
@@ -252,6 +248,7 @@ It's proved that an answer which passes has both properties. That the answers do
   the cuts alone is only tested.
 - Rounding sizes for display, the counts under the snapshot's title, the copied report, the order of
   each list, and which of several smallest sets "Free it" and "Free them all" choose.
+- How long names are shortened and shown whole, and that Tab leaves every field.
 - Which bundles each side of a type lists, whether a bundle loops back or has dead holders, and which
   cuts share a line.
 
