@@ -2,7 +2,7 @@
 import fields
 import extra/data_table { DataTable, FilterOption, column }
 import widgets/tabs
-import ../facts { Grip, ObjectFacts, ReferenceFacts, object_facts, reference_facts }
+import ../facts { Grip, ObjectFacts, object_facts, reference_facts }
 import ../heap/experiment { Fate }
 import ../kinds { all_kinds }
 import ../session
@@ -21,7 +21,7 @@ table Listing | title: Str {
 // A table searches and filters by its rows' fields, so they have to say what the cells do.
 type State = root | alive | freed | garbage
 data ObjectRow { object: ObjectFacts, state: State }
-data ReferenceRow { link: ReferenceFacts, weakness: Text }
+data ReferenceRow { id: Size, holder: Text, held: Text, grip: Grip, words: Text, saving: Int? }
 
 ObjectRow is fields.Fields
 ReferenceRow is fields.Fields
@@ -95,30 +95,37 @@ view Objects() {
 view References() {
   live rows = List.filled_by(session.experiment.snapshot.references.size, id => {
     link = reference_facts(session.experiment, id)
-    ReferenceRow { weakness: if link.is_weak { "weak" } else { "" }, link }
+    words = if link.is_weak { "{link.label} weak" } else { link.label }
+    ReferenceRow {
+      id,
+      holder: link.from.name,
+      held: link.to.name,
+      grip: link.grip,
+      words,
+      saving: link.saving,
+    }
   })
 
   live columns = [
-    column("link.from.name", "Holder"),
-    column("link.to.name", "Held", cell_class: "held"),
+    column("holder", "Holder"),
+    column("held", "Held", cell_class: "held"),
     column(
-      "link.grip",
+      "grip",
       "Reference",
       options: Grip.all.map(grip => FilterOption { value: grip.name, label: grip.words }),
-      also_shows: ["link.label", "weakness"],
+      also_shows: ["words"],
     ),
-    column("link.saving", "Would free", searchable: false),
+    column("saving", "Would free", searchable: false),
   ]
-  live table =
-    data_table.table(@rows, row => "{row.link.id}", @columns, default_sort: "-link.saving")
+  live table = data_table.table(@rows, row => "{row.id}", @columns, default_sort: "-saving")
 
   <DataTable table={@table} label="All references" empty="This snapshot has no references.">
     view cell(row, field) {
-      link = row.link
+      link = reference_facts(session.experiment, row.id)
       match field {
-        "link.from.name" => <Name text={link.from.name} subject={:object(link.from.id)}/>
-        "link.to.name" => <Name text={link.to.name} subject={:object(link.to.id)}/>
-        "link.grip" => <div class="reference">
+        "holder" => <Name text={link.from.name} subject={:object(link.from.id)}/>
+        "held" => <Name text={link.to.name} subject={:object(link.to.id)}/>
+        "grip" => <div class="reference">
           <CutButton link={link}/><MarkButton link={link}/>
         </div>
         else => "{link.saving.map(size_text) else "–"}"
