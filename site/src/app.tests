@@ -62,6 +62,16 @@ test "a type is found after the objects, unless its name is exact" {
   expect heading(tab) == "Why are ImageBitmap objects still alive?"
 }
 
+test "the finder offers eight objects by size, and then four types" {
+  set_time_limit(120s)
+  var text = "app 1 root\n"
+  for id in 1..=10 { text.add("item{id} {id} Item{id}\napp -> item{id}\n") }
+  tab = open_pasted(text)
+  tab.type("Find an object", "item")
+  expect tab.texts(css("[role=option] .clipped")).join(" ")
+    == "item10 item9 item8 item7 item6 item5 item4 item3 Item1 Item2 Item3 Item4"
+}
+
 test "the shortcuts do what the help says" {
   tab = open_tab("/")
   tab.click("Free it with 2 cuts")

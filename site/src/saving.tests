@@ -78,6 +78,16 @@ test "a reload keeps what's been typed and not yet explored" {
   expect tab.value("Objects and references") == "half typed"
 }
 
+test "a new page saves nothing until it's changed, and then saves even a change back" {
+  tab = open_tab("/")
+  tab.press("ctrl+z")
+  expect tab.stored_keys(:session) == []
+  tab.click("Free it with 2 cuts")
+  tab.click("Undo")
+  tab.reload()
+  expect freed(tab) == "0 B" and tab.stored_keys(:session).has("session")
+}
+
 test "a save that fails is reported, and leaves the last one that didn't" {
   tab = open_tab("/")
   tab.click("Free it with 2 cuts")

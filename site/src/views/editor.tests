@@ -156,3 +156,17 @@ test "a snapshot is pasted and explored with no pointer" {
   tab.press("enter")
   expect heading(tab) == "Why is x still alive?"
 }
+
+test "a copy of the open app starts with no cuts, and the app keeps its own" {
+  set_time_limit(120s)
+  tab = open_tab("/")
+  for button in ["Free it with 2 cuts", "Paste your own", "Start from the open app", "Explore"] {
+    tab.click(button)
+  }
+
+  expect tab.texts(css(".about > *"))
+    == ["Your snapshot", "29 objects (2 roots), 41 references (3 weak)"]
+  expect heading(tab) == "Why is lightbox still alive?" and freed(tab) == "0 B"
+  choose(tab, "Photo gallery")
+  expect freed(tab) == "23.6 MB" and tab.is_disabled("Undo")
+}

@@ -140,3 +140,34 @@ test "thin garbage is one strip, whose tooltip has its figures, and which a zoom
   tab.click("Zoom to centered")
   expect tab.texts(css(".zone")) == ["Garbage 800 B"] and tab.count(css(".strip")) == 0
 }
+
+test "an object that's too thin for a block is in a bundle's preview, but not a reference's" {
+  set_time_limit(120s)
+  tab = open_pasted("""
+    app 10000 App root
+    list 1000 List
+    a 1 Item
+    b 1 Item
+    app -> list
+    list -> a
+    list -> b
+    """)
+  tab.hover(control(".holders", "Cut app → list"))
+  expect tab.count(css(".at-stake")) == 1 and tab.texts(css(".at-stake .name")) == ["list"]
+  tab.hover(control(".holdings", "Cut list → a"))
+  expect tab.count(css(".at-stake")) == 0
+  tab.click("Center type List")
+  tab.hover("Cut List → Item, 2 references")
+  expect tab.count(css(".at-stake")) == 1 and tab.count(css(".strip.at-stake")) == 1
+}
+
+test "a zoom to a type that's been freed has nothing to draw" {
+  set_time_limit(120s)
+  tab = open_tab("/")
+  choose(tab, "Stock ticker")
+  tab.click("Free them all with 2 cuts")
+  tab.click("Zoom to centered")
+  expect tab.count(css(".zone")) == 0 and tab.is_visible("There are no bytes here to draw.")
+  tab.click("Everything")
+  expect tab.count(css(".zone.is-freed")) == 1
+}

@@ -180,3 +180,15 @@ test "many bundles come in pages" {
   tab.click(css(".pager button", text: "2"))
   expect tab.texts(css(".holders .cutter .name")) == ["key2", "key1"]
 }
+
+test "a reference to a root, and its bundle, say that there's nothing to free" {
+  set_time_limit(120s)
+  tab = open_pasted("a 1 A root\nb 2 Z root\na -> b")
+  expect tab.attribute(css(".wing .cutter"), "data-tip")
+    == "b is a root, so it stays alive without this."
+  center_type(tab, "Z")
+  expect tab.attribute(css(".wing .cutter"), "data-tip")
+    == "All that’s alive would stay alive without these."
+  expect tab.texts(css("#verdict :is(p, .primary)"))
+    == ["1 member is alive. 1 member is a root and will stay."]
+}

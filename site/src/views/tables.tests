@@ -57,6 +57,17 @@ test "a search for any state that the tables show finds just its rows" {
   expect ["weak", "cut", "weak cut"].map(words => found_by(tab, words)) == ["app", "app app", "app"]
 }
 
+test "a cut weak reference is filed under Cut alone" {
+  set_time_limit(120s)
+  tab = open_pasted("app 10 root\nx 5\napp -> x\napp -> x one weak\napp -> x two weak")
+  tab.click(control(".holders", "Cut app → x (one), weak"))
+  tab.click(role(:tab, "References"))
+  (filter, label, effect) = each(("Cut", "one", "weak, cut"), ("Weak", "two", "weak"))
+  tab.click("Filter by Reference")
+  tab.click(role(:checkbox, filter))
+  expect tab.texts(css(".tables .words > *")) == [label, effect]
+}
+
 fn found_by(tab: BrowserTab, search: Str) -> Text {
   tab.type("Search", search)
   wait(1s)
