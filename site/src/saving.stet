@@ -6,9 +6,11 @@ import ./session
 import ./source { Source }
 import ./subject { Subject }
 import ./views/editor
+import ./work { Work, no_work }
 
 // Cuts and marks are saved in one value with their snapshot, so they can't be applied to another.
-// `centered` is an object, and only counts if there's no `centered_kind`.
+// This shape is what earlier versions wrote: `cuts` are those of the open snapshot alone, and
+// `centered` is an object, which only counts if there's no `centered_kind`.
 data Saved {
   origin: Source = :sample(:gallery),
   pasted: Text = "",
@@ -20,6 +22,31 @@ data Saved {
 }
 
 Saved is Json
+
+fn Saved.subject(self) -> Subject {
+  if @centered_kind is some(kind) { :kind(kind) } else { :object(@centered) }
+}
+
+fn Saved.all_work(self) -> Map<Source, Work> {
+  var all_work = no_work()
+  for (source, ids) in @other_cuts + [(@origin, @cuts)] { all_work[source].cuts = Set.of(ids) }
+  for (source, ids) in @marks { all_work[source].marks = Set.of(ids) }
+  all_work
+}
+
+fn session_to_save() -> Saved {
+  cuts = session.all_work.map((source, work) => (source, work.cuts.keys()))
+  marks = session.all_work.map((source, work) => (source, work.marks.keys()))
+  Saved {
+    origin: session.origin,
+    pasted: session.pasted,
+    cuts: session.cuts.keys(),
+    centered: if session.centered is :object(id) { id } else { 0 },
+    centered_kind: if session.centered is :kind(kind) { kind } else { none },
+    other_cuts: cuts.filter(((source, ids)) => source != session.origin and not ids.is_empty()),
+    marks: marks.filter(((_, ids)) => not ids.is_empty()),
+  }
+}
 
 live slot = storage.slot("session", Saved {}, area: :session)
 
@@ -35,15 +62,7 @@ task keep_saved {
     @has_resumed = true
     editor.resume(@draft_slot.value)
     saved = @slot.found else return
-    cuts = Map.of(saved.other_cuts + [(saved.origin, saved.cuts)], entry => entry)
-    marks = Map.of(saved.marks, entry => entry)
-    centered: Subject = if saved.centered_kind is some(kind) {
-      :kind(kind)
-    } else {
-      :object(saved.centered)
-    }
-
-    if not session.resume(saved.origin, saved.pasted, cuts, marks, centered) {
+    if not session.resume(saved.origin, saved.pasted, saved.all_work(), saved.subject()) {
       editor.show_problems()
     }
   } else {
@@ -54,15 +73,7 @@ task keep_saved {
 fn save() {
   last_draft = Storage.get(:session, "draft")
   @draft_slot.set("")  // The session has first call on the room.
-  @slot.set(Saved {
-    origin: session.origin,
-    pasted: session.pasted,
-    cuts: session.cuts.keys(),
-    centered: if session.centered is :object(id) { id } else { 0 },
-    centered_kind: if session.centered is :kind(kind) { kind } else { none },
-    other_cuts: session.other_cuts.map((origin, ids) => (origin, ids)),
-    marks: session.marks.map((origin, ids) => (origin, ids)),
-  })
+  @slot.set(session_to_save())
 
   // A draft that's been explored is saved as part of the session.
   is_explored = editor.draft == session.pasted

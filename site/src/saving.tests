@@ -70,6 +70,29 @@ test "a mark outlasts a reload and another snapshot, but not an edit" {
   expect listed(tab, ".needed") == [] and tab.count(control(".tables", "Center extra")) == 1
 }
 
+test "two snapshots with the same cuts and marks each keep their own order" {
+  set_time_limit(120s)
+  chat = Source.sample(:chat)
+  saved = Saved {
+    origin: :pasted,
+    pasted: listing,
+    cuts: [1, 0],
+    other_cuts: [(chat, [0, 1])],
+    marks: [(:pasted, [1, 0]), (chat, [0, 1])],
+  }
+
+  tab = open_tab("/")
+  tab.store(:session, "session", json.encode(saved))
+  tab.reload()
+  choose(tab, "Chat client")
+  expect json.decode<Saved>(tab.stored(:session, "session") else panic("nothing is saved")).cuts
+    == [0, 1]
+  choose(tab, "Your snapshot")
+  for panel in [".cuts", ".needed"] {
+    expect listed(tab, panel) == ["cache → photo", "app → cache"]
+  }
+}
+
 test "a reload keeps what's been typed and not yet explored" {
   set_time_limit(120s)
   tab = open_pasted("half typed")

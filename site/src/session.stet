@@ -9,7 +9,7 @@ import ./heap/snapshot { ObjectId, ReferenceId, Snapshot }
 import ./samples/samples { Sample }
 import ./source { Source }
 import ./subject { Subject }
-import ./text/reader { read_snapshot }
+import ./work { Work, no_work }
 
 pub var origin = Source.sample(:gallery)
 
@@ -22,21 +22,19 @@ pub var times_opened = 0
 var uncut = Experiment(Sample.gallery.snapshot())
 pub var centered = Sample.gallery.subject()
 var trail = undo.History<Subject>.new()
-pub var cuts = Set<ReferenceId>()
 var cut_history = undo.History<Set<ReferenceId>>.new()
 
-// The cuts of the snapshots that aren't open.
-pub var other_cuts = Map<Source, List<ReferenceId>>()
-
-// The references that are marked as needed in each snapshot, in the order that they were marked.
-pub var marks = Map<Source, List<ReferenceId>>()
+// Each snapshot's cuts and marks, whether or not it's open. Every source has an entry.
+pub var all_work = no_work()
 
 // The reference or bundle whose button has the pointer or the focus.
 pub var aimed_at: Cuttable? = none
 
+pub live cuts = @all_work[@origin].cuts
+pub live needed = @all_work[@origin].marks
+
 // Every size and state comes from the experiment, which knows nothing of the marks.
 pub live experiment = @uncut.with_cuts(@cuts.keys())
-pub live needed: Set<ReferenceId> = Set.of(@marks.get(@origin) else [])
 pub live all_bundles = find_bundles(@uncut.snapshot)
 pub live can_go_back = @trail.can_undo()
 pub live can_undo = @cut_history.can_undo()
@@ -58,24 +56,17 @@ pub live all_at_stake: Selection? = if @aimed_at is some(:bundle(field)) {
 
 // Returns false if the pasted text has a mistake, as it may if another version saved it.
 pub fn switch_to(choice: Source) -> Bool {
-  :sample(sample) = choice else return open_text(@pasted)
-  open(choice, sample.snapshot())
+  snapshot = choice.snapshot(@pasted) else return false
+  open(choice, snapshot)
   true
 }
 
-pub fn has_cuts(source: Source) -> Bool {
-  if source == @origin { not @cuts.is_empty() } else { @other_cuts.has(source) }
-}
-
-pub fn has_marks(source: Source) -> Bool { @marks.get(source) is some(ids) and not ids.is_empty() }
-
 // Returns false, and changes nothing, if the text has a mistake.
 pub fn open_text(text: Text) -> Bool {
-  :accepted(snapshot) = read_snapshot(text) else return false
+  snapshot = Source.pasted.snapshot(text) else return false
   if text != @pasted {
     // A cut or a mark is known by its place, so in edited text it might fall on another reference.
-    if @origin is :pasted { @cuts.clear() } else { _ = @other_cuts.swap_remove(:pasted) }
-    _ = @marks.swap_remove(:pasted)
+    @all_work[:pasted] = Work {}
     @pasted = text
   } else if @origin is :pasted {
     return true
@@ -85,27 +76,17 @@ pub fn open_text(text: Text) -> Bool {
   true
 }
 
-pub fn resume(
-  from: Source,
-  text: Text,
-  saved_cuts: Map<Source, List<ReferenceId>>,
-  saved_marks: Map<Source, List<ReferenceId>>,
-  subject: Subject,
-) -> Bool {
+// Returns false if the saved snapshot is refused. The one that's open then stays, with its work.
+pub fn resume(from: Source, text: Text, all_work: Map<Source, Work>, subject: Subject) -> Bool {
   @pasted = text
-  @other_cuts = saved_cuts.filter((_, ids) => not ids.is_empty())
-  @marks = saved_marks
-  if not switch_to(from) {
-    _ = switch_to(@origin)  // The sample that stays open has saved cuts of its own.
-    return false
-  }
-
+  @all_work = all_work
+  fit_work()
+  if not switch_to(from) { return false }
   if subject.is_in(@uncut.snapshot) { @centered = subject }
   true
 }
 
 fn open(from: Source, snapshot: Frozen<Snapshot>) {
-  if not @cuts.is_empty() { @other_cuts[@origin] = @cuts.keys() }
   @origin = from
   @times_opened += 1
   @uncut = Experiment(snapshot)
@@ -113,11 +94,12 @@ fn open(from: Source, snapshot: Frozen<Snapshot>) {
   @trail.clear()
   @cut_history.clear()
   @aimed_at = none
+  fit_work()
+}
 
-  // They may have been saved by another version of the page, so those that don't fit are dropped.
-  kept = @other_cuts.swap_remove(from) else []
-  @cuts = Set.of(kept.filter(id => id < snapshot.references.size))
-  if edit @marks.get(from) is some(ids) { ids.retain(id => id < snapshot.references.size) }
+// Saved work can only be checked against a snapshot that's been read, so this is for the open one.
+fn fit_work() {
+  @all_work[@origin] = @all_work[@origin].fitted_to(@uncut.snapshot)
 }
 
 pub fn aim_at(target: Cuttable?) { @aimed_at = target }
@@ -139,17 +121,17 @@ pub fn toggle_cut(target: Cuttable) {
 }
 
 pub fn toggle_mark(id: ReferenceId) {
-  edit ids = @marks.get_or_insert(@origin, [])
-  if ids.has(id) { ids.retain(other => other != id) } else { ids.push(id) }
+  edit marks = @all_work[@origin].marks
+  if marks.has(id) { marks.retain(other => other != id) } else { marks.add(id) }
 }
 
 pub fn cut_all(ids: [ReferenceId]) { set_cuts(@cuts.union(Set.of(ids))) }
 pub fn restore_all() { set_cuts(Set()) }
 
-pub fn undo_cuts() { @cut_history.undo(edit @cuts) }
-pub fn redo_cuts() { @cut_history.redo(edit @cuts) }
+pub fn undo_cuts() { @cut_history.undo(edit @all_work[@origin].cuts) }
+pub fn redo_cuts() { @cut_history.redo(edit @all_work[@origin].cuts) }
 
 fn set_cuts(wanted: Set<ReferenceId>) {
   @aimed_at = none
-  @cut_history.change(edit @cuts, it => it = wanted)
+  @cut_history.change(edit @all_work[@origin].cuts, it => it = wanted)
 }

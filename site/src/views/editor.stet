@@ -38,7 +38,8 @@ table work_title(has_cuts: Bool, has_marks: Bool) -> Text? {
 live would_drop: Text? = if @draft == session.pasted {
   none
 } else {
-  work_title(session.has_cuts(:pasted), session.has_marks(:pasted))
+  work = session.all_work[:pasted]
+  work_title(not work.cuts.is_empty(), not work.marks.is_empty())
 }
 
 pub fn show_editor() {
