@@ -2,6 +2,7 @@
 import json { Json }
 import storage
 import widgets/toasts
+import ./saved_draft
 import ./session
 import ./source { Source }
 import ./subject { Subject }
@@ -50,44 +51,50 @@ fn session_to_save() -> Saved {
 
 live slot = storage.slot("session", Saved {}, area: :session)
 
-// The draft is kept apart, so that one that doesn't fit can't stop the cuts from being saved.
-live draft_slot = storage.slot<Text>("draft", "", area: :session)
-
-var has_resumed = false
-
-task keep_saved {
-  restart on session.times_opened, session.cuts, session.needed, session.centered, editor.draft
-
-  if not @has_resumed {
-    @has_resumed = true
-    editor.resume(@draft_slot.value)
-    saved = @slot.found else return
-    if not session.resume(saved.origin, saved.pasted, saved.all_work(), saved.subject()) {
-      editor.show_problems()
-    }
-  } else {
-    save()
+task restore {
+  editor.resume(saved_draft.load())
+  saved = @slot.found else return
+  if not session.resume(saved.origin, saved.pasted, saved.all_work(), saved.subject()) {
+    editor.show_problems()
   }
 }
 
+// A change to any of these calls for a save. A new page has had none, so it saves nothing.
+live watched = (session.times_opened, session.cuts, session.needed, session.centered, editor.draft)
+var last_watched = @watched
+
+task keep_saved {
+  run while @watched != @last_watched
+  restart on @watched
+
+  @last_watched = @watched
+  save()
+}
+
+// The session has first call on the room. If the draft then can't be saved, the last one stays.
 fn save() {
-  last_draft = Storage.get(:session, "draft")
-  @draft_slot.set("")  // The session has first call on the room.
-  @slot.set(session_to_save())
+  last_draft = saved_draft.take_out()
+  is_session_saved = save_session()
 
   // A draft that's been explored is saved as part of the session.
   is_explored = editor.draft == session.pasted
-  if not is_explored { @draft_slot.set(editor.draft) }
-  is_draft_saved = not if is_explored { @slot.has_failed } else { @draft_slot.has_failed }
+  is_draft_saved = if is_explored { is_session_saved } else { saved_draft.save(editor.draft) }
   if is_draft_saved { return }
 
-  // This goes round the slot, which would take it for a good save and withdraw its notice.
-  is_put_back = Storage.set(:session, "draft", last_draft)
-  if not is_put_back and not @slot.has_failed {
-    toasts.show(
-      "Your snapshot, cuts and marks need the room, so a reload will lose the editor’s text.",
-      kind: :error,
-      duration: 0s,
-    )
-  }
+  is_put_back = last_draft.put_back()
+  if is_session_saved and not is_put_back { warn_of_lost_draft() }
+}
+
+// Returns false if it doesn't fit, and the page then says that it couldn't be saved.
+fn save_session() -> Bool {
+  @slot.set(session_to_save())
+  not @slot.has_failed
+}
+
+fn warn_of_lost_draft() {
+  toasts.show(
+    "Your snapshot, cuts and marks need the room, so a reload will lose the editor’s text.",
+    kind: :error,
+    duration: 0s,
+  )
 }
