@@ -2,8 +2,7 @@
 import ./bundles { Bundles, Cuttable, Field, bundle_facts }
 import ./facts { ReferenceFacts, reference_facts }
 import ./heap/experiment { Experiment }
-import ./heap/heap { Heap }
-import ./heap/snapshot { ObjectId, ReferenceId }
+import ./heap/snapshot { ReferenceId }
 import ./text/sizes { size_text }
 
 const max_suggestions = 4
@@ -104,23 +103,6 @@ fn largest_first(savings: [Int]) -> List<ReferenceId> {
 
   ids.sort_by(id => -savings[id])
   ids
-}
-
-// The object that cutting a reference would free, with all that it retains.
-pub fn freed_by(experiment: Experiment, id: ReferenceId) -> ObjectId? {
-  require id < experiment.snapshot.references.size
-
-  spec now = experiment.now.trace.heap
-  claim every after: Heap {
-    if now.becomes(after, id) {
-      every object in 0..experiment.snapshot.objects.size {
-        (now.is_alive(object) and not after.is_alive(object))
-          == (result is some(top) and now.retains(top, object))
-      }
-    }
-  }
-
-  if experiment.now.is_last_hold(id) { experiment.snapshot.references[id].to } else { none }
 }
 
 // The cuts in the order that they were made, with one line for a large bundle that's wholly cut.

@@ -86,30 +86,36 @@ pub fn map_of_kind(experiment: Experiment, retained: Selection) -> MapLayout {
   map
 }
 
-// A leak's objects are mostly too thin for blocks, so marking only blocks would show nothing. Each
-// goes in the room that's left under its nearest owner that has a block, unless that's marked too.
-pub fn MapLayout.strips(self, experiment: Experiment, marked: Selection) -> List<Strip> {
-  // The first strip is in the top row, and each object has the place of the one that's under it.
-  var strips: List<Strip> = [Strip {}], places = List.filled(experiment.snapshot.objects.size, 0)
-  for block in @blocks {
-    places[block.object] = strips.size
-    strips.push(Strip { row: block.row + 1, start: block.start })
-  }
+// A leak's objects are mostly too thin for blocks, so highlighting only blocks would show nothing.
+// Each selected one goes in the room that's left under its nearest owner that has a block, unless
+// that's selected too. With no such owner, it goes in the top row.
+pub fn MapLayout.strips(self, experiment: Experiment, selected: Selection) -> List<Strip> {
+  var top_strip = Strip {}
+  var strips_under = @blocks.map(block => Strip { row: block.row + 1, start: block.start })
 
+  // For each object, these give a position in `blocks`, which is also one in `strips_under`.
+  var own_block: List<Size?> = List.filled(experiment.snapshot.objects.size, none)
+  var block_above: List<Size?> = List.filled(experiment.snapshot.objects.size, none)
+  for at, block in @blocks { own_block[block.object] = at }
+
+  // In this order, an owner comes before all that it retains.
   for object in experiment.now.trace.order {
-    place = if experiment.now.owners[object] is some(owner) { places[owner] } else { 0 }
-    if places[object] > 0 {
-      strips[place].start += experiment.now.retained[object]
-      continue
+    if experiment.now.owners[object] is some(owner) {
+      block_above[object] = own_block[owner] else block_above[owner]
     }
 
-    places[object] = place
-    if not marked.has(object) or (place > 0 and marked.has(@blocks[place - 1].object)) { continue }
-    strips[place].bytes += experiment.snapshot.objects[object].bytes
-    strips[place].objects += 1
+    above = block_above[object]
+    is_covered = above is some(at) and selected.has(@blocks[at].object)
+    edit strip = if above is some(at) { strips_under[at] } else { top_strip }
+    if own_block[object] is not none {
+      strip.start += experiment.now.retained[object]  // A strip starts after the blocks beside it.
+    } else if selected.has(object) and not is_covered {
+      strip.bytes += experiment.snapshot.objects[object].bytes
+      strip.objects += 1
+    }
   }
 
-  strips.filter(strip => strip.bytes > 0)
+  ([top_strip] + strips_under).filter(strip => strip.bytes > 0)
 }
 
 // The objects in a freed or garbage zone that no block covers. They fill the rest of its top row.

@@ -1,11 +1,10 @@
 // The page's state: which snapshot is open, what's centered, and what's been cut or marked.
 import extra/undo
 import ./bundles { Cuttable, find_bundles }
-import ./findings { freed_by }
 import ./heap/experiment { Experiment }
 import ./heap/loss { lost_to }
-import ./heap/selection { Selection }
-import ./heap/snapshot { ObjectId, ReferenceId, Snapshot }
+import ./heap/snapshot { ReferenceId, Snapshot }
+import ./preview { Preview, freed_by }
 import ./samples/samples { Sample }
 import ./source { Source }
 import ./subject { Subject }
@@ -40,18 +39,11 @@ pub live can_go_back = @trail.can_undo()
 pub live can_undo = @cut_history.can_undo()
 pub live can_redo = @cut_history.can_redo()
 
-// The object that would be freed, with all that it retains, by the cut that's being aimed at.
-pub live at_stake: ObjectId? = if @aimed_at is some(:reference(id)) {
-  freed_by(@experiment, id)
-} else {
-  none
-}
-
-// All that would be freed by the bundle that's being aimed at.
-pub live all_at_stake: Selection? = if @aimed_at is some(:bundle(field)) {
-  lost_to(@experiment.now.trace, @all_bundles[field])
-} else {
-  none
+// What the cut that's being aimed at would free.
+pub live preview: Preview? = match @aimed_at {
+  some(:reference(id)) => freed_by(@experiment, id).map(top => Preview.reference(top))
+  some(:bundle(field)) => Preview.bundle(lost_to(@experiment.now.trace, @all_bundles[field]))
+  none => none
 }
 
 // Returns false if the pasted text has a mistake, as it may if another version saved it.

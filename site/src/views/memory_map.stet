@@ -36,9 +36,14 @@ pub view MemoryMap() {
     whole_map(session.experiment)
   }
 
-  live retained_strips = @retained.map(marked => @map.strips(session.experiment, marked)) else []
-  live staked_strips =
-    session.all_at_stake.map(marked => @map.strips(session.experiment, marked)) else []
+  live retained_strips = @retained.map(objects => @map.strips(session.experiment, objects)) else []
+
+  // A reference's preview only highlights blocks.
+  live preview_strips = if session.preview is some(:bundle(lost)) {
+    @map.strips(session.experiment, lost)
+  } else {
+    []
+  }
 
   live rests = @map.zones.filter_map(zone => {
     @map.rest_of(session.experiment, zone).map(strip => (zone.fate, strip))
@@ -79,10 +84,24 @@ pub view MemoryMap() {
           {words}
         </div>
       }
-      for (fate, strip) in @rests key fate { <Rest strip={strip} fate={fate} whole={@map.bytes}/> }
+      for (fate, strip) in @rests key fate {
+        // It may be too narrow for its label, so a tooltip has the figures too.
+        objects = strip.objects.with_noun("small object", "small objects")
+        <StripBox
+          class="is-{fate.name}"
+          strip={strip}
+          whole={@map.bytes}
+          tabindex="0"
+          data-tip="{objects}: {fate.name}, {size_text(strip.bytes)}"
+        />
+      }
       for block in @map.blocks { <BlockButton block={block} whole={@map.bytes}/> }
-      <Strips strips={@retained_strips} whole={@map.bytes} is_at_stake={false}/>
-      <Strips strips={@staked_strips} whole={@map.bytes} is_at_stake={true}/>
+      for at, strip in @retained_strips key at {
+        <StripBox class="is-retained" strip={strip} whole={@map.bytes}/>
+      }
+      for at, strip in @preview_strips key at {
+        <StripBox class="is-retained at-stake" strip={strip} whole={@map.bytes}/>
+      }
     </div>
   </section>
 }
@@ -90,22 +109,18 @@ pub view MemoryMap() {
 // The blocks are left out of the tab order, since there may be hundreds of them.
 view BlockButton(block: Block, whole: Int) {
   object = object_facts(session.experiment, block.object)
-  now = session.experiment.now
   (is_centered, is_retained) = match session.centered {
-    :object(id) => (object.id == id, now.retains(id, object.id))
+    :object(id) => (object.id == id, session.experiment.now.retains(id, object.id))
     :kind(kind) =>
       (object.kind == kind and object.fate is :alive, @retained?.has(object.id) == true)
   }
-
-  is_at_stake = (session.at_stake is some(top) and now.retains(top, object.id))
-    or session.all_at_stake?.has(object.id) == true
 
   <button
     class="plain block is-{object.fate.name}"
     class.is-root={object.is_root}
     class.is-centered={is_centered}
     class.is-retained={is_retained}
-    class.at-stake={is_at_stake}
+    class.at-stake={session.preview?.has(session.experiment, object.id) == true}
     style.left="{percent(block.start, whole)}%"
     style.width="{percent(block.bytes, whole)}%"
     style.top="{(block.row + 1) * row_pixels}px"
@@ -121,36 +136,17 @@ view BlockButton(block: Block, whole: Int) {
   </button>
 }
 
-view Strips(strips: List<Strip>, whole: Int, is_at_stake: Bool) {
-  for at, strip in strips key at {
-    <div
-      class="block strip is-retained"
-      class.at-stake={is_at_stake}
-      style.left="{percent(strip.start, whole)}%"
-      style.width="{percent(strip.bytes, whole)}%"
-      style.top="{(strip.row + 1) * row_pixels}px"
-    >
-      <StripLabel strip={strip} whole={whole}/>
-    </div>
-  }
-}
-
-// It may be too narrow for its label, so a tooltip has the figures too.
-view Rest(strip: Strip, fate: Fate, whole: Int) {
+view StripBox(strip: Strip, whole: Int, ...div) {
   <div
-    class="block strip is-{fate.name}"
+    class="block strip"
     style.left="{percent(strip.start, whole)}%"
     style.width="{percent(strip.bytes, whole)}%"
-    style.top="{row_pixels}px"
-    tabindex="0"
-    data-tip="{strip.objects.with_noun("small object", "small objects")}: {fate.name}, {size_text(strip.bytes)}"
+    style.top="{(strip.row + 1) * row_pixels}px"
+    ...
   >
-    <StripLabel strip={strip} whole={whole}/>
+    if percent(strip.bytes, whole) >= least_labeled_share {
+      <span class="clipped">{strip.objects.with_noun("object", "objects")}</span>
+      <span class="size">{size_text(strip.bytes)}</span>
+    }
   </div>
-}
-
-view StripLabel(strip: Strip, whole: Int) {
-  if percent(strip.bytes, whole) < least_labeled_share { return }
-  <span class="clipped">{strip.objects.with_noun("object", "objects")}</span>
-  <span class="size">{size_text(strip.bytes)}</span>
 }
