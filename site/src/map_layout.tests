@@ -35,7 +35,7 @@ test "each block leaves exactly its own bytes uncovered" (arrows: List<Arrow>, o
   expect uncovered == [1, 2, 4, 8, 16, 32, 64]
 }
 
-test "marked blocks and strips cover just a type's bytes, and nothing in a row overlaps" (
+test "tinted blocks and strips cover just a type's bytes, and nothing in a row overlaps" (
   seed: u64,
 ) {
   var text = "o0 1 App root\n", rng = random.new(seed)
@@ -50,9 +50,9 @@ test "marked blocks and strips cover just a type's bytes, and nothing in a row o
   for map in [whole_map(cut), map_of_kind(cut, retained)] {
     strips = map.strips(cut, retained).map(it => (it.row, it.start, it.bytes))
     var is_covered = List.filled(Size(map.bytes), false)
-    marked =
+    tinted =
       map.blocks.filter(it => retained.has(it.object)).map(it => (it.row, it.start, it.bytes))
-    for piece in marked + strips { is_covered[piece.1..piece.1 + piece.2].fill(true) }
+    for piece in tinted + strips { is_covered[piece.1..piece.1 + piece.2].fill(true) }
     expect is_covered.count(it => it) == retained.bytes
 
     pieces = (map.blocks.map(it => (it.row, it.start, it.bytes)) + strips).sorted()

@@ -263,11 +263,11 @@ fn check_type(tab: BrowserTab, now: Heap, kind: Str) {
   retains = retained.map(bytes => "Retains {bytes} B ") else ""
   expect figures(tab)
     == "Alive {counts[0]} Own size {own} B {retains}Freed {counts[1]} Garbage {counts[2]}"
-  marked = List.filled_by(
+  tinted = List.filled_by(
     object_count,
     id => tab.count(css(`.is-retained[aria-label="Center o` + "{id}\"]")),
   )
-  expect model.bytes_where(now, id => marked[id] > 0) == (retained else 0)
+  expect model.bytes_where(now, id => tinted[id] > 0) == (retained else 0)
 
   var listed = 0
   for panel in [".holders", ".holdings"] {

@@ -4,18 +4,18 @@ import ./snapshot { ObjectId, Snapshot }
 pub type Selection {
   pub readonly snapshot: Frozen<Snapshot>,
   // These are bytes, since a browser makes a list of those much faster than one of Bools.
-  marks: List<u8>,
+  flags: List<u8>,
   pub readonly count: Int = 0,
   pub readonly bytes: Int = 0,
 }
-  claim @marks.size == @snapshot.objects.size
+  claim @flags.size == @snapshot.objects.size
   // Each object counts once, however often it's added.
-  claim @count == @marks.count(mark => mark != 0)
-  claim @bytes == marked_bytes(@snapshot, @marks, @marks.size)
+  claim @count == @flags.count(flag => flag != 0)
+  claim @bytes == selected_bytes(@snapshot, @flags, @flags.size)
 
-spec fn marked_bytes(snapshot: Snapshot, marks: [u8], end: Int) -> Int {
+spec fn selected_bytes(snapshot: Snapshot, flags: [u8], end: Int) -> Int {
   range_list(0, end)
-    .sum(id => if 0 <= id < marks.size and id < snapshot.objects.size and marks[id] != 0 {
+    .sum(id => if 0 <= id < flags.size and id < snapshot.objects.size and flags[id] != 0 {
       Int(snapshot.objects[id].bytes)
     } else {
       0
@@ -25,11 +25,11 @@ spec fn marked_bytes(snapshot: Snapshot, marks: [u8], end: Int) -> Int {
 pub fn Selection.new(snapshot: Frozen<Snapshot>) -> Selection {
   claim identical(result.snapshot, snapshot) and every id: Int { not result.has(id) }
 
-  Selection { snapshot, marks: List.filled(snapshot.objects.size, u8(0)) }
+  Selection { snapshot, flags: List.filled(snapshot.objects.size, u8(0)) }
 }
 
 pub fn Selection.has(self, object: Int) -> Bool {
-  0 <= object < @marks.size and @marks[object] != 0
+  0 <= object < @flags.size and @flags[object] != 0
 }
 
 pub fn Selection.add(edit self, object: ObjectId) {
@@ -38,7 +38,7 @@ pub fn Selection.add(edit self, object: ObjectId) {
   claim every id: Int { @has(id) == (id == object or (old self).has(id)) }
 
   if @has(object) { return }
-  @marks[object] = 1
+  @flags[object] = 1
   @count += 1
   @bytes += @snapshot.objects[object].bytes
 }
@@ -48,7 +48,7 @@ pub fn Selection.remove(edit self, object: ObjectId) {
   claim identical(@snapshot, old @snapshot)
   claim every id: Int { @has(id) == (id != object and (old self).has(id)) }
 
-  @marks[object] = 0
+  @flags[object] = 0
   @count -= 1
   @bytes -= @snapshot.objects[object].bytes
 }

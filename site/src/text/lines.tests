@@ -49,7 +49,7 @@ test "a keyword with something stuck to it isn't taken for a label, and a denied
 }
 
 // Whether a line is read as weak or as a root. It's none if the line is refused.
-fn is_marked(line: Str) -> Bool? {
+fn has_keyword(line: Str) -> Bool? {
   found = read_line(line) catch _ { return none }
   (found is :link(link) and link.is_weak) or (found is :object(object) and object.is_root)
 }
@@ -65,11 +65,11 @@ test "a keyword outside quotes is never ignored, whatever is stuck to it" (
   after: List<Printable>,
 ) {
   (start, keyword) = each(("a -> b", "weak"), ("a 8", "Root"))
-  marked = "{punctuation(before)}{keyword}{punctuation(after)}"
-  for word in [marked, "entry:{marked}", "{marked},entry", "“{marked}”", "（{marked}）"] {
-    expect is_marked("{start} {word}") != false
-    expect is_marked("{start} \"{word}\"") == false
-    expect is_marked("{start} \"{word}\" {keyword}") == true
+  wrapped = "{punctuation(before)}{keyword}{punctuation(after)}"
+  for word in [wrapped, "entry:{wrapped}", "{wrapped},entry", "“{wrapped}”", "（{wrapped}）"] {
+    expect has_keyword("{start} {word}") != false
+    expect has_keyword("{start} \"{word}\"") == false
+    expect has_keyword("{start} \"{word}\" {keyword}") == true
   }
 }
 
@@ -77,7 +77,7 @@ test "a keyword outside quotes is never ignored, whatever is stuck to it" (
 fn check_wrapped(before: Str, after: Str) {
   is_keyword = [("", ""), ("(", ")"), ("[", "]")].any(pair => pair.0 == before and pair.1 == after)
   for (start, keyword) in [("a -> b", "weak"), ("a 8", "Root")] {
-    expect is_marked("{start} {before}{keyword}{after}") == if is_keyword { true } else { none }
+    expect has_keyword("{start} {before}{keyword}{after}") == if is_keyword { true } else { none }
   }
 
   if is_keyword or before.contains("->") or after.contains("->") { return }
@@ -107,17 +107,17 @@ test "a keyword counts with an invisible character anywhere in it" {
   (start, keyword) = each(("a -> b", "weak"), ("a 8", "root"))
   unseen = each("\u{ad}", "\u{200d}", "\u{200e}", "\u{202c}", "\u{fe0f}")
   for at in 0..=keyword.size {
-    expect is_marked("{start} {keyword[..at]}{unseen}{keyword[at..]}") == true
+    expect has_keyword("{start} {keyword[..at]}{unseen}{keyword[at..]}") == true
   }
 }
 
 test "a keyword never counts beside a word that denies it" {
   (start, keyword) = each(("a -> b", "weak"), ("a 8", "root"))
   denial = each("not", "NOT", "no", "non", "never", "false", "#not", "//not", "(not")
-  expect is_marked("{start} {denial} {keyword}") is none
-  expect is_marked("{start} {keyword} {denial}") is none
-  expect is_marked("{start} \"{denial}\" {keyword}") == true
-  expect is_marked("{start} {denial}") == false
+  expect has_keyword("{start} {denial} {keyword}") is none
+  expect has_keyword("{start} {keyword} {denial}") is none
+  expect has_keyword("{start} \"{denial}\" {keyword}") == true
+  expect has_keyword("{start} {denial}") == false
 }
 
 test "the rest of a size is never taken for a type, unless it's in quotes" (

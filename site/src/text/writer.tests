@@ -72,9 +72,9 @@ fn Writer.word(edit self, text: Text, reserved: [Text] = []) -> Text {
 
 fn Writer.ending(edit self, word: Str, keyword: Str, has_keyword: Bool) -> Text {
   bare = @in_any_case(keyword)
-  mark = if has_keyword { @pick([bare, "({bare})", "[{bare}]"]) } else { "" }
+  written = if has_keyword { @pick([bare, "({bare})", "[{bare}]"]) } else { "" }
   gap = @gap()
-  @pick(["{gap}{word}{gap}{mark}", "{gap}{mark}{gap}{word}"]).trim_end()
+  @pick(["{gap}{word}{gap}{written}", "{gap}{written}{gap}{word}"]).trim_end()
 }
 
 // Objects keep their order, as do references, but the two are mixed together.

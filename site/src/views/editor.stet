@@ -89,7 +89,7 @@ pub view Editor() {
           aria-label="Objects and references"
           autofocus
           placeholder={example}
-          marks={marks(@draft, @problems)}
+          marks={mistake_ranges(@draft, @problems)}
           value={edit @draft}
           on.keydown={if event.key == "Tab" { event.stop_propagation() }}
         />
@@ -161,7 +161,8 @@ view Problems() {
   </ul>
 }
 
-fn marks(text: Str, found: [Problem]) -> List<Mark> {
+// What the field underlines, which is the whole line of each problem.
+fn mistake_ranges(text: Str, found: [Problem]) -> List<Mark> {
   lines = text.lines()
   found
     .filter_map(problem => problem.line)

@@ -13,7 +13,7 @@ test "the zones add up to the snapshot, before and after a cut" {
   expect tab.count(css(".block.is-freed")) == 10
 }
 
-test "pointing at a reference marks what it would free, and cuts nothing" {
+test "pointing at a reference highlights what it would free, and cuts nothing" {
   tab = open_tab("/")
   tab.hover(control(".holdings", "Cut lightbox → overlay (element)"))
   expect tab.texts(css(".at-stake .name")) == ["overlay", "zoomCanvas"] and freed(tab) == "0 B"
@@ -21,7 +21,7 @@ test "pointing at a reference marks what it would free, and cuts nothing" {
   expect tab.count(css(".at-stake")) == 0
 }
 
-test "nothing stays marked when undo or redo takes away the reference that has the focus" {
+test "nothing stays highlighted when undo or redo takes away the reference that has the focus" {
   set_time_limit(120s)
   tab = open_tab("/")
   title = "lightbox → overlay (element)"
@@ -37,7 +37,7 @@ test "nothing stays marked when undo or redo takes away the reference that has t
   expect freed(tab) == "0 B" and tab.count(css(".at-stake")) == 0
 }
 
-test "nothing stays marked when the keyboard takes away the reference under the pointer" {
+test "nothing stays highlighted when the keyboard takes away the reference under the pointer" {
   set_time_limit(120s)
   tab = open_tab("/")
   tab.click(role(:tab, "References"))
@@ -95,7 +95,7 @@ test "the map tints what the centered type retains, and zooms to just that" {
   expect tab.texts(css(".is-retained .name"))[0] == "lightbox"
 }
 
-test "the pointer or the focus on a bundle marks what it would free, and cuts nothing" {
+test "the pointer or the focus on a bundle highlights what it would free, and cuts nothing" {
   set_time_limit(120s)
   tab = open_pasted(leaks.views)
   center_type(tab, "View")
@@ -107,7 +107,7 @@ test "the pointer or the focus on a bundle marks what it would free, and cuts no
   expect tab.texts(css(".at-stake .name")) == ["theme"]
 }
 
-test "objects that are too thin for blocks are marked together" {
+test "objects that are too thin for blocks are highlighted together" {
   set_time_limit(120s)
   tab = open_pasted(leaks.many_views(310))
   expect tab.count(css(".strip")) == 0
