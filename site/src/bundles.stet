@@ -1,6 +1,6 @@
 // A bundle is all the references that one field of one type makes to another type, so cutting it is
 // like clearing that field in the code.
-import ./facts { Grip, arrow_text, effect_text }
+import ./facts { Grip, arrow_text, effect_text, loose_grip }
 import ./heap/experiment { Experiment }
 import ./heap/heap { Heap }
 import ./heap/loss { lost_to }
@@ -126,8 +126,7 @@ fn BundleFacts.keeps_nothing(self) -> Bool { @field.is_weak or @idle + @looped =
 
 // One that has both looped and idle references, and no others, counts as looped.
 pub fn BundleFacts.grip(self) -> Grip {
-  if @cut == @count { return :cut }
-  if @field.is_weak { return :weak }
+  if loose_grip(@field.is_weak, @cut == @count) is some(grip) { return grip }
   if @idle == @count { return :idle }
   if @keeps_nothing() { :looped } else { :strong }
 }
@@ -146,8 +145,8 @@ pub fn BundleFacts.tally(self) -> Text {
 
 pub fn BundleFacts.effect(self) -> Text {
   match @grip() {
-    :cut if @field.is_weak => "weak, all cut"
     :cut => "all cut"
+    :cut_weak => "weak, all cut"
     :looped if @idle > 0 => "loops back or dead"
     :strong if @cut > 0 => "{effect_text(:strong, @saving)} more"
     grip => effect_text(grip, @saving)

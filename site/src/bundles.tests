@@ -69,7 +69,7 @@ test "each bundle's facts are the model's" (
     })
 
     grips = ids.map(id => model.grip(now, id))
-    expect bundle.count == ids.size and bundle.cut == grips.count(grip => grip == "cut")
+    expect bundle.count == ids.size and bundle.cut == ids.count(id => now.cuts.has(id))
     expect bundle.saving == model.joint_saving(now, ids)
     if grips.has("strong") { expect bundle.grip() is :strong }
     if grips.all(grip => grip == grips[0]) { expect bundle.grip().name == grips[0] }

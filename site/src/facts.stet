@@ -17,30 +17,36 @@ pub data ObjectFacts {
   retained: Int?,
 }
 
+pub ObjectFacts is fields.Fields
+
 // Two kinds of strong reference are never the reason that their target is alive. An idle one has a
 // dead holder, and a looped one has a holder that's only alive because the target is.
-pub table Grip | words: Str {
-  strong       | "Strong"
-  weak         | "Weak"
-  cut          | "Cut"
-  idle         | "Dead holder"
-  looped       | "Loops back"
+pub table Grip | is_weak: Bool | is_cut: Bool {
+  strong       | false         | false
+  weak         | true          | false
+  cut          | false         | true
+  cut_weak     | true          | true
+  idle         | false         | false
+  looped       | false         | false
 }
 
-// `saving` is what cutting the reference would free, on top of the cuts that have been made. One
-// that `is_weak` stays so when its grip is `:cut`.
+// The grip of a reference or a bundle that holds nothing, whatever is alive.
+pub table loose_grip(is_weak: Bool, is_cut: Bool) -> Grip? {
+  true  | false => :weak
+  false | true  => :cut
+  true  | true  => :cut_weak
+  false | false => none
+}
+
+// `saving` is what cutting the reference would free, on top of the cuts that have been made.
 pub data ReferenceFacts {
   key id: ReferenceId,
   from: ObjectFacts,
   to: ObjectFacts,
   label: Text,
-  is_weak: Bool,
   grip: Grip,
   saving: Int?,
 }
-
-pub ObjectFacts is fields.Fields
-pub ReferenceFacts is fields.Fields
 
 // The object is described as in the snapshot, and its fate and retained size follow the cuts.
 pub spec fn ObjectFacts.is_true_of(self, experiment: Experiment) -> Bool {
@@ -80,7 +86,7 @@ pub spec fn ReferenceFacts.is_true_of(self, experiment: Experiment) -> Bool {
     and @to.id == reference.to
     and @to.is_true_of(experiment)
     and @label == reference.label
-    and @is_weak == reference.is_weak
+    and @grip.is_weak == reference.is_weak
     and has_grip(experiment.now.trace.heap, @id, @grip)
     and has_saving(experiment.now.trace.heap, @id, @saving)
 }
@@ -89,7 +95,8 @@ pub spec fn has_grip(heap: Heap, id: ReferenceId, grip: Grip) -> Bool {
   reference = heap.snapshot.references.get(id) else return false
   is_live = heap.holds(id) and heap.is_alive(reference.from)
   match grip {
-    :cut => heap.cuts.has(id)
+    :cut => not reference.is_weak and heap.cuts.has(id)
+    :cut_weak => reference.is_weak and heap.cuts.has(id)
     :weak => reference.is_weak and not heap.cuts.has(id)
     :idle => heap.holds(id) and not heap.is_alive(reference.from)
     :looped => is_live and heap.retains(reference.to, reference.from)
@@ -121,7 +128,6 @@ pub fn reference_facts(experiment: Experiment, id: ReferenceId) -> ReferenceFact
     from: object_facts(experiment, reference.from),
     to: object_facts(experiment, reference.to),
     label: reference.label,
-    is_weak: reference.is_weak,
     grip: grip_of(experiment, id),
     saving: if experiment.now.is_last_hold(id) { experiment.now.saving(id) } else { none },
   }
@@ -132,8 +138,7 @@ fn grip_of(experiment: Experiment, id: ReferenceId) -> Grip {
   claim has_grip(experiment.now.trace.heap, id, result)
 
   reference = experiment.snapshot.references[id]
-  if experiment.is_cut(id) { return :cut }
-  if reference.is_weak { return :weak }
+  if loose_grip(reference.is_weak, experiment.is_cut(id)) is some(grip) { return grip }
   if experiment.fate(reference.from) is not :alive { return :idle }
   if experiment.now.retains(reference.to, reference.from) { :looped } else { :strong }
 }
@@ -162,21 +167,24 @@ pub fn chain_to(experiment: Experiment, object: ObjectId) -> List<ReferenceFacts
 
 pub fn ReferenceFacts.title(self) -> Text {
   arrow = arrow_text(@from.name, @to.name, @label)
-  if @is_weak { "{arrow}, weak" } else { arrow }
+  if @grip.is_weak { "{arrow}, weak" } else { arrow }
 }
 
-pub fn ReferenceFacts.effect(self) -> Text {
-  if @is_weak and @grip is :cut { "weak, cut" } else { effect_text(@grip, @saving) }
-}
+pub fn ReferenceFacts.effect(self) -> Text { effect_text(@grip, @saving) }
 
 pub fn arrow_text(from: Str, to: Str, label: Str) -> Text {
   if label.is_empty() { "{from} → {to}" } else { "{from} → {to} ({label})" }
 }
 
 // What a cut would do, or why there's no point.
-pub fn effect_text(grip: Grip, saving: Int?) -> Text {
-  if grip is not :strong { return grip.words.lower_ascii() }
-  if saving is some(bytes) { "frees {size_text(bytes)}" } else { "frees nothing" }
+pub table effect_text(grip: Grip, saving: Int?) -> Text {
+  :strong   | some(bytes) => "frees {size_text(bytes)}"
+  :strong   | none        => "frees nothing"
+  :weak     | _           => "weak"
+  :cut      | _           => "cut"
+  :cut_weak | _           => "weak, cut"
+  :idle     | _           => "dead holder"
+  :looped   | _           => "loops back"
 }
 
 // The references to an object, nearest to a root first. This order and the next ignore the cuts, so

@@ -320,7 +320,7 @@ fn effect(now: Heap, id: ReferenceId) -> Text {
     "strong" => "frees nothing"
     "idle" => "dead holder"
     "looped" => "loops back"
-    "cut" if now.snapshot.references[id].is_weak => "weak, cut"
+    "cut_weak" => "weak, cut"
     other => other
   }
 }

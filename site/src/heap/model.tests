@@ -110,7 +110,7 @@ pub fn fate(heap: Heap, object: Int) -> Text {
 
 pub fn grip(heap: Heap, id: Size) -> Text {
   reference = heap.snapshot.references[id]
-  if heap.cuts.has(id) { return "cut" }
+  if heap.cuts.has(id) { return if reference.is_weak { "cut_weak" } else { "cut" } }
   if reference.is_weak { return "weak" }
   if distances(heap)[reference.from] is none { return "idle" }
   if distances(heap, removed: reference.to)[reference.from] is none { "looped" } else { "strong" }

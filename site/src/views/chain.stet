@@ -1,7 +1,7 @@
 // The centered object's shortest chain from a root.
 import ../facts { ObjectFacts, ReferenceFacts, chain_to }
 import ../session
-import ./cut_button { CutButton }
+import ./cut_button { CutButton, grip_classes, reference_offer }
 import ./object_card { ObjectCard }
 
 // A long chain starts out with just its ends showing.
@@ -41,9 +41,9 @@ pub view Chain(object: ObjectFacts) {
 }
 
 view Link(link: ReferenceFacts) {
-  <li class="is-{link.grip.name}">
+  <li class={grip_classes(link.grip)}>
     <span class="wire"></span>
-    <CutButton link={link}/>
+    <CutButton offer={reference_offer(link)}/>
     <span class="wire arrow"></span>
     <ObjectCard object={link.to}/>
   </li>

@@ -3,55 +3,63 @@ import ../bundles { BundleFacts, Cuttable }
 import ../facts { Grip, ReferenceFacts }
 import ../session
 
-// A reference's label and what cutting it would free. A press cuts it, or restores it.
-pub view CutButton(link: ReferenceFacts) {
-  <Cutter
-    target={:reference(link.id)}
-    title={link.title()}
-    label={link.label}
-    grip={link.grip}
-    is_weak={link.is_weak}
-    frees={link.saving is not none}
-    tip={advice(link, session.needed.has(link.id))}
-  >
-    <small class="effect clipped">{link.effect()}</small>
-  </Cutter>
+// A button, a row and a wire are all styled by their grip.
+pub table grip_classes(grip: Grip) -> Literal {
+  :strong   => "is-strong"
+  :weak     => "is-weak"
+  :cut      => "is-cut"
+  :cut_weak => "is-cut is-weak"
+  :idle     => "is-idle"
+  :looped   => "is-looped"
 }
 
-pub view BundleButton(bundle: BundleFacts) {
-  <Cutter
-    target={:bundle(bundle.field)}
-    title={bundle.title()}
-    label={bundle.field.label}
-    grip={bundle.grip()}
-    is_weak={bundle.field.is_weak}
-    frees={bundle.saving is not none}
-    tip={bundle_advice(bundle)}
-  >
-    <small class="count clipped">{bundle.tally()}</small>
-    <small class="effect clipped">{bundle.effect()}</small>
-  </Cutter>
-}
-
-view Cutter(
-  target: Cuttable,
-  title: Str,
-  label: Str,
+// What the page says of a reference or a bundle that can be cut. Only a bundle has a `tally`.
+pub data Offer {
+  key target: Cuttable,
   grip: Grip,
-  is_weak: Bool,
+  title: Text,
+  label: Text,
+  tally: Text? = none,
+  effect: Text,
   frees: Bool,
-  tip: Str,
-  children: view(),
-) {
-  is_cut = grip is :cut
+  advice: Text,
+}
+
+pub fn reference_offer(link: ReferenceFacts) -> Offer {
+  Offer {
+    target: :reference(link.id),
+    grip: link.grip,
+    title: link.title(),
+    label: link.label,
+    effect: link.effect(),
+    frees: link.saving is not none,
+    advice: reference_advice(link, session.needed.has(link.id)),
+  }
+}
+
+pub fn bundle_offer(bundle: BundleFacts) -> Offer {
+  Offer {
+    target: :bundle(bundle.field),
+    grip: bundle.grip(),
+    title: bundle.title(),
+    label: bundle.field.label,
+    tally: bundle.tally(),
+    effect: bundle.effect(),
+    frees: bundle.saving is not none,
+    advice: bundle_advice(bundle),
+  }
+}
+
+// A press cuts the reference or the bundle, or restores it.
+pub view CutButton(offer: Offer) {
+  (target, is_cut) = (offer.target, offer.grip.is_cut)
 
   <button
-    class="plain cutter is-{grip.name}"
-    class.is-weak={is_weak}
-    class.frees={frees}
+    class="plain cutter {grip_classes(offer.grip)}"
+    class.frees={offer.frees}
     class.bundle={target is :bundle(_)}
-    aria-label="{if is_cut { "Restore" } else { "Cut" }} {title}"
-    data-tip={if label.is_empty() { "{tip}" } else { "{label}: {tip}" }}
+    aria-label="{if is_cut { "Restore" } else { "Cut" }} {offer.title}"
+    data-tip={if offer.label.is_empty() { offer.advice } else { "{offer.label}: {offer.advice}" }}
     on.click={session.toggle_cut(target)}
     on.pointerenter={session.aim_at(target)}
     on.pointerleave={session.aim_at(none)}
@@ -60,8 +68,9 @@ view Cutter(
   >
     <Icon name={if is_cut { icons.undo_2 } else { icons.scissors }}/>
     <span class="words">
-      if not label.is_empty() { <span class="name clipped">{label}</span> }
-      children()
+      if not offer.label.is_empty() { <span class="name clipped">{offer.label}</span> }
+      if offer.tally is some(tally) { <small class="count clipped">{tally}</small> }
+      <small class="effect clipped">{offer.effect}</small>
     </span>
   </button>
   if session.aimed_at == target { <Aim key={target} target={target}/> }
@@ -75,7 +84,7 @@ view Aim(target: Cuttable) {
   }
 }
 
-fn advice(link: ReferenceFacts, is_needed: Bool) -> Text {
+fn reference_advice(link: ReferenceFacts, is_needed: Bool) -> Text {
   match link.grip {
     :strong if is_needed => "You marked this as needed."
     :strong if link.saving is not none => "Cut this to free {link.to.name} and all that it retains."
@@ -83,8 +92,8 @@ fn advice(link: ReferenceFacts, is_needed: Bool) -> Text {
     :strong => "{link.to.name} has another strong route, so it stays alive without this."
     :looped => "{link.to.name} retains {link.from.name}, and a cycle can’t keep itself alive."
     :weak => "A weak reference keeps nothing alive."
-    :cut if link.is_weak => "Restore this weak reference."
     :cut => "Restore this reference."
+    :cut_weak => "Restore this weak reference."
     :idle => "{link.from.name} isn’t alive, so this keeps nothing alive."
   }
 }
@@ -97,8 +106,8 @@ fn bundle_advice(bundle: BundleFacts) -> Text {
     :looped =>
       "Each of these leads to what retains its holder, and a cycle can’t keep itself alive."
     :weak => "Weak references keep nothing alive."
-    :cut if bundle.field.is_weak => "Restore all of these weak references."
     :cut => "Restore all of these."
+    :cut_weak => "Restore all of these weak references."
     :idle => "None of their holders is alive, so these keep nothing alive."
   }
 }

@@ -7,7 +7,7 @@ import ../heap/snapshot { ReferenceId }
 import ../kinds { KindFacts, kind_facts, kind_title }
 import ../session
 import ../text/sizes { size_text }
-import ./cut_button { BundleButton, CutButton }
+import ./cut_button { CutButton, bundle_offer, grip_classes, reference_offer }
 import ./object_card { KindCard, ObjectCard }
 
 const rows_per_page = 6
@@ -17,7 +17,7 @@ table Side | title: Str | no_references: Str      | no_bundles: Str {
   holdings | "Holds"    | "It refers to nothing." | "It refers to no other type."
 }
 
-data Wire { grip: Grip, is_weak: Bool, in_chain: Bool = false }
+data Wire { grip: Grip, in_chain: Bool = false }
 
 pub view Neighbors(object: ObjectFacts) {
   chain_end = session.experiment.now.trace.visits[object.id]?.via
@@ -94,11 +94,7 @@ fn on_page<T>(items: [T], page: Size) -> [T] {
 view ReferenceWing(side: Side, ids: List<ReferenceId>, chain_end: ReferenceId?) {
   var page: Size = 1
   live links = on_page(ids, @page).map(id => reference_facts(session.experiment, id))
-  live wires = @links.map(link => Wire {
-    grip: link.grip,
-    is_weak: link.is_weak,
-    in_chain: link.id == chain_end,
-  })
+  live wires = @links.map(link => Wire { grip: link.grip, in_chain: link.id == chain_end })
 
   <Wing
     side={side}
@@ -108,16 +104,12 @@ view ReferenceWing(side: Side, ids: List<ReferenceId>, chain_end: ReferenceId?) 
     when_empty={side.no_references}
   >
     for link in @links {
-      <li
-        class="is-{link.grip.name}"
-        class.is-weak={link.is_weak}
-        class.in-chain={link.id == chain_end}
-      >
+      <li class={grip_classes(link.grip)} class.in-chain={link.id == chain_end}>
         <div class="end-object">
           <ObjectCard object={if side is :holders { link.from } else { link.to }}/>
         </div>
         <span class="wire"></span>
-        <div class="label"><CutButton link={link}/></div>
+        <div class="label"><CutButton offer={reference_offer(link)}/></div>
       </li>
     }
   </Wing>
@@ -131,7 +123,7 @@ view BundleWing(side: Side, kind: Str) {
     field => kind == if side is :holders { field.to } else { field.from },
   )
   live shown = on_page(@ranked, @page)
-  live wires = @shown.map(bundle => Wire { grip: bundle.grip(), is_weak: bundle.field.is_weak })
+  live wires = @shown.map(bundle => Wire { grip: bundle.grip() })
 
   <Wing
     side={side}
@@ -142,10 +134,10 @@ view BundleWing(side: Side, kind: Str) {
   >
     for bundle in @shown {
       other = if side is :holders { bundle.field.from } else { bundle.field.to }
-      <li class="is-{bundle.grip().name}" class.is-weak={bundle.field.is_weak}>
+      <li class={grip_classes(bundle.grip())}>
         <div class="end-object"><KindCard kind={kind_facts(session.experiment, other)}/></div>
         <span class="wire"></span>
-        <div class="label"><BundleButton bundle={bundle}/></div>
+        <div class="label"><CutButton offer={bundle_offer(bundle)}/></div>
       </li>
     }
   </Wing>
@@ -189,8 +181,7 @@ view Wires(wires: List<Wire>) {
     for row, wire in reverse wires key row {
       y = row * 2 + 1
       <path
-        class="is-{wire.grip.name}"
-        class.is-weak={wire.is_weak}
+        class={grip_classes(wire.grip)}
         class.in-chain={wire.in_chain}
         d="M 0 {y} C 5 {y} 3 {wires.size} 9 {wires.size} H 10"
       />

@@ -7,7 +7,7 @@ import ../findings { biggest_cuts, cut_lines, max_listed_from_bundle, report }
 import ../kinds { kind_title }
 import ../session
 import ../text/sizes { percent, percent_text, size_text }
-import ./cut_button { BundleButton, CutButton }
+import ./cut_button { CutButton, bundle_offer, reference_offer }
 import ./mark_button { MarkButton }
 import ./short_name { ShortName }
 
@@ -148,7 +148,7 @@ view Row(link: ReferenceFacts) {
       aria-label="Center {link.to.name}"
       on.click={session.center(:object(link.to.id))}
     />
-    <CutButton link={link}/>
+    <CutButton offer={reference_offer(link)}/>
     <MarkButton link={link}/>
   </li>
 }
@@ -163,7 +163,7 @@ view BundleRow(bundle: BundleFacts) {
       aria-label="Center type {held}"
       on.click={session.center(:kind(bundle.field.to))}
     />
-    <BundleButton bundle={bundle}/>
+    <CutButton offer={bundle_offer(bundle)}/>
   </li>
 }
 

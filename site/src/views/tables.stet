@@ -8,7 +8,7 @@ import ../kinds { all_kinds }
 import ../session
 import ../subject { Subject }
 import ../text/sizes { percent, size_text }
-import ./cut_button { CutButton }
+import ./cut_button { CutButton, reference_offer }
 import ./mark_button { MarkButton }
 import ./short_name { ShortName }
 
@@ -21,7 +21,26 @@ table Listing | title: Str {
 // A table searches and filters by its rows' fields, so they have to say what the cells do.
 type State = root | alive | freed | garbage
 data ObjectRow { object: ObjectFacts, state: State }
-data ReferenceRow { id: Size, holder: Text, held: Text, grip: Grip, words: Text, saving: Int? }
+
+// The choices in the filter of references.
+table Category | title: Str {
+  strong       | "Strong"
+  weak         | "Weak"
+  cut          | "Cut"
+  idle         | "Dead holder"
+  looped       | "Loops back"
+}
+
+// `search_text` is the label, followed by "weak" if it is, so that a search for that word also
+// finds those that are filed under Cut.
+data ReferenceRow {
+  id: Size,
+  holder: Text,
+  held: Text,
+  category: Category,
+  search_text: Text,
+  saving: Int?,
+}
 
 ObjectRow is fields.Fields
 ReferenceRow is fields.Fields
@@ -31,6 +50,14 @@ table state_of(is_root: Bool, fate: Fate) -> State {
   _    | :alive   => :alive
   _    | :freed   => :freed
   _    | :garbage => :garbage
+}
+
+table category_of(grip: Grip) -> Category {
+  :strong           => :strong
+  :weak             => :weak
+  :cut or :cut_weak => :cut
+  :idle             => :idle
+  :looped           => :looped
 }
 
 pub view Tables() {
@@ -95,13 +122,12 @@ view Objects() {
 view References() {
   live rows = List.filled_by(session.experiment.snapshot.references.size, id => {
     link = reference_facts(session.experiment, id)
-    words = if link.is_weak { "{link.label} weak" } else { link.label }
     ReferenceRow {
       id,
       holder: link.from.name,
       held: link.to.name,
-      grip: link.grip,
-      words,
+      category: category_of(link.grip),
+      search_text: if link.grip.is_weak { "{link.label} weak" } else { link.label },
       saving: link.saving,
     }
   })
@@ -110,10 +136,10 @@ view References() {
     column("holder", "Holder"),
     column("held", "Held", cell_class: "held"),
     column(
-      "grip",
+      "category",
       "Reference",
-      options: Grip.all.map(grip => FilterOption { value: grip.name, label: grip.words }),
-      also_shows: ["words"],
+      options: Category.all.map(it => FilterOption { value: it.name, label: it.title }),
+      also_shows: ["search_text"],
     ),
     column("saving", "Would free", searchable: false),
   ]
@@ -125,8 +151,8 @@ view References() {
       match field {
         "holder" => <Name text={link.from.name} subject={:object(link.from.id)}/>
         "held" => <Name text={link.to.name} subject={:object(link.to.id)}/>
-        "grip" => <div class="reference">
-          <CutButton link={link}/><MarkButton link={link}/>
+        "category" => <div class="reference">
+          <CutButton offer={reference_offer(link)}/><MarkButton link={link}/>
         </div>
         else => "{link.saving.map(size_text) else "–"}"
       }
