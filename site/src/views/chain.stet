@@ -1,8 +1,8 @@
 // The centered object's shortest chain from a root.
 import ../facts { ObjectFacts, ReferenceFacts, chain_to }
 import ../session
+import ./card { Card }
 import ./cut_button { CutButton, grip_classes, reference_offer }
-import ./object_card { ObjectCard }
 
 // A long chain starts out with just its ends showing.
 const links_at_each_end = 3
@@ -24,7 +24,7 @@ pub view Chain(object: ObjectFacts) {
       }
     </h3>
     <ol>
-      <li><ObjectCard object={first.from}/></li>
+      <li><Card facts={:object(first.from)}/></li>
       if @hidden > 1 {
         for link in @links[..@head] { <Link link={link}/> }
         <li>
@@ -45,6 +45,6 @@ view Link(link: ReferenceFacts) {
     <span class="wire"></span>
     <CutButton offer={reference_offer(link)}/>
     <span class="wire arrow"></span>
-    <ObjectCard object={link.to}/>
+    <Card facts={:object(link.to)}/>
   </li>
 }

@@ -1,9 +1,7 @@
 import widgets/combobox
-import ../facts { object_facts }
-import ../kinds { kind_facts }
 import ../search { find }
 import ../session
-import ./object_card { kind_standing, standing }
+import ../subject_facts { subject_facts }
 import ./short_name { ShortName }
 
 // A field that finds a type, or an object by its name or its type, and centers it.
@@ -27,19 +25,15 @@ pub view Finder() {
       }
     >
       view row(subject) {
-        match subject {
-          :object(id) => {
-            object = object_facts(session.experiment, id)
-            <ShortName class="name" text={object.name} data-tip={object.name}/>
-            <small class="end">{standing(object)}</small>
-          }
-          :kind(name) => {
-            kind = kind_facts(session.experiment, name)
-            <span class="badge">"type"</span>
-            <ShortName class="kind" text={kind.title} data-tip={kind.title}/>
-            <small class="end">{kind_standing(kind)}</small>
-          }
-        }
+        facts = subject_facts(session.experiment, subject)
+        is_kind = subject is :kind(_)
+        if is_kind { <span class="badge">"type"</span> }
+        <ShortName
+          class={if is_kind { "kind" } else { "name" }}
+          text={facts.title()}
+          data-tip={facts.title()}
+        />
+        <small class="end">{facts.standing()}</small>
       }
     </combobox.Combobox>
   </div>

@@ -1,21 +1,16 @@
 // The panel that answers the page's question for the centered object or type.
 import icons { Icon }
-import ../facts { ObjectFacts, object_facts }
+import ../facts { ObjectFacts }
 import ../heap/plan { Plan, fewest_cuts }
-import ../kinds { KindFacts, kind_facts }
+import ../kinds { KindFacts }
 import ../session
+import ../subject_facts { subject_facts }
 import ./chain { Chain }
 import ./members { Members }
 import ./neighbors { KindNeighbors, Neighbors }
 
-type Facts = object(ObjectFacts) | kind(KindFacts)
-
 pub view Focus() {
-  live centered: Facts = match session.centered {
-    :object(id) => :object(object_facts(session.experiment, id))
-    :kind(kind) => :kind(kind_facts(session.experiment, kind))
-  }
-
+  live centered = subject_facts(session.experiment, session.centered)
   live plan = session.centered.cuts_to_free(session.experiment.now.trace, session.needed)
 
   is_kind = @centered is :kind(_)

@@ -3,7 +3,7 @@ import extra/data_table/pagination
 import ../facts { object_facts }
 import ../kinds { members_by_size }
 import ../session
-import ./object_card { ObjectCard }
+import ./card { Card }
 
 const members_per_page = 12
 
@@ -16,7 +16,7 @@ pub view Members(kind: Str) {
     <h3 class="caption">"Members ({@ids.size.with_commas()})"</h3>
     <ol>
       for id in @ids[@start..min(@start + members_per_page, @ids.size)] {
-        <li><ObjectCard object={object_facts(session.experiment, id)}/></li>
+        <li><Card facts={:object(object_facts(session.experiment, id))}/></li>
       }
     </ol>
     if @ids.size > members_per_page {

@@ -5,8 +5,9 @@ import ../heap/loss { retained_by_kind }
 import ../heap/selection { Selection }
 import ../map_layout { Block, Strip, map_inside, map_of_kind, whole_map }
 import ../session
+import ../subject_facts { SubjectFacts }
 import ../text/sizes { percent, size_text }
-import ./object_card { standing }
+import ./center_button { CenterButton }
 
 const row_pixels = 28
 
@@ -109,13 +110,16 @@ pub view MemoryMap() {
 // The blocks are left out of the tab order, since there may be hundreds of them.
 view BlockButton(block: Block, whole: Int) {
   object = object_facts(session.experiment, block.object)
+  standing = SubjectFacts.object(object).standing()
   (is_centered, is_retained) = match session.centered {
     :object(id) => (object.id == id, session.experiment.now.retains(id, object.id))
     :kind(kind) =>
       (object.kind == kind and object.fate is :alive, @retained?.has(object.id) == true)
   }
 
-  <button
+  <CenterButton
+    subject={:object(object.id)}
+    name={object.name}
     class="plain block is-{object.fate.name}"
     class.is-root={object.is_root}
     class.is-centered={is_centered}
@@ -125,15 +129,13 @@ view BlockButton(block: Block, whole: Int) {
     style.width="{percent(block.bytes, whole)}%"
     style.top="{(block.row + 1) * row_pixels}px"
     tabindex="-1"
-    aria-label="Center {object.name}"
-    data-tip="{object.name}: {standing(object)}, own size {size_text(object.bytes)}"
-    on.click={session.center(:object(object.id))}
+    data-tip="{object.name}: {standing}, own size {size_text(object.bytes)}"
   >
     if percent(block.bytes, whole) >= least_labeled_share {
       <span class="name clipped">{object.name}</span>
       <span class="size">{size_text(block.bytes)}</span>
     }
-  </button>
+  </CenterButton>
 }
 
 view StripBox(strip: Strip, whole: Int, ...div) {

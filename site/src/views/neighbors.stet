@@ -7,8 +7,9 @@ import ../heap/snapshot { ReferenceId }
 import ../kinds { KindFacts, kind_facts, kind_title }
 import ../session
 import ../text/sizes { size_text }
+import ./card { Card }
+import ./center_button { CenterButton }
 import ./cut_button { CutButton, bundle_offer, grip_classes, reference_offer }
-import ./object_card { KindCard, ObjectCard }
 
 const rows_per_page = 6
 
@@ -42,13 +43,9 @@ pub view Neighbors(object: ObjectFacts) {
 view Hub(object: ObjectFacts) {
   <div class="hub is-{object.fate.name}" class.is-root={object.is_root}>
     <strong class="name">{object.name}</strong>
-    <button
-      class="link kind"
-      aria-label="Center type {kind_title(object.kind)}"
-      on.click={session.center(:kind(object.kind))}
-    >
+    <CenterButton class="link kind" subject={:kind(object.kind)} name={kind_title(object.kind)}>
       {kind_title(object.kind)}
-    </button>
+    </CenterButton>
     <dl>
       <Figure label="Own size" bytes={object.bytes}/>
       if object.retained is some(bytes) { <Figure label="Retains" bytes={bytes}/> }
@@ -106,7 +103,7 @@ view ReferenceWing(side: Side, ids: List<ReferenceId>, chain_end: ReferenceId?) 
     for link in @links {
       <li class={grip_classes(link.grip)} class.in-chain={link.id == chain_end}>
         <div class="end-object">
-          <ObjectCard object={if side is :holders { link.from } else { link.to }}/>
+          <Card facts={:object(if side is :holders { link.from } else { link.to })}/>
         </div>
         <span class="wire"></span>
         <div class="label"><CutButton offer={reference_offer(link)}/></div>
@@ -135,7 +132,7 @@ view BundleWing(side: Side, kind: Str) {
     for bundle in @shown {
       other = if side is :holders { bundle.field.from } else { bundle.field.to }
       <li class={grip_classes(bundle.grip())}>
-        <div class="end-object"><KindCard kind={kind_facts(session.experiment, other)}/></div>
+        <div class="end-object"><Card facts={:kind(kind_facts(session.experiment, other))}/></div>
         <span class="wire"></span>
         <div class="label"><CutButton offer={bundle_offer(bundle)}/></div>
       </li>

@@ -6,7 +6,9 @@ import ../facts { ReferenceFacts, reference_facts }
 import ../findings { biggest_cuts, cut_lines, max_listed_from_bundle, report }
 import ../kinds { kind_title }
 import ../session
+import ../subject { Subject }
 import ../text/sizes { percent, percent_text, size_text }
+import ./center_button { CenterButton }
 import ./cut_button { CutButton, bundle_offer, reference_offer }
 import ./mark_button { MarkButton }
 import ./short_name { ShortName }
@@ -142,34 +144,24 @@ view Suggestions() {
 
 view Row(link: ReferenceFacts) {
   <li>
-    <Ends
-      from={link.from.name}
-      to={link.to.name}
-      aria-label="Center {link.to.name}"
-      on.click={session.center(:object(link.to.id))}
-    />
+    <Ends from={link.from.name} to={link.to.name} held={:object(link.to.id)}/>
     <CutButton offer={reference_offer(link)}/>
     <MarkButton link={link}/>
   </li>
 }
 
 view BundleRow(bundle: BundleFacts) {
-  held = kind_title(bundle.field.to)
+  field = bundle.field
 
   <li class="of-kind">
-    <Ends
-      from={kind_title(bundle.field.from)}
-      to={held}
-      aria-label="Center type {held}"
-      on.click={session.center(:kind(bundle.field.to))}
-    />
+    <Ends from={kind_title(field.from)} to={kind_title(field.to)} held={:kind(field.to)}/>
     <CutButton offer={bundle_offer(bundle)}/>
   </li>
 }
 
-view Ends(from: Str, to: Str, ...button) {
-  <button class="plain ends name" data-tip="{from} → {to}" ...>
+view Ends(from: Str, to: Str, held: Subject) {
+  <CenterButton class="plain ends name" subject={held} name={to} data-tip="{from} → {to}">
     <small><ShortName text={from}/>" →"</small>
     <ShortName text={to}/>
-  </button>
+  </CenterButton>
 }

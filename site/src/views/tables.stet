@@ -8,6 +8,7 @@ import ../kinds { all_kinds }
 import ../session
 import ../subject { Subject }
 import ../text/sizes { percent, size_text }
+import ./center_button { CenterButton }
 import ./cut_button { CutButton, reference_offer }
 import ./mark_button { MarkButton }
 import ./short_name { ShortName }
@@ -188,14 +189,9 @@ view Kinds() {
 }
 
 view Name(text: Str, subject: Subject) {
-  <button
-    class="plain name"
-    aria-label={if subject is :kind(_) { "Center type {text}" } else { "Center {text}" }}
-    data-tip={text}
-    on.click={session.center(subject)}
-  >
+  <CenterButton class="plain name" subject={subject} name={text} data-tip={text}>
     <ShortName text={text}/>
-  </button>
+  </CenterButton>
 }
 
 view Kind(text: Str) {
