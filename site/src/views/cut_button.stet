@@ -15,7 +15,7 @@ pub table grip_classes(grip: Grip) -> Literal {
 
 // What the page says of a reference or a bundle that can be cut. Only a bundle has a `tally`.
 pub data Offer {
-  key target: Cuttable,
+  target: Cuttable,
   grip: Grip,
   title: Text,
   label: Text,

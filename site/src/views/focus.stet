@@ -7,7 +7,7 @@ import ../session
 import ../subject_facts { subject_facts }
 import ./chain { Chain }
 import ./members { Members }
-import ./neighbors { KindNeighbors, Neighbors }
+import ./neighbors { Neighbors }
 
 pub view Focus() {
   live centered = subject_facts(session.experiment, session.centered)
@@ -49,17 +49,11 @@ pub view Focus() {
         </button>
       }
     </header>
+    <Neighbors key={session.centered} centered={@centered}/>
     match @centered {
-      :object(object) => {
-        <Neighbors key={object.id} object={object}/>
-        // A cut can make the chain longer, so it goes last, where it pushes no other reference
-        // aside.
-        <Chain key={object.id} object={object}/>
-      }
-      :kind(kind) => {
-        <KindNeighbors key={kind.title} kind={kind}/>
-        <Members key={kind.title} kind={kind.name}/>
-      }
+      // A cut can make the chain longer, so it goes last, where it pushes no other reference aside.
+      :object(object) => <Chain key={object.id} object={object}/>
+      :kind(kind) => <Members key={kind.title} kind={kind.name}/>
     }
   </section>
 }
