@@ -2,11 +2,12 @@
 import icons { Icon }
 import widgets/toasts
 import ../bundles { BundleFacts, bundle_facts }
+import ../cut_list { cut_lines, report }
 import ../facts { ReferenceFacts, reference_facts }
-import ../findings { biggest_cuts, cut_lines, max_listed_from_bundle, report }
 import ../kinds { kind_title }
 import ../session
 import ../subject { Subject }
+import ../suggestions { biggest_cuts }
 import ../text/sizes { percent, percent_text, size_text }
 import ./center_button { CenterButton }
 import ./cut_button { CutButton, bundle_offer, reference_offer }
@@ -76,12 +77,7 @@ view Freed() {
 }
 
 view Cuts() {
-  // A few cuts can't make a large bundle, so they needn't wait for the bundles to be found.
-  live lines = if session.cuts.size > max_listed_from_bundle {
-    cut_lines(session.cuts, session.all_bundles)
-  } else {
-    cut_lines(session.cuts, Map())
-  }
+  live lines = cut_lines(session.cuts, () => session.all_bundles)
 
   <section class="cuts">
     <header>

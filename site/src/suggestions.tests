@@ -1,6 +1,4 @@
-import ./bundles { find_bundles }
-import ./heap/model { Arrow, Few, Kind, heap_of, object_count, strong }
-import ./leaks { experiment_on, many_views }
+import ./heap/model { Arrow, Few, heap_of, strong }
 
 test "only the four biggest cuts are suggested" {
   star = heap_of(strong([(0, 2), (0, 5), (0, 1), (0, 6), (0, 3), (0, 4)]))
@@ -37,42 +35,4 @@ test "the suggestions are the model's biggest savings, in order" (
   biggest.truncate(4)
   suggested = biggest_cuts(Experiment(now.snapshot).with_cuts(now.cuts.keys()), needed)
   expect suggested.map(link => savings[link.id] else 0) == biggest
-}
-
-test "a bundle only takes one line if it has more than ten references" {
-  (count, lines) = each((10, 42), (11, 6))
-  snapshot = experiment_on(many_views(count)).snapshot
-  everything = Set.of(List.filled_by(snapshot.references.size, id => Size(id)))
-  expect cut_lines(everything, find_bundles(snapshot)).size == lines
-}
-
-test "a reference or a bundle says weak exactly when it is, whatever is cut" (
-  arrows: List<Arrow>,
-  kinds: [Kind; object_count],
-  are_cut: List<Bool>,
-) {
-  snapshot = heap_of(arrows, kinds: kinds).snapshot
-  ids = List.filled_by(arrows.size, id => Size(id))
-  cuts = ids.filter(id => are_cut.get(id) != false)
-  cut = Experiment(snapshot).with_cuts(cuts)
-  for id in ids {
-    link = reference_facts(cut, id)
-    for words in [link.title(), link.effect()] {
-      expect words.contains("weak") == (arrows[id].strength is :weak)
-    }
-  }
-
-  for field, members in find_bundles(snapshot) {
-    bundle = bundle_facts(cut, field, members)
-    for words in [bundle.title(), bundle.effect()] {
-      expect words.contains("weak") == (arrows[members[0]].strength is :weak)
-    }
-  }
-
-  lines = cuts.map(id => {
-    arrow = arrows[id]
-    "- o{arrow.from} → o{arrow.to}{if arrow.strength is :weak { ", weak" } else { "" }}\n"
-  })
-
-  expect report(cut, Map()).ends_with(":\n{lines.join("")}")
 }
