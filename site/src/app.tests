@@ -1,5 +1,5 @@
 import test_tabs { css, open_tab, role, wait }
-import ./driver { chain_names, choose, control, figures, freed, heading, open_pasted }
+import ./driver { chain_names, choose, control, editor_field, figures, freed, heading, open_pasted }
 
 with test_tabs
 
@@ -86,7 +86,7 @@ test "the shortcuts do what the help says" {
   expect tab.is_visible("Show this help")
   tab.press("escape")
   tab.press("e")
-  expect tab.value("Objects and references") == ""
+  expect tab.value(editor_field) == ""
 }
 
 test "the keyboard can find out the garbage's size, and an exact size" {

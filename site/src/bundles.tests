@@ -62,7 +62,7 @@ test "each bundle's facts are the model's" (
   found = ranked_bundles(cut, find_bundles(now.snapshot), _ => true)
   expect found.sum(bundle => bundle.count) == arrows.count(it => kinds[it.from] != kinds[it.to])
   for bundle in found {
-    ids = List.filled_by(arrows.size, id => Size(id)).filter(id => {
+    ids = model.ids_of(arrows).filter(id => {
       model.kind_names[kinds[arrows[id].from]] == bundle.field.from
         and model.kind_names[kinds[arrows[id].to]] == bundle.field.to
         and (arrows[id].strength is :weak) == bundle.field.is_weak

@@ -5,7 +5,7 @@ import ./leaks { experiment_on, many_views }
 test "a bundle only takes one line if it has more than ten references" {
   (count, lines) = each((10, 42), (11, 6))
   snapshot = experiment_on(many_views(count)).snapshot
-  everything = Set.of(List.filled_by(snapshot.references.size, id => Size(id)))
+  everything = Set.of(model.ids_of(snapshot.references))
   expect cut_lines(everything, () => find_bundles(snapshot)).size == lines
 }
 
@@ -21,7 +21,7 @@ test "a reference or a bundle says weak exactly when it is, whatever is cut" (
   are_cut: List<Bool>,
 ) {
   snapshot = heap_of(arrows, kinds: kinds).snapshot
-  ids = List.filled_by(arrows.size, id => Size(id))
+  ids = model.ids_of(arrows)
   cuts = ids.filter(id => are_cut.get(id) != false)
   cut = Experiment(snapshot).with_cuts(cuts)
   for id in ids {

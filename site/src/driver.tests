@@ -3,6 +3,8 @@
 import test_tabs { BrowserTab, css, open_tab, role }
 import ./leaks
 
+pub const editor_field = "Objects and references"
+
 pub fn control(panel: Str, label: Str) -> Text { css("{panel} [aria-label=\"{label}\"]") }
 
 pub fn heading(tab: BrowserTab) -> Text { tab.texts(css(".focus h2")).join("") }
@@ -12,7 +14,7 @@ pub fn chain_names(tab: BrowserTab) -> List<Text> { tab.texts(css(".chain .objec
 pub fn open_pasted(text: Str) -> BrowserTab {
   tab = open_tab("/")
   tab.click("Paste your own")
-  tab.paste("Objects and references", text)
+  tab.paste(editor_field, text)
   tab.click("Explore")
   tab
 }
@@ -29,8 +31,9 @@ pub fn center_type(tab: BrowserTab, title: Str) {
   tab.click(control(".tables", "Center type {title}"))
 }
 
-pub fn open_views() -> BrowserTab {
-  tab = open_pasted(leaks.views)
+// Explores a snapshot, and centers its type View.
+pub fn open_views(text: Str = leaks.views) -> BrowserTab {
+  tab = open_pasted(text)
   center_type(tab, "View")
   tab
 }

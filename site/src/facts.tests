@@ -1,5 +1,5 @@
 import ./heap/model { Arrow, Few, heap_of, strong }
-import ./text/reader { read_snapshot }
+import ./leaks { experiment_on }
 
 test "a chain takes the way that's left, and once there's none, shows the one that it had" {
   start = Experiment(heap_of(strong([(0, 1), (0, 2), (2, 1)])).snapshot)
@@ -9,9 +9,8 @@ test "a chain takes the way that's left, and once there's none, shows the one th
 }
 
 test "freeing an object of no bytes isn't the same as freeing nothing" {
-  :accepted(snapshot) =
-    read_snapshot("app 1 root\nflag 0\napp -> flag") else panic("it was refused")
-  expect reference_facts(Experiment(snapshot), 0).effect() == "frees 0 B"
+  expect reference_facts(experiment_on("app 1 root\nflag 0\napp -> flag"), 0).effect()
+    == "frees 0 B"
 }
 
 // This checks the definitions that the claims rest on, by a model that shares none of them.

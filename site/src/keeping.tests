@@ -2,11 +2,10 @@
 // steps that make something with all those that move on, and looks for her work after each.
 import random
 import test_tabs { BrowserTab, css }
-import ./driver { choose, open_pasted }
+import ./driver { choose, editor_field, listed, open_pasted }
 
 with test_tabs
 
-const field = "Objects and references"
 const own = "Your snapshot"
 
 const listing: Text =
@@ -14,7 +13,7 @@ const listing: Text =
 
 type Step = cut | mark | write | explore | drop_file | open_sample | open_own | reload
 
-// `cuts` and `marks` have their references' targets, under each snapshot's title.
+// `cuts` and `marks` have their references' lines, under each snapshot's title.
 type Work {
   title: Text = own,
   explored: Text = listing,
@@ -31,30 +30,28 @@ test "text, cuts and marks outlast whatever else is done" {
   tab.add_file("other.txt", "text/plain", "other 8 root".bytes)
   for step in [Step.cut, :mark] + steps {
     work.take_step(tab, step)
-    expect cut_off(tab) == (work.cuts.get(work.title) else [])
-    expect tab.texts(css(".needed .ends > span")) == (work.marks.get(work.title) else [])
+    expect listed(tab, ".cuts") == (work.cuts.get(work.title) else [])
+    expect listed(tab, ".needed") == (work.marks.get(work.title) else [])
     tab.click("Edit your own")
-    expect tab.value(field) == work.draft
+    expect tab.value(editor_field) == work.draft
     tab.click("Close")
   }
 }
 
-fn cut_off(tab: BrowserTab) -> List<Text> { tab.texts(css(".cuts .ends > span")) }
-
 fn Work.take_step(edit self, tab: BrowserTab, step: Step) {
   match step {
     :cut => {
-      @cuts.get_or_insert(@title, []).push(tab.texts(css(".suggestions .ends > span"))[0])
+      @cuts.get_or_insert(@title, []).push(listed(tab, ".suggestions")[0])
       tab.click(css(".suggestions li:first-child .cutter"))
     }
     :mark => {
-      @marks.get_or_insert(@title, []).push(tab.texts(css(".suggestions .ends > span"))[0])
+      @marks.get_or_insert(@title, []).push(listed(tab, ".suggestions")[0])
       tab.click(css(".suggestions li:first-child .marker"))
     }
     :write => {
       @draft.add("\n# more")
       tab.click("Edit your own")
-      tab.type(field, @draft)
+      tab.type(editor_field, @draft)
       tab.click("Close")
     }
     :explore => {
@@ -73,7 +70,7 @@ fn Work.take_step(edit self, tab: BrowserTab, step: Step) {
     }
     :drop_file => {
       tab.click("Edit your own")
-      tab.drop_files(field, ["other.txt"])
+      tab.drop_files(editor_field, ["other.txt"])
       tab.click("Close")
     }
     :open_sample | :open_own => {

@@ -1,10 +1,9 @@
 // Nothing traps the keyboard. From any control of a dialog, in any of its states, Tab and Shift+Tab
 // lead to the next one and the one before, and type nothing.
 import test_tabs { BrowserTab, css, open_tab }
+import ./driver { editor_field }
 
 with test_tabs
-
-const field = "Objects and references"
 
 type State = empty | typed | selected | refused | asking
 
@@ -12,12 +11,12 @@ fn open_editor(state: State) -> BrowserTab {
   tab = open_tab("/")
   tab.add_file("heap.txt", "text/plain", "app 8 root".bytes)
   tab.press("e")
-  if state is not :empty { tab.paste(field, "  app 10 root\n\tx big") }
+  if state is not :empty { tab.paste(editor_field, "  app 10 root\n\tx big") }
   match state {
     :empty | :typed => {}
     :selected => tab.press("ctrl+a")
     :refused => tab.click("Explore")
-    :asking => tab.drop_files(field, ["heap.txt"])
+    :asking => tab.drop_files(editor_field, ["heap.txt"])
   }
 
   tab
@@ -33,21 +32,21 @@ test "Tab and Shift+Tab go through all of the editor's controls, and leave its t
   set_time_limit(120s)
   state = each(State.all)
   tab = open_editor(state)
-  (text, stops) = (tab.value(field), [Text(field)] + buttons(state))
-  tab.focus(field)
+  (text, stops) = (tab.value(editor_field), [Text(editor_field)] + buttons(state))
+  tab.focus(editor_field)
   for (key, path) in [("tab", stops), ("shift+tab", stops.reversed())] {
     for stop in path[1..] {
       tab.press(key)
-      expect tab.is_focused(stop) and tab.value(field) == text
+      expect tab.is_focused(stop) and tab.value(editor_field) == text
     }
   }
 
   tab.press("shift+tab")
-  expect not tab.is_focused(field) and tab.value(field) == text
-  tab.press_in(field, "escape")
+  expect not tab.is_focused(editor_field) and tab.value(editor_field) == text
+  tab.press_in(editor_field, "escape")
   expect tab.count(css("dialog")) == 0
   tab.press("e")
-  expect tab.value(field) == text
+  expect tab.value(editor_field) == text
 }
 
 test "Tab and Shift+Tab leave each of the page's other fields, and type nothing" {

@@ -3,11 +3,10 @@
 import json
 import random
 import test_tabs { BrowserTab, css, open_tab, role, wait }
-import ./driver { heading }
+import ./driver { editor_field, heading }
 
 with test_tabs
 
-const field = "Objects and references"
 const quota = 5 * 1024 * 1024
 const room = 7
 
@@ -60,7 +59,7 @@ fn play(steps: [Step]) {
   tab = open_tab("/")
   tab.store(:session, "filler", "x".repeat(quota - 1000 * room - 500))
   tab.click("Paste your own")
-  tab.paste(field, text_of(2))
+  tab.paste(editor_field, text_of(2))
   tab.click("Explore")
   for step in steps {
     expected.take_step(tab, step)
@@ -78,8 +77,8 @@ fn Expected.take_step(edit self, tab: BrowserTab, step: Step) {
   match step {
     :write(size) => {
       tab.click("Edit your own")
-      tab.press_in(field, "ctrl+a")
-      tab.paste(field, text_of(size))
+      tab.press_in(editor_field, "ctrl+a")
+      tab.paste(editor_field, text_of(size))
       tab.press_in("Close", "enter")
       @now.draft = size
     }
@@ -97,7 +96,7 @@ fn Expected.take_step(edit self, tab: BrowserTab, step: Step) {
       @now = @kept
       expect (heading(tab) != "app is a root") == @now.is_type_centered
       tab.click("Edit your own")
-      expect tab.value(field) == text_of(@now.draft)
+      expect tab.value(editor_field) == text_of(@now.draft)
       tab.click("Close")
     }
   }

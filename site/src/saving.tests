@@ -1,5 +1,7 @@
 import test_tabs { css, open_tab, role }
-import ./driver { center_type, choose, control, freed, heading, listed, open_pasted, open_views }
+import ./driver {
+  center_type, choose, control, editor_field, freed, heading, listed, open_pasted, open_views,
+}
 import ./leaks
 import ./samples/samples { Sample }
 
@@ -15,7 +17,7 @@ test "a reload keeps the snapshot, its cuts and the centered object" {
   tab.reload()
   expect heading(tab) == "photo would be freed" and freed(tab) == "300 B"
   tab.click("Edit your own")
-  expect tab.value("Objects and references") == listing
+  expect tab.value(editor_field) == listing
 }
 
 test "a reload keeps a centered type, even the group that has none" {
@@ -62,7 +64,7 @@ test "a mark outlasts a reload and another snapshot, but not an edit" {
   center_type(tab, "View")
   expect listed(tab, ".needed") == ["app → cache"] and tab.is_visible("Free them all with 3 cuts")
   tab.click("Edit your own")
-  tab.type("Objects and references", leaks.views + "\nextra 1")
+  tab.type(editor_field, leaks.views + "\nextra 1")
   expect tab.is_visible("Exploring this will drop the marks in your snapshot.")
   tab.click("Explore")
   expect listed(tab, ".needed") == []
@@ -98,7 +100,7 @@ test "a reload keeps what's been typed and not yet explored" {
   tab = open_pasted("half typed")
   tab.reload()
   tab.click("Paste your own")
-  expect tab.value("Objects and references") == "half typed"
+  expect tab.value(editor_field) == "half typed"
 }
 
 test "a new page saves nothing until it's changed, and then saves even a change back" {
@@ -126,15 +128,15 @@ test "text that outgrows the storage leaves the last text that fit" {
   typed = "app 10 root\nx 5\napp -> x"
   tab = open_tab("/")
   tab.click("Paste your own")
-  tab.type("Objects and references", typed)
-  tab.paste("Objects and references", "\n# {"x".repeat(997)}".repeat(5400))
+  tab.type(editor_field, typed)
+  tab.paste(editor_field, "\n# {"x".repeat(997)}".repeat(5400))
   expect tab.has_text(role(:alert), "couldn't be saved")
   tab.click("Close")
   tab.click("Free it with 2 cuts")
   tab.reload()
   expect freed(tab) == "23.6 MB"
   tab.click("Paste your own")
-  expect tab.value("Objects and references") == typed
+  expect tab.value(editor_field) == typed
 }
 
 test "two tabs keep separate experiments" {
@@ -171,7 +173,7 @@ test "a saved snapshot that this version refuses is shown with its mistake, howe
   tab.reload()
   if origin is not :pasted { choose(tab, "Your snapshot") }
   expect tab.texts(css(".problems")).join("").starts_with(mistake)
-  expect tab.value("Objects and references") == pasted
+  expect tab.value(editor_field) == pasted
 }
 
 test "a saved snapshot that this version refuses costs no other snapshot its cuts" {

@@ -225,8 +225,7 @@ fn check_neighbors(tab: BrowserTab, now: Heap, object: Few) {
     })
 
     ids = shown_ids(tab, panel)
-    expect ids.sorted()
-      == List.filled_by(ends.size, id => Size(id)).filter(id => ends[id].0 == object)
+    expect ids.sorted() == model.ids_of(ends).filter(id => ends[id].0 == object)
     expect tab.texts(css("{panel} .object .name")) == ids.map(id => "o{ends[id].1}")
     expect tab.texts(css("{panel} .object small")) == ids.map(id => standing(now, ends[id].1))
     check_effects(tab, now, panel)
@@ -293,7 +292,7 @@ fn shown_bundles(tab: BrowserTab, now: Heap, kind: Str, panel: Str) -> List<List
   for at, other in tab.texts(css("{panel} .object .name")) {
     is_weak = tab.count(css("{panel} li:nth-child({at + 1}) [aria-label*=weak]")) > 0
     ends = if panel == ".holders" { "{other} {title_of(kind)}" } else { "{title_of(kind)} {other}" }
-    found.push(List.filled_by(references.size, id => Size(id)).filter(id => {
+    found.push(model.ids_of(references).filter(id => {
       it = references[id]
       it.is_weak == is_weak
         and ends == "{title_of(objects[it.from].kind)} {title_of(objects[it.to].kind)}"

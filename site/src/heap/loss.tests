@@ -10,7 +10,7 @@ test "two cuts free together what neither frees alone" {
 
 test "what's lost is what making the cuts frees" (arrows: List<(Arrow, Bool)>, other_root: Few) {
   now = heap_of(arrows.map(it => it.0), other_root: other_root)
-  cuts = List.filled_by(arrows.size, id => Size(id)).filter(id => arrows[id].1)
+  cuts = model.ids_of(arrows).filter(id => arrows[id].1)
   lost = lost_to(Trace(now), cuts)
   expect lost.bytes == (model.joint_saving(now, cuts) else 0)
   for id in 0..object_count { expect lost.has(id) == (lost.bytes & (1 << id) != 0) }

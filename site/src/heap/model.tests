@@ -38,9 +38,10 @@ pub fn heap_of(arrows: [Arrow], other_root: Few = 0, kinds: [Kind] = []) -> Heap
 
 pub fn strong(pairs: [(Few, Few)]) -> List<Arrow> { pairs.map(((from, to)) => Arrow { from, to }) }
 
-pub fn marked(marks: [Bool]) -> Set<Size> {
-  Set.of(List.filled_by(marks.size, id => Size(id)).filter(id => marks[id]))
-}
+// A reference's id is its place, so this suits any list that has an item for each reference.
+pub fn ids_of<T>(items: [T]) -> List<Size> { List.filled_by(items.size, id => Size(id)) }
+
+pub fn marked(marks: [Bool]) -> Set<Size> { Set.of(ids_of(marks).filter(id => marks[id])) }
 
 // How many references each object is from a root, once `removed` is taken out of the heap.
 pub fn distances(heap: Heap, removed: Int? = none) -> List<Int?> {
@@ -110,7 +111,8 @@ pub fn fate(heap: Heap, object: Int) -> Text {
 
 pub fn grip(heap: Heap, id: Size) -> Text {
   reference = heap.snapshot.references[id]
-  if heap.cuts.has(id) { return if reference.is_weak { "cut_weak" } else { "cut" } }
+  if heap.cuts.has(id) and reference.is_weak { return "cut_weak" }
+  if heap.cuts.has(id) { return "cut" }
   if reference.is_weak { return "weak" }
   if distances(heap)[reference.from] is none { return "idle" }
   if distances(heap, removed: reference.to)[reference.from] is none { "looped" } else { "strong" }

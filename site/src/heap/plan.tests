@@ -38,7 +38,7 @@ test "no other cuts that are as few take less else with the object" (
   var chosen = copy heap
   chosen.cuts.extend(cuts)
   for picks in 0..1 << arrows.size {
-    others = List.filled_by(arrows.size, id => Size(id)).filter(id => picks & (1 << id) != 0)
+    others = model.ids_of(arrows).filter(id => picks & (1 << id) != 0)
     if others.size != cuts.size { continue }
     var other = copy heap
     other.cuts.extend(others)
@@ -59,9 +59,7 @@ test "the cuts for several objects leave only roots, are the fewest, and take th
   tree = List.filled_by(holders.size, at => Arrow { from: holders[at] % (at + 1), to: at + 1 })
   heap = heap_of(tree + arrows, other_root: other_root)
   needed = if each(false, true) { model.marked(marks) } else { Set() }
-  ids = List
-    .filled_by(heap.snapshot.references.size, id => Size(id))
-    .filter(id => not needed.has(id))
+  ids = model.ids_of(heap.snapshot.references).filter(id => not needed.has(id))
   costs = List.filled_by(1 << marks.size, picks => {
     cost(heap, objects, ids.filter(id => picks & (1 << id) != 0))
   })

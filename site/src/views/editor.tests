@@ -1,9 +1,7 @@
 import test_tabs { css, open_tab }
-import ../driver { chain_names, choose, control, freed, heading, open_pasted }
+import ../driver { chain_names, choose, control, editor_field, freed, heading, open_pasted }
 
 with test_tabs
-
-const field = "Objects and references"
 
 test "a pasted snapshot opens at the object that retains the most" {
   tab = open_tab("/")
@@ -23,10 +21,10 @@ test "mistakes are listed by line, and go as they're mended" {
   tab = open_pasted("app 1kB root\n\ncache big\napp -> cahce")
   expect tab.texts(css(".problems li"))
     == ["Line 3: “big” isn’t a size. Write a name and then its size, as in photo 1.5MB."]
-  tab.type(field, "app 1kB root\n\ncache 5\napp -> cahce")
+  tab.type(editor_field, "app 1kB root\n\ncache 5\napp -> cahce")
   expect tab.texts(css(".problems li"))
     == ["Line 4: No object is called “cahce”. Add a line with its name and size."]
-  tab.type(field, "a\nb\nc\nd\ne\nf")
+  tab.type(editor_field, "a\nb\nc\nd\ne\nf")
   expect tab.texts(css(".problems li")).last() == "And 2 more."
 }
 
@@ -34,12 +32,12 @@ test "closing the dialog keeps both the draft and the experiment" {
   tab = open_tab("/")
   tab.click("Free it with 2 cuts")
   tab.click("Paste your own")
-  tab.type(field, "half typed")
+  tab.type(editor_field, "half typed")
   tab.click("Explore")
   tab.press("escape")
   expect freed(tab) == "23.6 MB"
   tab.click("Paste your own")
-  expect tab.value(field) == "half typed"
+  expect tab.value(editor_field) == "half typed"
 }
 
 test "a dropped file opens at once, unless it has a mistake or isn't text" {
@@ -48,12 +46,12 @@ test "a dropped file opens at once, unless it has a mistake or isn't text" {
   tab.add_file("heap.bin", "application/octet-stream", [0xff, 0xc0])
   tab.add_file("heap.txt", "text/plain", "app 8 root".bytes)
   tab.click("Paste your own")
-  tab.drop_files(field, ["rootless.txt"])
+  tab.drop_files(editor_field, ["rootless.txt"])
   expect tab.has_text(css(".problems"), "There’s no root")
-  tab.drop_files(field, ["heap.bin"])
-  expect tab.value(field) == "app 8" and tab.is_visible("That file isn’t UTF-8 text.")
-  tab.drop_files(field, ["heap.txt"])
-  expect heading(tab) == "app is a root" and not tab.is_visible(field)
+  tab.drop_files(editor_field, ["heap.bin"])
+  expect tab.value(editor_field) == "app 8" and tab.is_visible("That file isn’t UTF-8 text.")
+  tab.drop_files(editor_field, ["heap.txt"])
+  expect heading(tab) == "app is a root" and not tab.is_visible(editor_field)
 }
 
 test "a pasted snapshot is still there after a look at a sample" {
@@ -96,12 +94,12 @@ test "a file doesn't replace what's been typed without asking" {
   tab = open_tab("/")
   tab.add_file("heap.txt", "text/plain", "app 8 root".bytes)
   tab.click("Paste your own")
-  tab.type(field, "half typed")
-  tab.drop_files(field, ["heap.txt"])
-  expect tab.is_visible(field) and tab.value(field) == "half typed"
+  tab.type(editor_field, "half typed")
+  tab.drop_files(editor_field, ["heap.txt"])
+  expect tab.is_visible(editor_field) and tab.value(editor_field) == "half typed"
   tab.click("Keep my text")
-  expect tab.value(field) == "half typed" and not tab.is_visible("Replace it")
-  tab.drop_files(field, ["heap.txt"])
+  expect tab.value(editor_field) == "half typed" and not tab.is_visible("Replace it")
+  tab.drop_files(editor_field, ["heap.txt"])
   tab.click("Replace it")
   expect heading(tab) == "app is a root"
 }
@@ -112,14 +110,14 @@ test "a second file doesn't drop the first one's cuts or marks without saying so
   tab.add_file("first.txt", "text/plain", "app 1 root\ncache 20\napp -> cache".bytes)
   tab.add_file("second.txt", "text/plain", "app 8 root".bytes)
   tab.click("Paste your own")
-  tab.drop_files(field, ["first.txt"])
+  tab.drop_files(editor_field, ["first.txt"])
   (button, work, bytes) =
     each(("Free it with 1 cut", "cuts", "20 B"), ("Mark app → cache as needed", "marks", "0 B"))
   tab.click(button)
   tab.click("Edit your own")
-  tab.drop_files(field, ["second.txt"])
+  tab.drop_files(editor_field, ["second.txt"])
   expect tab.is_visible("Exploring this will drop the {work} in your snapshot.")
-  expect tab.value(field) == "app 8 root" and freed(tab) == bytes
+  expect tab.value(editor_field) == "app 8 root" and freed(tab) == bytes
 }
 
 test "a file's lines are the ones that the editor shows, however they end" {
@@ -129,9 +127,9 @@ test "a file's lines are the ones that the editor shows, however they end" {
   tab.add_file("bad.txt", "text/plain", "app 1 root # main{end}{end}cache big{end}".bytes)
   tab.add_file("good.txt", "text/plain", "app 1 root # main{end}cache 20{end}app -> cache".bytes)
   tab.click("Paste your own")
-  tab.drop_files(field, ["bad.txt"])
+  tab.drop_files(editor_field, ["bad.txt"])
   expect tab.texts(css(".problems b")) == ["Line 3:"]
-  tab.drop_files(field, ["good.txt"])
+  tab.drop_files(editor_field, ["good.txt"])
   expect tab.is_visible("2 objects (1 root), 1 reference (0 weak)")
 }
 
@@ -140,15 +138,15 @@ test "a snapshot is pasted and explored with no pointer" {
   text = "app 10 root\nx 5\napp -> x"
   tab = open_tab("/")
   tab.press("e")
-  expect tab.is_focused(field)
-  tab.paste(field, text)
+  expect tab.is_focused(editor_field)
+  tab.paste(editor_field, text)
   for (key, stops) in [
     ("tab", ["Load a file", "Close", "Explore"]),
-    ("shift+tab", ["Close", "Load a file", field]),
+    ("shift+tab", ["Close", "Load a file", editor_field]),
   ] {
     for stop in stops {
       tab.press(key)
-      expect tab.is_focused(stop) and tab.value(field) == text
+      expect tab.is_focused(stop) and tab.value(editor_field) == text
     }
   }
 

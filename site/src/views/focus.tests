@@ -8,16 +8,15 @@ with test_tabs
 
 test "freeing them all takes the fewest cuts, and is one step of undo" {
   set_time_limit(120s)
-  tab = open_pasted(leaks.views)
-  center_type(tab, "View")
+  tab = open_views()
   tab.click("Free them all with 2 cuts")
-  expect tab.texts(css(".cuts .ends > *")) == ["app →", "bus", "app →", "cache"]
+  expect listed(tab, ".cuts") == ["app → bus", "app → cache"]
   expect freed(tab) == "285 B" and tab.texts(css(".block.is-alive .name")) == ["app", "logo"]
   expect heading(tab) == "No View objects would be left"
     and tab.count(css("#verdict .primary")) == 0
   tab.click("Undo")
   expect tab.count(css(".cuts")) == 0
-  expect tab.texts(css(".suggestions .ends > *")) == ["app →", "bus", "app →", "cache"]
+  expect listed(tab, ".suggestions") == ["app → bus", "app → cache"]
   expect tab.texts(css(".suggestions .effect")) == ["frees 75 B", "frees 30 B"]
 }
 

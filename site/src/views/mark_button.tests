@@ -1,5 +1,5 @@
 import test_tabs { BrowserTab, css, open_blank_tab, role, wait }
-import ../driver { center_type, control, figures, freed, listed, mark, open_pasted, open_views }
+import ../driver { control, freed, listed, mark, open_views }
 import ../leaks
 
 with test_tabs
@@ -56,8 +56,7 @@ fn all_figures(tab: BrowserTab) -> List<Text> {
 
 test "a bundle's line has no mark" {
   set_time_limit(120s)
-  tab = open_pasted(leaks.many_views(11))
-  center_type(tab, "View")
+  tab = open_views(leaks.many_views(11))
   tab.click("Cut Bus → View (listener), 11 references")
   tab.click(control(".suggestions", "Cut app → bus"))
   expect listed(tab, ".cuts") == ["Bus → View", "app → bus"]

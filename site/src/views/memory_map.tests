@@ -1,5 +1,5 @@
 import test_tabs { css, open_tab, role, wait }
-import ../driver { center_type, choose, control, freed, heading, open_pasted }
+import ../driver { center_type, choose, control, freed, heading, open_pasted, open_views }
 import ../leaks
 
 with test_tabs
@@ -97,8 +97,7 @@ test "the map tints what the centered type retains, and zooms to just that" {
 
 test "the pointer or the focus on a bundle highlights what it would free, and cuts nothing" {
   set_time_limit(120s)
-  tab = open_pasted(leaks.views)
-  center_type(tab, "View")
+  tab = open_views()
   tab.hover("Cut closure → View (this), 3 references")
   expect tab.texts(css(".at-stake .name")) == ["v3"] and freed(tab) == "0 B"
   tab.hover(css("h1"))

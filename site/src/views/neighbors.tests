@@ -1,5 +1,5 @@
 import test_tabs { BrowserTab, css, open_tab }
-import ../driver { center_type, control, figures, freed, heading, open_pasted }
+import ../driver { center_type, control, figures, freed, heading, listed, open_pasted, open_views }
 import ../leaks
 
 with test_tabs
@@ -107,8 +107,7 @@ fn bundle_texts(tab: BrowserTab, side: Str) -> List<Text> {
 
 test "a type's sides list its bundles, whose other types can be centered" {
   set_time_limit(120s)
-  tab = open_pasted(leaks.views)
-  center_type(tab, "View")
+  tab = open_views()
   expect bundle_texts(tab, ".holders") == [
     "closure, this, 3 references, frees 40 B",
     "Cache, [], 2 references, frees nothing",
@@ -124,8 +123,7 @@ test "a type's sides list its bundles, whose other types can be centered" {
 
 test "a bundle frees what it promised, in one step that outlasts a reload" {
   set_time_limit(120s)
-  tab = open_pasted(leaks.views)
-  center_type(tab, "View")
+  tab = open_views()
   tab.click("Cut {closures}")
   expect freed(tab) == "40 B"
   expect figures(tab) == "Alive 2 Own size 80 B Retains 180 B Freed 1 Garbage 1"
@@ -140,7 +138,7 @@ test "a bundle frees what it promised, in one step that outlasts a reload" {
   expect freed(tab) == "40 B"
   tab.reload()
   expect heading(tab) == "Why are View objects still alive?"
-  expect tab.texts(css(".cuts .ends small")) == ["c1 →", "c2 →", "c3 →"]
+  expect listed(tab, ".cuts") == ["c1 → v1", "c2 → v2", "c3 → v3"]
 }
 
 test "a press cuts the rest of a bundle, and the next restores all of it" {
@@ -161,8 +159,7 @@ test "a press cuts the rest of a bundle, and the next restores all of it" {
 
 test "a bundle keeps the keyboard's focus as it moves down its list and back" {
   set_time_limit(120s)
-  tab = open_pasted(leaks.views)
-  center_type(tab, "View")
+  tab = open_views()
   tab.press_in("Cut {closures}", "enter")
   expect tab.is_focused("Restore {closures}")
   tab.press("enter")

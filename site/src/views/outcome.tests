@@ -1,7 +1,7 @@
 import test_tabs { css, open_tab, role }
 import ../driver {
-  center_type, chain_names, choose, control, figures, freed, heading, listed, open_pasted,
-  open_views,
+  center_type, chain_names, choose, control, editor_field, figures, freed, heading, listed,
+  open_pasted, open_views,
 }
 import ../leaks
 
@@ -28,7 +28,7 @@ test "the first cut shows the second route, and the second frees the lightbox" {
 test "restoring either cut brings everything back" {
   tab = open_tab("/")
   tab.click("Free it with 2 cuts")
-  expect tab.texts(css(".cuts .ends small")) == ["onResize →", "nextSlide →"]
+  expect listed(tab, ".cuts") == ["onResize → lightbox", "nextSlide → lightbox"]
   title = each("onResize → lightbox (this)", "nextSlide → lightbox (self)")
   tab.click(control(".cuts", "Restore {title}"))
   expect freed(tab) == "0 B" and tab.is_visible("Free it with 1 cut")
@@ -51,12 +51,17 @@ test "cuts that were made together are undone together" {
 test "the biggest cuts are worked out again once one route is gone" {
   tab = open_tab("/")
   effects = css(".suggestions .effect")
-  names = css(".suggestions .ends > span")
   expect tab.texts(effects) == ["frees 14.5 MB", "frees 5.1 MB", "frees 4.4 MB", "frees 3.9 MB"]
-  expect tab.texts(names) == ["slides", "market.pixels", "dunes.pixels", "overlay"]
+  expect listed(tab, ".suggestions") == [
+    "lightbox → slides",
+    "market.jpg → market.pixels",
+    "dunes.jpg → dunes.pixels",
+    "lightbox → overlay",
+  ]
   tab.click(control(".holders", "Cut nextSlide → lightbox (self)"))
   expect tab.texts(effects) == ["frees 23.6 MB", "frees 4.4 MB", "frees 900.0 kB", "frees 90.0 kB"]
-  expect tab.texts(names) == ["listeners", "dunes.pixels", "analytics", "banner"]
+  expect listed(tab, ".suggestions")
+    == ["window → listeners", "dunes.jpg → dunes.pixels", "window → analytics", "app → banner"]
 }
 
 test "a needed reference isn't suggested, in the list or in its tooltip" {
@@ -129,13 +134,13 @@ test "weak comes after a label in the report, and a cut bundle says it too" {
 
 test "a wholly cut bundle takes one line, until one of its cuts is restored alone" {
   set_time_limit(120s)
-  tab = open_pasted(leaks.many_views(11))
-  center_type(tab, "View")
+  tab = open_views(leaks.many_views(11))
   tab.click("Cut Bus → View (listener), 11 references")
   tab.click(control(".suggestions", "Cut app → bus"))
   expect tab.is_visible("Your cuts (12)")
-  expect tab.texts(css(".cuts :is(.ends > *, .count)"))
-    == ["Bus →", "View", "11 references", "app →", "bus"]
+  expect listed(tab, ".cuts") == ["Bus → View", "app → bus"]
+  expect tab.texts(css(".cuts .count")) == ["11 references"]
+  expect tab.has_text(css(".cuts li", showing: "Bus"), "11 references")
   tab.click("Copy as text")
   expect tab.copied() == """
     Cutting these would free 20 B in 1 object:
@@ -156,7 +161,7 @@ test "two bundles of 5,000 free the leak between them, and take two lines" {
   tab = open_tab("/")
   tab.add_file("leak.txt", "text/plain", leaks.many_views(5000).bytes)
   tab.click("Paste your own")
-  tab.drop_files("Objects and references", ["leak.txt"])
+  tab.drop_files(editor_field, ["leak.txt"])
   center_type(tab, "View")
   expect figures(tab) == "Alive 5,000 Own size 1.0 MB Retains 46.0 MB Freed 0 Garbage 0"
   expect tab.texts(css(".holders .object .name")) == ["Bus", "Cache", "Detached"]
@@ -165,7 +170,7 @@ test "two bundles of 5,000 free the leak between them, and take two lines" {
   tab.click("Cut Bus → View (listener), 5,000 references")
   expect tab.texts(css(".holders .effect")) == ["frees 46.0 MB", "all cut", "loops back"]
   tab.click("Cut Cache → View ([]), 5,000 references")
-  expect tab.texts(css(".cuts .ends small")) == ["Bus →", "Cache →"]
+  expect listed(tab, ".cuts") == ["Bus → View", "Cache → View"]
   tab.click("Copy as text")
   expect tab.copied() == """
     Cutting these would free 46.0 MB in 10,000 objects:
