@@ -1,5 +1,5 @@
+import ./fixtures { experiment_on }
 import ./heap/model { Arrow, Few, Kind, heap_of, object_count }
-import ./leaks { experiment_on }
 
 fn ranked(text: Str, cuts: [ReferenceId] = []) -> List<Text> {
   cut = experiment_on(text).with_cuts(cuts)

@@ -1,6 +1,6 @@
 import ./bundles { find_bundles }
+import ./fixtures { experiment_on, many_views }
 import ./heap/model { Arrow, Kind, heap_of, object_count }
-import ./leaks { experiment_on, many_views }
 
 test "a bundle only takes one line if it has more than ten references" {
   (count, lines) = each((10, 42), (11, 6))

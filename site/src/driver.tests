@@ -1,7 +1,7 @@
 // Steps that the page tests share. An object or a reference may be drawn in several panels at once,
 // so each step says which panel it means.
 import test_tabs { BrowserTab, css, open_tab, role }
-import ./leaks
+import ./fixtures
 
 pub const editor_field = "Objects and references"
 
@@ -32,7 +32,7 @@ pub fn center_type(tab: BrowserTab, title: Str) {
 }
 
 // Explores a snapshot, and centers its type View.
-pub fn open_views(text: Str = leaks.views) -> BrowserTab {
+pub fn open_views(text: Str = fixtures.views) -> BrowserTab {
   tab = open_pasted(text)
   center_type(tab, "View")
   tab

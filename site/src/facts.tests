@@ -1,5 +1,5 @@
+import ./fixtures { experiment_on }
 import ./heap/model { Arrow, Few, heap_of, strong }
-import ./leaks { experiment_on }
 
 test "a chain takes the way that's left, and once there's none, shows the one that it had" {
   start = Experiment(heap_of(strong([(0, 1), (0, 2), (2, 1)])).snapshot)

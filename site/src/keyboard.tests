@@ -1,7 +1,7 @@
 // Nothing traps the keyboard. From any control of a dialog, in any of its states, Tab and Shift+Tab
 // lead to the next one and the one before, and type nothing.
 import test_tabs { BrowserTab, css, open_tab }
-import ./driver { editor_field }
+import ./driver { editor_field, heading }
 
 with test_tabs
 
@@ -47,6 +47,17 @@ test "Tab and Shift+Tab go through all of the editor's controls, and leave its t
   expect tab.count(css("dialog")) == 0
   tab.press("e")
   expect tab.value(editor_field) == text
+}
+
+test "a snapshot is pasted and explored with no pointer" {
+  set_time_limit(120s)
+  tab = open_tab("/")
+  tab.press("e")
+  expect tab.is_focused(editor_field)
+  tab.paste(editor_field, "app 10 root\nx 5\napp -> x")
+  for _ in buttons(:typed) { tab.press("tab") }
+  tab.press("enter")
+  expect heading(tab) == "Why is x still alive?"
 }
 
 test "Tab and Shift+Tab leave each of the page's other fields, and type nothing" {

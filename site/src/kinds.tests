@@ -1,13 +1,13 @@
+import ./fixtures { experiment_on }
 import ./heap/model { Arrow, Few, Kind, heap_of, object_count }
-import ./leaks { experiment_on }
 
 fn sizes(text: Str) -> List<Text> {
   all_kinds(experiment_on(text)).map(kind => "{kind.title} {kind.retained else -1}")
 }
 
 test "a member under another isn't counted twice, and a type's case matters" {
-  expect sizes(leaks.nodes) == ["Node 68", "(no type) 67", "node 50"]
-  node = kind_facts(experiment_on(leaks.nodes), "Node")
+  expect sizes(fixtures.nodes) == ["Node 68", "(no type) 67", "node 50"]
+  node = kind_facts(experiment_on(fixtures.nodes), "Node")
   expect node.alive == 3 and node.roots == 1
 }
 

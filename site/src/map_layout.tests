@@ -1,7 +1,7 @@
 import random
+import ./fixtures { experiment_on }
 import ./heap/loss { retained_by_kind }
 import ./heap/model { Arrow, Few, heap_of, strong }
-import ./leaks { experiment_on }
 
 test "what's freed moves to its own zone, and keeps its shape" {
   snapshot = heap_of(strong([(0, 1), (0, 2), (0, 3), (3, 4), (3, 5)])).snapshot

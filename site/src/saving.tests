@@ -1,8 +1,10 @@
-import test_tabs { css, open_tab, role }
+// What a reload brings back, from this version of the page or from another. full_storage.tests has
+// the saves that fail, and no_lost_work.tests mixes reloads with other steps at random.
+import test_tabs { css, open_tab }
 import ./driver {
   center_type, choose, control, editor_field, freed, heading, listed, open_pasted, open_views,
 }
-import ./leaks
+import ./fixtures
 import ./samples/samples { Sample }
 
 with test_tabs
@@ -64,7 +66,7 @@ test "a mark outlasts a reload and another snapshot, but not an edit" {
   center_type(tab, "View")
   expect listed(tab, ".needed") == ["app → cache"] and tab.is_visible("Free them all with 3 cuts")
   tab.click("Edit your own")
-  tab.type(editor_field, leaks.views + "\nextra 1")
+  tab.type(editor_field, fixtures.views + "\nextra 1")
   expect tab.is_visible("Exploring this will drop the marks in your snapshot.")
   tab.click("Explore")
   expect listed(tab, ".needed") == []
@@ -111,32 +113,6 @@ test "a new page saves nothing until it's changed, and then saves even a change 
   tab.click("Undo")
   tab.reload()
   expect freed(tab) == "0 B" and tab.stored_keys(:session).has("session")
-}
-
-test "a save that fails is reported, and leaves the last one that didn't" {
-  tab = open_tab("/")
-  tab.click("Free it with 2 cuts")
-  tab.set_storage_full(true)
-  tab.click("Restore all")
-  expect tab.has_text(role(:alert), "couldn't be saved")
-  tab.reload()
-  expect freed(tab) == "23.6 MB"
-}
-
-test "text that outgrows the storage leaves the last text that fit" {
-  set_time_limit(5m)
-  typed = "app 10 root\nx 5\napp -> x"
-  tab = open_tab("/")
-  tab.click("Paste your own")
-  tab.type(editor_field, typed)
-  tab.paste(editor_field, "\n# {"x".repeat(997)}".repeat(5400))
-  expect tab.has_text(role(:alert), "couldn't be saved")
-  tab.click("Close")
-  tab.click("Free it with 2 cuts")
-  tab.reload()
-  expect freed(tab) == "23.6 MB"
-  tab.click("Paste your own")
-  expect tab.value(editor_field) == typed
 }
 
 test "two tabs keep separate experiments" {

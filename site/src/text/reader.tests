@@ -1,6 +1,6 @@
 import ./writer { written_snapshot }
 import ../heap/model { Arrow, Few, heap_of }
-import ../leaks { experiment_on }
+import ../fixtures { experiment_on }
 
 fn problem_lines(text: Str) -> List<Size?> {
   :refused(problems) = read_snapshot(text) else return []

@@ -133,28 +133,6 @@ test "a file's lines are the ones that the editor shows, however they end" {
   expect tab.is_visible("2 objects (1 root), 1 reference (0 weak)")
 }
 
-test "a snapshot is pasted and explored with no pointer" {
-  set_time_limit(120s)
-  text = "app 10 root\nx 5\napp -> x"
-  tab = open_tab("/")
-  tab.press("e")
-  expect tab.is_focused(editor_field)
-  tab.paste(editor_field, text)
-  for (key, stops) in [
-    ("tab", ["Load a file", "Close", "Explore"]),
-    ("shift+tab", ["Close", "Load a file", editor_field]),
-  ] {
-    for stop in stops {
-      tab.press(key)
-      expect tab.is_focused(stop) and tab.value(editor_field) == text
-    }
-  }
-
-  for _ in 0..3 { tab.press("tab") }
-  tab.press("enter")
-  expect heading(tab) == "Why is x still alive?"
-}
-
 test "a copy of the open app starts with no cuts, and the app keeps its own" {
   set_time_limit(120s)
   tab = open_tab("/")

@@ -2,7 +2,7 @@ import test_tabs { css, open_tab }
 import ../driver {
   center_type, choose, control, figures, freed, heading, listed, mark, open_pasted, open_views,
 }
-import ../leaks
+import ../fixtures
 
 with test_tabs
 
@@ -22,7 +22,7 @@ test "freeing them all takes the fewest cuts, and is one step of undo" {
 
 test "members that are roots stay, and the rest take the least with them" {
   set_time_limit(120s)
-  tab = open_pasted(leaks.nodes)
+  tab = open_pasted(fixtures.nodes)
   center_type(tab, "Node")
   expect tab.is_visible("3 members are alive. 1 member is a root and will stay.")
   tab.click("Free them all with 1 cut")

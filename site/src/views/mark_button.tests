@@ -1,6 +1,6 @@
 import test_tabs { BrowserTab, css, open_blank_tab, role, wait }
 import ../driver { control, freed, listed, mark, open_views }
-import ../leaks
+import ../fixtures
 
 with test_tabs
 
@@ -56,7 +56,7 @@ fn all_figures(tab: BrowserTab) -> List<Text> {
 
 test "a bundle's line has no mark" {
   set_time_limit(120s)
-  tab = open_views(leaks.many_views(11))
+  tab = open_views(fixtures.many_views(11))
   tab.click("Cut Bus → View (listener), 11 references")
   tab.click(control(".suggestions", "Cut app → bus"))
   expect listed(tab, ".cuts") == ["Bus → View", "app → bus"]

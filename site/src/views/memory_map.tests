@@ -1,6 +1,6 @@
 import test_tabs { css, open_tab, role, wait }
 import ../driver { center_type, choose, control, freed, heading, open_pasted, open_views }
-import ../leaks
+import ../fixtures
 
 with test_tabs
 
@@ -108,7 +108,7 @@ test "the pointer or the focus on a bundle highlights what it would free, and cu
 
 test "objects that are too thin for blocks are highlighted together" {
   set_time_limit(120s)
-  tab = open_pasted(leaks.many_views(310))
+  tab = open_pasted(fixtures.many_views(310))
   expect tab.count(css(".strip")) == 0
   center_type(tab, "View")
   expect tab.texts(css(".strip span")) == ["620 objects", "2.9 MB"]

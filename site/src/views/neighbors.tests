@@ -1,6 +1,6 @@
 import test_tabs { BrowserTab, css, open_tab }
 import ../driver { center_type, control, figures, freed, heading, listed, open_pasted, open_views }
-import ../leaks
+import ../fixtures
 
 with test_tabs
 
@@ -143,7 +143,7 @@ test "a bundle frees what it promised, in one step that outlasts a reload" {
 
 test "a press cuts the rest of a bundle, and the next restores all of it" {
   set_time_limit(120s)
-  tab = open_pasted(leaks.views)
+  tab = open_pasted(fixtures.views)
   tab.click(control(".tables", "Center v3"))
   tab.click(control(".holders", "Cut c3 → v3 (this)"))
   tab.click("Center type View")

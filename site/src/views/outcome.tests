@@ -3,7 +3,7 @@ import ../driver {
   center_type, chain_names, choose, control, editor_field, figures, freed, heading, listed,
   open_pasted, open_views,
 }
-import ../leaks
+import ../fixtures
 
 with test_tabs
 
@@ -134,7 +134,7 @@ test "weak comes after a label in the report, and a cut bundle says it too" {
 
 test "a wholly cut bundle takes one line, until one of its cuts is restored alone" {
   set_time_limit(120s)
-  tab = open_views(leaks.many_views(11))
+  tab = open_views(fixtures.many_views(11))
   tab.click("Cut Bus → View (listener), 11 references")
   tab.click(control(".suggestions", "Cut app → bus"))
   expect tab.is_visible("Your cuts (12)")
@@ -159,7 +159,7 @@ test "a wholly cut bundle takes one line, until one of its cuts is restored alon
 test "two bundles of 5,000 free the leak between them, and take two lines" {
   set_time_limit(5m)
   tab = open_tab("/")
-  tab.add_file("leak.txt", "text/plain", leaks.many_views(5000).bytes)
+  tab.add_file("leak.txt", "text/plain", fixtures.many_views(5000).bytes)
   tab.click("Paste your own")
   tab.drop_files(editor_field, ["leak.txt"])
   center_type(tab, "View")

@@ -1,6 +1,6 @@
 import test_tabs { BrowserTab, css, open_tab, role, wait }
 import ../driver { control, freed, heading, open_pasted }
-import ../leaks
+import ../fixtures
 
 with test_tabs
 
@@ -83,7 +83,7 @@ test "centering from far down the table brings the answer into view" {
 
 test "types are listed by what they retain, and follow a cut" {
   set_time_limit(120s)
-  tab = open_pasted(leaks.views)
+  tab = open_pasted(fixtures.views)
   for name in ["v1", "v2", "v3"] {
     expect tab.texts(css(`.tables tr:has([aria-label="Center ` + name + `"]) > :last-child`))
       == ["40 B"]

@@ -1,4 +1,4 @@
-// Snapshots with a leaking type, which several files' tests share.
+// Snapshots that several files' tests share, and a way to read one. It has no tests of its own.
 import ./heap/experiment { Experiment }
 import ./text/reader { read_snapshot }
 

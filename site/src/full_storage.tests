@@ -1,12 +1,39 @@
-// What a reload brings back when the browser's own storage is nearly full. Sizes are in thousands
-// of characters, beside which the rest of a saved session is too small to matter.
+// What the page says, and what a reload brings back, when the browser's storage runs short.
 import json
 import random
 import test_tabs { BrowserTab, css, open_tab, role, wait }
-import ./driver { editor_field, heading }
+import ./driver { editor_field, freed, heading }
 
 with test_tabs
 
+test "a save that fails is reported, and leaves the last one that didn't" {
+  tab = open_tab("/")
+  tab.click("Free it with 2 cuts")
+  tab.set_storage_full(true)
+  tab.click("Restore all")
+  expect tab.has_text(role(:alert), "couldn't be saved")
+  tab.reload()
+  expect freed(tab) == "23.6 MB"
+}
+
+test "text that outgrows the storage leaves the last text that fit" {
+  set_time_limit(5m)
+  typed = "app 10 root\nx 5\napp -> x"
+  tab = open_tab("/")
+  tab.click("Paste your own")
+  tab.type(editor_field, typed)
+  tab.paste(editor_field, "\n# {"x".repeat(997)}".repeat(5400))
+  expect tab.has_text(role(:alert), "couldn't be saved")
+  tab.click("Close")
+  tab.click("Free it with 2 cuts")
+  tab.reload()
+  expect freed(tab) == "23.6 MB"
+  tab.click("Paste your own")
+  expect tab.value(editor_field) == typed
+}
+
+// The rest play steps against a model. Sizes are in thousands of characters, beside which the rest
+// of a saved session is too small to matter.
 const quota = 5 * 1024 * 1024
 const room = 7
 
@@ -14,21 +41,21 @@ const room = 7
 type Step = write(size: Int) | explore | recenter | reload
 
 // A text is known by its size. Centering the type makes the session one larger.
-data Work { explored: Int = 2, is_type_centered: Bool = false, draft: Int = 2 }
+data Contents { explored: Int = 2, is_type_centered: Bool = false, draft: Int = 2 }
 
-fn Work.session_size(self) -> Int {
+fn Contents.session_size(self) -> Int {
   @explored + if @is_type_centered { 1 } else { 0 }
 }
 
 // Whether the text fits beside the session, which has a copy of the explored one.
-fn Work.fits(self, draft: Int) -> Bool { draft == @explored or @session_size() + draft <= room }
+fn Contents.fits(self, draft: Int) -> Bool { draft == @explored or @session_size() + draft <= room }
 
 fn text_of(size: Int) -> Text {
   "app 1 {"T".repeat(1000)} root\n# {"x".repeat(1000 * (size - 1))}"
 }
 
 // `kept` is what a reload should bring back.
-type Expected { now: Work = Work {}, kept: Work = Work {} }
+type Expected { now: Contents = Contents {}, kept: Contents = Contents {} }
 
 test "the session comes first for the room, and the editor keeps the last text that fit" {
   set_time_limit(5m)
@@ -85,7 +112,7 @@ fn Expected.take_step(edit self, tab: BrowserTab, step: Step) {
     :explore => {
       tab.click("Edit your own")
       tab.press_in("Explore", "enter")
-      if @now.draft != @now.explored { @now = Work { explored: @now.draft, draft: @now.draft } }
+      if @now.draft != @now.explored { @now = Contents { explored: @now.draft, draft: @now.draft } }
     }
     :recenter => {
       tab.click(css(if @now.is_type_centered { ".members .object" } else { ".hub .kind" }))
@@ -106,7 +133,7 @@ fn Expected.take_step(edit self, tab: BrowserTab, step: Step) {
 fn Expected.save(edit self) -> Bool {
   was_apart = @kept.draft != @kept.explored
   if @now.session_size() <= room {
-    @kept = Work { ..@now, draft: if was_apart { @kept.draft } else { @now.explored } }
+    @kept = Contents { ..@now, draft: if was_apart { @kept.draft } else { @now.explored } }
   }
 
   if @kept.fits(@now.draft) { @kept.draft = @now.draft }

@@ -14,7 +14,7 @@ const listing: Text =
 type Step = cut | mark | write | explore | drop_file | open_sample | open_own | reload
 
 // `cuts` and `marks` have their references' lines, under each snapshot's title.
-type Work {
+type Expected {
   title: Text = own,
   explored: Text = listing,
   draft: Text = listing,
@@ -24,21 +24,23 @@ type Work {
 
 test "text, cuts and marks outlast whatever else is done" {
   set_time_limit(5m)
-  var rng = random.new(each(1..=3)), steps: List<Step> = Step.all[..] + Step.all, work = Work {}
+  var rng = random.new(each(1..=3))
+  var steps: List<Step> = Step.all[..] + Step.all
+  var expected = Expected {}
   rng.shuffle(edit steps)
   tab = open_pasted(listing)
   tab.add_file("other.txt", "text/plain", "other 8 root".bytes)
   for step in [Step.cut, :mark] + steps {
-    work.take_step(tab, step)
-    expect listed(tab, ".cuts") == (work.cuts.get(work.title) else [])
-    expect listed(tab, ".needed") == (work.marks.get(work.title) else [])
+    expected.take_step(tab, step)
+    expect listed(tab, ".cuts") == (expected.cuts.get(expected.title) else [])
+    expect listed(tab, ".needed") == (expected.marks.get(expected.title) else [])
     tab.click("Edit your own")
-    expect tab.value(editor_field) == work.draft
+    expect tab.value(editor_field) == expected.draft
     tab.click("Close")
   }
 }
 
-fn Work.take_step(edit self, tab: BrowserTab, step: Step) {
+fn Expected.take_step(edit self, tab: BrowserTab, step: Step) {
   match step {
     :cut => {
       @cuts.get_or_insert(@title, []).push(listed(tab, ".suggestions")[0])
