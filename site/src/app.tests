@@ -1,5 +1,7 @@
 import test_tabs { css, open_tab, role, wait }
-import ./driver { chain_names, choose, control, editor_field, figures, freed, heading, open_pasted }
+import ./driver {
+  chain_names, choose, control, editor_field, figures, freed, heading, listed, open_pasted,
+}
 
 with test_tabs
 
@@ -11,6 +13,37 @@ test "the page opens at the gallery's leak, with its shortest chain" {
   tab.click(control(".chain", "Center window"))
   expect heading(tab) == "window is a root"
   expect tab.count(css(".chain")) == 0
+}
+
+test "README.md's example runs as shown" {
+  set_time_limit(120s)
+  tab = open_pasted("""
+    # name size [type] [root]
+    window  48kB   Window root
+    cache   2kB    Map
+    viewer  12kB   Viewer
+    photo   4.5MB  "Decoded image"
+
+    # holder -> held [label] [weak]
+    window -> cache
+    window -> viewer
+    cache  -> photo  entry
+    viewer -> photo  current
+    window -> photo  preview weak
+    """)
+  holders = css(".holders .words > *")
+  expect heading(tab) == "Why is photo still alive?"
+  expect tab.has_text(css("#verdict"), "2 separate routes lead to it")
+  expect tab.texts(holders)
+    == ["entry", "frees nothing", "current", "frees nothing", "preview", "weak"]
+  tab.click(control(".holders", "Cut cache → photo (entry)"))
+  expect freed(tab) == "0 B" and tab.texts(holders)[2..4] == ["current", "frees 4.5 MB"]
+  tab.click(control(".holders", "Cut viewer → photo (current)"))
+  expect heading(tab) == "photo would be freed" and freed(tab) == "4.5 MB"
+  expect tab.texts(css(".freed p")) == ["1 object, 99% of the 4.6 MB that was alive."]
+  tab.click("Restore all")
+  tab.click("Free it with 2 cuts")
+  expect listed(tab, ".cuts") == ["cache → photo", "viewer → photo"]
 }
 
 test "the stock ticker opens at its leaking type, which two bundles free" {
